@@ -1,0 +1,43 @@
+// The names that a house may have. They all come from the list in names.txt.
+
+pub const length = 5
+
+// A position in a name, counted from 0.
+pub type Place = Int where 0 <= it < length
+
+// Only this file can make a Name, and it makes them only from the list.
+pub type Name { pub readonly letters: [u8; 5] }
+
+const list: [u8] = embed "names.txt"
+
+// Every name, in alphabetical order.
+pub const all: List<Name> = list.words().list().map(word => from_word(word))
+
+fn from_word(word: [u8]) -> Name {
+  [a, b, c, d, e] = word else panic("a name has five letters")
+  Name { letters: [a, b, c, d, e] }
+}
+
+// Finds the name that's spelled this way, in capitals.
+pub fn find(text: Str) -> Name? {
+  claim if result is some(name) { all.has(name) }
+
+  all.first_where(name => name.letters[..] == text.bytes)
+}
+
+// Returns the names in a line of words that's written in the source.
+pub fn listed(words: Str) -> List<Name> {
+  words.words().list().map(word => find(word) else panic("{word} isn't on the list"))
+}
+
+pub fn Name.text(self) -> Text { @letters.utf8_lossy() }
+
+// Counts the places at which two names have different letters.
+pub fn Name.distance(self, other: Name) -> Int {
+  var places = 0
+  for place in 0..length {
+    if @letters[place] != other.letters[place] { places += 1 }
+  }
+
+  places
+}
