@@ -5,6 +5,8 @@ pub const length = 5
 // A position in a name, counted from 0.
 pub type Place = Int where 0 <= it < length
 
+pub const places: [Place; 5] = [0, 1, 2, 3, 4]
+
 // Only this file can make a Name, and it makes them only from the list.
 pub type Name { pub readonly letters: [u8; 5] }
 
@@ -34,10 +36,5 @@ pub fn Name.text(self) -> Text { @letters.utf8_lossy() }
 
 // Counts the places at which two names have different letters.
 pub fn Name.distance(self, other: Name) -> Int {
-  var places = 0
-  for place in 0..length {
-    if @letters[place] != other.letters[place] { places += 1 }
-  }
-
-  places
+  places.count(place => @letters[place] != other.letters[place])
 }
