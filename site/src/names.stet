@@ -7,8 +7,12 @@ pub type Place = Int where 0 <= it < length
 
 pub const places: [Place; 5] = [0, 1, 2, 3, 4]
 
+pub type Letter = u8 where 'A' <= it <= 'Z'
+
+pub const alphabet: List<Letter> = List.filled_by(26, at => Letter(u8(at) + 'A'))
+
 // Only this file can make a Name, and it makes them only from the list.
-pub type Name { pub readonly letters: [u8; 5] }
+pub type Name { pub readonly letters: [Letter; 5] }
 
 const list: [u8] = embed "names.txt"
 
@@ -24,7 +28,7 @@ fn from_word(word: [u8]) -> Name {
 pub fn find(text: Str) -> Name? {
   claim if result is some(name) { all.has(name) }
 
-  all.first_where(name => name.letters[..] == text.bytes)
+  all.first_where(name => name.is_spelled(text.bytes))
 }
 
 // Returns the names in a line of words that's written in the source.
@@ -32,7 +36,13 @@ pub fn listed(words: Str) -> List<Name> {
   words.words().list().map(word => find(word) else panic("{word} isn't on the list"))
 }
 
-pub fn Name.text(self) -> Text { @letters.utf8_lossy() }
+fn Name.is_spelled(self, word: [u8]) -> Bool {
+  word.size == length and places.all(place => @letters[place] == word[place])
+}
+
+pub fn Name.text(self) -> Text { @letters.map(letter => u8(letter)).utf8_lossy() }
+
+pub fn Name.count(self, letter: Letter) -> Int { places.count(place => @letters[place] == letter) }
 
 // Counts the places at which two names have different letters.
 pub fn Name.distance(self, other: Name) -> Int {
