@@ -1,0 +1,141 @@
+// One player's week in a village.
+import ./letter_box { LetterBox, hanging }
+import ./names { Letter, Name }
+import ./post
+import ./snails { Appetite }
+import ./village { Day, Village }
+
+// A day that has been won. `par` is the fewest renames that would have done it.
+pub type Report {
+  pub readonly signs: List<Name>,
+  pub readonly appetite: Appetite,
+  pub readonly renames: Int,
+  pub readonly par: Int,
+  pub readonly had_hint: Bool,
+}
+  // No day is won unless all of its mail is sure to arrive.
+  claim post.is_certain(@signs, @appetite)
+
+pub fn Report.is_gold(self) -> Bool { @renames <= @par and not @had_hint }
+
+// `morning` has the signs as they were when the day began, and a house that has no sign is none.
+pub type Game {
+  pub readonly village: Village,
+  pub readonly stock: LetterBox,
+  pub readonly morning: List<Name?>,
+  pub readonly signs: List<Name?>,
+  pub readonly reports: List<Report> = [],
+  pub readonly had_hint: Bool = false,
+}
+  // The signs never use a letter more often than the village owns it.
+  claim every letter: Letter { hanging(@signs, letter) <= @stock.count(letter) }
+  claim @signs.size == @morning.size
+
+pub fn Game.new(take plan: Village) -> Game {
+  stock = village.stock(plan.days, 0)
+  signs = village.hung(plan.old_signs, plan.days[0].houses)
+  if not stock.covers(signs) { panic("a village has the letters for its old signs") }
+  Game { village: plan, stock, morning: signs, signs }
+}
+
+pub fn Game.is_over(self) -> Bool { @reports.size == @village.days.size }
+
+// Once the week is over, this stays at its last day.
+pub fn Game.day(self) -> Int { min(@reports.size, @village.days.size - 1) }
+
+pub fn Game.today(self) -> read Day { @village.days[@day()] }
+
+pub fn Game.spare(self) -> LetterBox { @stock.after(@signs) }
+
+// A new sign can reuse the letters of the one that it replaces.
+pub fn Game.spare_for(self, house: Int) -> LetterBox { @stock.after(@signs_with(house, none)) }
+
+pub fn Game.signs_with(self, house: Int, sign: Name?) -> List<Name?> {
+  var signs = copy @signs
+  signs[house] = sign
+  signs
+}
+
+// Changes the signs, or returns false if there aren't the letters for them.
+pub fn Game.hang(edit self, signs: [Name?]) -> Bool {
+  spec has_letters = every letter: Letter { hanging(signs, letter) <= old @stock.count(letter) }
+  claim result == (not old @is_over() and signs.size == old @signs.size and has_letters)
+  claim identical(self, Game { ..old self, signs: @signs })
+  claim @signs[..] == if result { signs } else { old @signs[..] }
+
+  if @is_over() or signs.size != @signs.size or not @stock.covers(signs) { return false }
+  @signs = signs
+  true
+}
+
+pub fn Game.note_hint(edit self) { @had_hint = true }
+
+// Naming a new house is free, and so is a name that was changed and then changed back.
+pub fn Game.is_renamed(self, house: Int) -> Bool {
+  @morning[house] is not none and @signs[house] != @morning[house]
+}
+
+pub fn Game.renames_today(self) -> Int {
+  var renames = 0
+  for house in 0..@signs.size {
+    if @is_renamed(house) { renames += 1 }
+  }
+
+  renames
+}
+
+pub fn Game.renames_so_far(self) -> Int {
+  @reports.sum(report => report.renames) + @renames_today()
+}
+
+// Returns every house's name, or none while a house has no sign.
+pub fn Game.addresses(self) -> List<Name>? {
+  claim (result is none) == @signs.has(none)
+  claim if result is some(found) {
+    found.size == @signs.size and every house, name in found { @signs[house] == name }
+  }
+
+  if @signs.has(none) { return none }
+  @signs.map(sign => sign else panic("every house has a sign"))
+}
+
+// Returns what would be recorded if the day ended now, or none if it hasn't been won.
+pub fn Game.report(self, par: Int) -> Report? {
+  claim (result is not none)
+    == (@addresses() is some(signs) and post.is_certain(signs, @today().appetite))
+  claim if result is some(report) {
+    report.signs == @addresses()
+      and report.appetite == @today().appetite
+      and report.renames == @renames_today()
+  }
+
+  signs = try @addresses()
+  appetite = @today().appetite
+  if not post.is_certain(signs, appetite) { return none }
+  Report { signs, appetite, renames: @renames_today(), par, had_hint: @had_hint }
+}
+
+// Records the day and starts the next, or returns false if the day hasn't been won.
+pub fn Game.finish_day(edit self, par: Int) -> Bool {
+  claim result == (not old @is_over() and old @report(par) is not none)
+  claim if result {
+    @reports.size == old @reports.size + 1 and @reports.last() == old @report(par)
+  }
+
+  claim if not result { identical(self, old self) }
+
+  // No sign changes overnight.
+  claim every house, sign in old @signs { @signs.get(house) == some(sign) }
+
+  if @is_over() { return false }
+  report = @report(par) else return false
+  @reports.push(report)
+  if @village.days.get(@reports.size) is some(tomorrow) {
+    @stock.add(tomorrow.letters)
+    @signs.grow_by(tomorrow.houses - @signs.size, none)
+  }
+
+  @morning = @signs
+  @had_hint = false
+  true
+}

@@ -1,0 +1,67 @@
+import ./village { hamlet }
+
+// Reads a row of signs, where "-" is a house that has none.
+pub fn signs_of(words: Str) -> List<Name?> { words.words().list().map(word => names.find(word)) }
+
+fn on_tuesday() -> Game {
+  var game = Game(hamlet())
+  expect game.hang(signs_of("HEDGE LODGE OTTER"))
+  expect game.finish_day(1)
+  game
+}
+
+test "a game starts with the old signs up and their letters out of the box" {
+  game = Game(hamlet())
+  expect game.signs == signs_of("HEDGE LEDGE -")
+  expect (game.stock.size(), game.spare().size(), game.spare_for(0).size()) == (21, 11, 16)
+  expect game.renames_so_far() == 0
+}
+
+test "signs that need too many letters are refused" {
+  var game = Game(hamlet())
+  expect not game.hang(signs_of("HEDGE LEDGE LODGE"))
+  expect game.hang(signs_of("HEDGE - LODGE"))
+}
+
+test "only a house that had a name this morning counts as renamed" {
+  var game = Game(hamlet())
+  expect game.hang(signs_of("HEDGE LEDGE OTTER")) and game.renames_today() == 0
+  expect game.hang(signs_of("HEDGE LODGE ROBIN")) and game.renames_today() == 1
+  expect game.hang(signs_of("LEDGE HEDGE ROBIN")) and game.renames_today() == 2
+  expect game.hang(signs_of("HEDGE LEDGE ROBIN")) and game.renames_today() == 0
+}
+
+test "a day isn't won with a bare house or a pair of look-alikes" {
+  var game = Game(hamlet())
+  expect game.hang(signs_of(each("HEDGE ROBIN -", "HEDGE LEDGE OTTER")))
+  expect not game.finish_day(1)
+}
+
+test "the next day brings houses, letters and hungrier snails" {
+  game = on_tuesday()
+  expect game.signs == signs_of("HEDGE LODGE OTTER -")
+  expect (game.day(), game.stock.size(), Int(game.today().appetite)) == (1, 26, 2)
+  expect (game.renames_today(), game.renames_so_far()) == (0, 1)
+}
+
+test "yesterday's names can fail today, and the renames add up" {
+  var game = on_tuesday()
+  expect game.hang(signs_of("HEDGE LODGE OTTER APPLE"))
+  expect not game.finish_day(1)
+  expect game.hang(signs_of("HEDGE ROBIN OTTER APPLE"))
+  expect game.finish_day(1) and game.is_over()
+  expect game.renames_so_far() == 2
+
+  // Nothing can change once the week is over.
+  expect not game.hang(signs_of("HEDGE ROBIN OTTER -")) and not game.finish_day(0)
+}
+
+test "a gold stamp takes the fewest renames and no hint" {
+  var game = Game(hamlet())
+  expect game.hang(signs_of("HEDGE ROBIN OTTER"))
+  expect game.report(1)?.is_gold() == true
+  expect game.report(0)?.is_gold() == false
+  game.note_hint()
+  expect game.report(1)?.is_gold() == false
+  expect game.finish_day(1) and not game.had_hint
+}

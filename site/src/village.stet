@@ -1,0 +1,63 @@
+// A village is a plan for up to a week: when houses are built, and how hungry the snails get.
+import ./letter_box { LetterBox }
+import ./names { Letter, Name }
+import ./post
+import ./snails { Appetite }
+
+// The picture has room for ten.
+pub type HouseCount = Int where 2 <= it <= 10
+
+// `houses` counts all that stand on this day, and `letters` are added to the box that morning.
+pub data Day { houses: HouseCount, appetite: Appetite, letters: List<Letter> }
+
+// `old_signs` hang on the first few houses when the player arrives. `answer` has a name for every
+// house, and is never shown. It's there to make sure that each day can be won.
+pub data Village {
+  id: Text,
+  title: Text,
+  old_signs: List<Name>,
+  days: List<Day>,
+  answer: List<Name>,
+} where is_playable(old_signs, days, answer)
+
+const weekdays: List<Text> = [
+  "Monday", "Tuesday", "Wednesday", "Thursday", "Friday", "Saturday", "Sunday",
+]
+
+pub fn weekday(day: Int) -> Text { weekdays[day] }
+
+// Returns all the letters that have come by this day, which is counted from 0.
+pub fn stock(days: [Day], day: Int) -> LetterBox {
+  var box = LetterBox()
+  for earlier in days[..day + 1] { box.add(earlier.letters) }
+
+  box
+}
+
+// Hangs names on the first houses, and leaves the others bare.
+pub fn hung(names: [Name], houses: Int) -> List<Name?> {
+  List.filled_by(houses, house => names.get(house))
+}
+
+fn is_playable(old_signs: [Name], days: [Day], answer: [Name]) -> Bool {
+  first = days.first() else return false
+  if days.size > weekdays.size or old_signs.size > first.houses { return false }
+  if not stock(days, 0).covers(hung(old_signs, first.houses)) { return false }
+  for at, day in days {
+    if at > 0 and not follows(days[at - 1], day) { return false }
+    if not wins(answer, day, stock(days, at)) { return false }
+  }
+
+  true
+}
+
+// No house is ever pulled down, and no snail loses its appetite.
+fn follows(yesterday: Day, today: Day) -> Bool {
+  today.houses >= yesterday.houses and today.appetite >= yesterday.appetite
+}
+
+fn wins(answer: [Name], day: Day, box: LetterBox) -> Bool {
+  day.houses <= answer.size
+    and box.covers(hung(answer, day.houses))
+    and post.is_certain(answer[..day.houses], day.appetite)
+}

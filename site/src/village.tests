@@ -1,0 +1,41 @@
+import ./letter_box { letters_of }
+
+// A village that's small enough to work out by hand.
+pub fn hamlet() -> Village {
+  Village {
+    id: "hamlet",
+    title: "Hamlet",
+    old_signs: names.listed("HEDGE LEDGE"),
+    days: [
+      Day { houses: 3, appetite: 1, letters: letters_of("HEDGELEDGEOTTERROBINO") },
+      Day { houses: 4, appetite: 2, letters: letters_of("APPLE") },
+    ],
+    answer: names.listed("HEDGE ROBIN OTTER APPLE"),
+  }
+}
+
+fn plays_with(days: [Day]) -> Bool { is_playable(hamlet().old_signs, days, hamlet().answer) }
+
+test "a village can't be short of the letters for its answer" {
+  var days = copy hamlet().days
+  expect plays_with(days)
+  days[1].letters = letters_of("APLE")
+  expect not plays_with(days)
+}
+
+test "a village's answer has to survive the snails" {
+  var days = copy hamlet().days
+  days[1].appetite = 4
+  expect not plays_with(days)
+}
+
+test "a village never shrinks, and has at least one day" {
+  var days = copy hamlet().days
+  days[1].houses = 2
+  expect not plays_with(days)
+  expect not plays_with([])
+}
+
+test "the old signs are made from the first day's letters" {
+  expect not is_playable(names.listed("HEDGE WEDGE"), hamlet().days, hamlet().answer)
+}
