@@ -61,3 +61,13 @@ fn wins(answer: [Name], day: Day, box: LetterBox) -> Bool {
     and box.covers(hung(answer, day.houses))
     and post.is_certain(answer[..day.houses], day.appetite)
 }
+
+// Counts the renames of a player who knows the answer from the start.
+pub fn Village.perfect_score(self) -> Int {
+  var renames = 0
+  for house, name in @old_signs {
+    if name != @answer[house] { renames += 1 }
+  }
+
+  renames
+}

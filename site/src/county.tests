@@ -1,0 +1,28 @@
+import ./game { Game }
+import ./solver { Puzzle }
+import ./village
+
+// Plays the week with the answer's names, and expects no other way to have taken fewer renames.
+pub fn expect_perfect_score_is_right(plan: Village) {
+  var game = Game(plan)
+  while not game.is_over() {
+    expect game.hang(village.hung(plan.answer, game.signs.size))
+    expect game.finish_day(0)
+  }
+
+  expect game.renames_so_far() == plan.perfect_score()
+
+  // Any week has to get from the old signs to some that win its last day.
+  whole_week = Puzzle { ..Puzzle.of(game), morning: village.hung(plan.old_signs, game.signs.size) }
+  expect whole_week.par() == plan.perfect_score()
+}
+
+test "each village's perfect score can be reached, and can't be beaten" {
+  for plan in villages { expect_perfect_score_is_right(plan) }
+
+  expect villages.map(plan => plan.perfect_score()) == [1, 2, 3, 2]
+}
+
+test "no two villages share a saved game" {
+  expect Set.of(villages.map(plan => plan.id)).size == villages.size
+}
