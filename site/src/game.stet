@@ -139,3 +139,7 @@ pub fn Game.finish_day(edit self, par: Int) -> Bool {
   @had_hint = false
   true
 }
+
+pub fn Game.are_snails_hungrier(self) -> Bool {
+  @day() > 0 and @today().appetite > @village.days[@day() - 1].appetite
+}

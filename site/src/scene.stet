@@ -1,0 +1,39 @@
+// The picture of the village.
+import ./cottage { Cottage, Sign }
+import ./game { Game }
+import ./landscape { Countryside, PillarBox, Shower, Tree }
+import ./residents { Resident }
+import ./snail { Snail }
+
+pub view Scene(game: Game, selected: Int?, on.pick: Int) {
+  appetite = game.today().appetite
+
+  <svg
+    class="scene"
+    viewBox="0 0 1000 600"
+    role="img"
+    aria-label="{game.village.title}, with {game.signs.size} houses and {appetite.with_noun("snail", "snails")}"
+  >
+    <Countryside/>
+    for house, resident in Resident.all key house {
+      if game.signs.get(house) is some(sign) {
+        <g transform="translate({resident.x} {resident.y})">
+          <g class="house" data-resident={resident.name} on.click={on.pick(house)}>
+            <Cottage resident={resident}/>
+            <Sign sign={sign} is_selected={selected == house}/>
+          </g>
+        </g>
+      } else {
+        <Tree x={resident.x - 22} y={resident.y + 4}/>
+        <Tree x={resident.x + 27} y={resident.y + 24}/>
+      }
+    }
+    <PillarBox/>
+    for number in 0..appetite {
+      <g transform="translate({176 + number * 88} {584 - number % 2 * 12}) scale(-1.15 1.15)">
+        <g class="arriving"><Snail number={number}/></g>
+      </g>
+    }
+    if game.are_snails_hungrier() { <Shower/> }
+  </svg>
+}
