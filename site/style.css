@@ -17,8 +17,69 @@
   --radius: 10px;
 }
 
-body { background: var(--paper); color: var(--ink); }
+html, body, .page { background: var(--paper); color: var(--ink); }
 h1, h2, h3 { font-family: var(--font-heading); font-weight: 700; }
+
+/* The page's frame. */
+
+.page { max-width: 1480px; margin: 0 auto; padding: 0 20px 20px; }
+.masthead { display: flex; flex-wrap: wrap; gap: 8px 16px; align-items: center; padding: 12px 0; }
+.masthead h1 { margin: 0; font-size: 1.5rem; }
+main { display: grid; grid-template-columns: minmax(0, 1fr) 540px; gap: 18px; }
+.outdoors { display: flex; flex-direction: column; gap: 12px; min-width: 0; }
+.frame { overflow: hidden; border: 2px solid var(--ink); border-radius: 14px; }
+
+.desk {
+  display: flex;
+  flex-direction: column;
+  gap: 12px;
+  min-width: 0;
+  padding: 14px 16px 0;
+  border: 1px solid var(--rule);
+  border-radius: 14px;
+  background: var(--sheet);
+}
+
+.toolbar {
+  position: sticky;
+  z-index: 1;
+  bottom: 0;
+  display: flex;
+  gap: 2px;
+  align-items: center;
+  margin-top: auto;
+  padding: 10px 0;
+  border-top: 1px solid var(--rule);
+  background: var(--sheet);
+}
+
+.toolbar .primary { margin-inline-start: auto; min-height: 42px; font-size: 1rem; font-weight: 600; }
+
+@media (max-width: 1040px) {
+  .page { max-width: 760px; padding-inline: 10px; }
+  main { grid-template-columns: minmax(0, 1fr); gap: 12px; }
+  .desk { padding-inline: 10px; }
+}
+
+/* Letter tiles, which appear in the address book, in the box and on envelopes. */
+
+.tiles { display: inline-flex; gap: 2px; }
+
+.tile {
+  display: inline-grid;
+  place-items: center;
+  width: var(--tile-size, 23px);
+  height: calc(var(--tile-size, 23px) * 1.14);
+  border: 1px solid #d2bf98;
+  border-radius: 4px;
+  background: var(--tile);
+  box-shadow: 0 1px 0 #d2bf98;
+  color: var(--ink);
+  font: 700 calc(var(--tile-size, 23px) * 0.68) / 1 var(--font-heading);
+}
+
+.tile.gap { border-style: dashed; background: none; box-shadow: none; }
+.tile.marked { border-color: #0003; background: var(--mark, #f5d27a); color: var(--mark-ink, var(--ink)); }
 
 @media (prefers-reduced-motion: reduce) {
   *, ::before, ::after { animation: none !important; transition: none !important; }

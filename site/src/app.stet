@@ -1,10 +1,38 @@
-import ./county
-import ./game { Game }
+import icons { Icon }
+import ./play
 import ./scene { Scene }
+import ./sign_shop { SignShop }
 
 view Page() {
-  <main class="light">
-    <h1>"Snails in the Mailbox"</h1>
-    <Scene game={Game(county.villages[0])} selected={none}/>
-  </main>
+  <div class="page light">
+    <header class="masthead"><h1>"Snails in the Mailbox"</h1></header>
+    <main>
+      <div class="outdoors">
+        <div class="frame">
+          <Scene game={play.current} selected={play.house} on.pick={play.pick(value)}/>
+        </div>
+      </div>
+      <section class="desk">
+        <SignShop/>
+        <Toolbar/>
+      </section>
+    </main>
+  </div>
+}
+
+view Toolbar() {
+  <footer class="toolbar">
+    <button class="ghost" disabled={not play.can_undo} on.click={play.undo_change()}>
+      <Icon name={icons.undo_2}/>
+      "Undo"
+    </button>
+    <button
+      class="ghost"
+      disabled={play.current.signs == play.current.morning}
+      on.click={play.start_day_again()}
+    >
+      <Icon name={icons.sunrise}/>
+      "Reset day"
+    </button>
+  </footer>
 }

@@ -143,3 +143,9 @@ pub fn Game.finish_day(edit self, par: Int) -> Bool {
 pub fn Game.are_snails_hungrier(self) -> Bool {
   @day() > 0 and @today().appetite > @village.days[@day() - 1].appetite
 }
+
+// Returns the first day, from today on, when the snails could confuse two names.
+pub fn Game.day_confused(self, a: Name, b: Name) -> Int? {
+  at = try @village.days[@day()..].find_where(day => post.are_confusable(a, b, day.appetite))
+  @day() + at
+}

@@ -48,3 +48,7 @@ pub fn Name.count(self, letter: Letter) -> Int { places.count(place => @letters[
 pub fn Name.distance(self, other: Name) -> Int {
   places.count(place => @letters[place] != other.letters[place])
 }
+
+pub fn Name.shared_places(self, other: Name) -> List<Place> {
+  places.filter(place => @letters[place] == other.letters[place])
+}

@@ -18,7 +18,13 @@ pub view Scene(game: Game, selected: Int?, on.pick: Int) {
     for house, resident in Resident.all key house {
       if game.signs.get(house) is some(sign) {
         <g transform="translate({resident.x} {resident.y})">
-          <g class="house" data-resident={resident.name} on.click={on.pick(house)}>
+          // The address book has a button for each house, so this is only a shortcut.
+          <g
+            class="house"
+            role="presentation"
+            data-resident={resident.name}
+            on.click={on.pick(house)}
+          >
             <Cottage resident={resident}/>
             <Sign sign={sign} is_selected={selected == house}/>
           </g>

@@ -1,0 +1,24 @@
+.book { display: grid; gap: 2px; align-content: start; margin: 0; padding: 0; list-style: none; }
+
+.entry {
+  display: grid;
+  grid-template-columns: 14px 1fr auto 3.5rem;
+  gap: 6px;
+  align-items: center;
+  width: 100%;
+  min-height: 35px;
+  padding: 0 2px 0 7px;
+  border-radius: 8px;
+  text-align: start;
+  cursor: pointer;
+}
+
+.entry:hover { background: #f6eedb; }
+.entry[aria-pressed="true"] { background: #f6eedb; box-shadow: inset 0 0 0 2px var(--post-red); }
+.roof { height: 14px; clip-path: polygon(50% 0, 100% 50%, 85% 50%, 85% 100%, 15% 100%, 15% 50%, 0 50%); }
+.who { font-size: 0.82rem; line-height: 1.1; white-space: nowrap; }
+.who small { display: block; color: var(--soft-ink); font-size: 0.68rem; }
+.warning-note { color: #8a6100; font-size: 0.7rem; font-weight: 600; white-space: nowrap; }
+.too-alike { --mark: var(--post-red); --mark-ink: #fff; }
+.too-alike .warning-note { color: var(--post-red); }
+.trial :global(.tile) { border-style: dashed; border-color: var(--ink); background: #fff; box-shadow: none; }

@@ -1,0 +1,52 @@
+// Every house's name, lined up so that shared letters show.
+import ./names { Name }
+import ./play
+import ./residents
+import ./tiles { Tiles }
+import ./village
+
+pub view AddressBook() {
+  <ul class="book" aria-label="Address book">
+    for house, sign in play.shown_signs key house { <Entry house={house} sign={sign}/> }
+  </ul>
+}
+
+view Entry(house: Int, sign: Name?) {
+  live resident = residents.of(house)
+  live is_picked = house == play.house
+  live compared: (Name, Name)? = match (sign, play.shown_signs[play.house]) {
+    (some(own), some(picked)) if not @is_picked => (own, picked)
+    else => none
+  }
+
+  live shared = if @compared is some((a, b)) { a.shared_places(b) } else { [] }
+  live confused_on = if @compared is some((a, b)) { play.current.day_confused(a, b) } else { none }
+  live is_too_alike = @confused_on == play.current.day()
+
+  <li>
+    <button
+      class="plain entry"
+      class.too-alike={@is_too_alike}
+      class.trial={@is_picked and sign != play.current.signs[house]}
+      aria-pressed={@is_picked}
+      data-resident={@resident.name}
+      on.click={play.pick(house)}
+    >
+      <span class="roof" style.background-color={@resident.roof}></span>
+      <span class="who">
+        {@resident.label()}
+        if play.current.is_renamed(house) and play.current.morning[house] is some(former) {
+          <small>"was {former.text()}"</small>
+        }
+      </span>
+      <Tiles name={sign} marked={@shared}/>
+      <span class="warning-note">
+        if @is_too_alike {
+          "Too alike"
+        } else if @confused_on is some(day) {
+          "Fails {village.weekday(day)[..3]}"
+        }
+      </span>
+    </button>
+  </li>
+}

@@ -1,0 +1,40 @@
+.picker { display: flex; flex-direction: column; gap: 6px; min-width: 0; min-height: 200px; }
+.picker input { width: 100%; background: #fff; font-size: 1rem; }
+.picker input:not(:placeholder-shown) { font-family: var(--font-heading); font-weight: 700; letter-spacing: 0.2em; text-transform: uppercase; }
+
+/* The list takes the height that the address book leaves it, however many names it has. */
+.names { flex: 1 1 0; overflow-y: auto; scrollbar-width: thin; }
+.names p { margin: 0; padding: 0 4px; color: var(--soft-ink); font-size: 0.875rem; }
+
+.names :global([role="listbox"]) {
+  display: grid;
+  grid-template-columns: repeat(auto-fill, minmax(78px, 1fr));
+  gap: 4px;
+  max-height: none;
+  padding: 0;
+  overflow: visible;
+  border: 0;
+  background: none;
+}
+
+.names :global([role="option"]) { display: block; min-height: 0; padding: 0; background: none; cursor: pointer; }
+
+.name {
+  display: block;
+  padding: 5px 0;
+  border: 1px solid var(--rule);
+  border-radius: 6px;
+  background: #fff;
+  font: 700 0.875rem/1.35 var(--font-heading);
+  letter-spacing: 0.04em;
+  text-align: center;
+}
+
+.name.tried { border-color: var(--ink); background: #fbe9b4; color: var(--ink); }
+.name.hung { border-color: var(--wood); background: var(--wood); color: #fff; }
+
+@media (max-width: 560px) {
+  .picker { min-height: 0; }
+  .names { flex: none; max-height: 176px; }
+  .name { padding: 9px 0; }
+}

@@ -1,0 +1,98 @@
+// The names that the box can spell, to click or to type.
+import widgets/combobox
+import ./letter_box { LetterBox }
+import ./names { Name }
+import ./play
+import ./wording
+
+pub view NamePicker(box: LetterBox) {
+  var typed = ""
+  var hovered: Name? = none
+
+  // The list always has an active option, but it only counts once a key has led to it.
+  var is_using_keys = false
+
+  live spellable = box.choices()
+  live start = @typed.trim().upper_ascii()
+  live offered = @spellable.filter(name => name.text().starts_with(@start))
+  live list = combobox.choices(@offered, mode: :always_open, on.pick: hang(value))
+  live trial: Name? = if @is_using_keys and @list.active is some(at) {
+    @offered.get(at)
+  } else {
+    @hovered
+  }
+
+  task show_trial {
+    restart on @trial
+
+    play.try_out(@trial)
+  }
+
+  fn clear() {
+    @typed = ""
+    @hovered = none
+    @is_using_keys = false
+  }
+
+  fn hang(name: Name) {
+    play.set_sign(name)
+    clear()
+  }
+
+  fn press(event: KeyEvent) {
+    if event.key == "Escape" { return clear() }
+    if @is_using_keys or not @start.is_empty() { _ = @list.press(event) }
+
+    if event.key == "ArrowDown" or event.key == "ArrowUp" {
+      event.prevent_default()
+      @is_using_keys = true
+    }
+  }
+
+  fn hover(name: Name) {
+    @hovered = name
+    @is_using_keys = false
+  }
+
+  <div class="picker">
+    <input
+      id="name"
+      role="combobox"
+      aria-label="Name"
+      aria-expanded="true"
+      aria-autocomplete="list"
+      aria-controls={@list.id}
+      aria-activedescendant={if @is_using_keys { @list.active_id } else { none }}
+      placeholder="Type or pick a name"
+      maxlength="5"
+      autocomplete="off"
+      autocapitalize="characters"
+      spellcheck="false"
+      value={edit @typed}
+      on.input={
+        @list.start_over()
+        @hovered = none
+        @is_using_keys = not value.is_blank()
+      }
+      on.keydown={press(event)}
+      on.blur={@is_using_keys = false}
+    />
+    <div class="names" on.pointerleave={@hovered = none}>
+      <combobox.Listbox list={@list} popup_label="Names that the box can spell">
+        view row(name) {
+          <span
+            class="name"
+            class.tried={name == @trial}
+            class.hung={name == play.current.signs[play.house]}
+            on.pointermove={hover(name)}
+          >
+            {name.text()}
+          </span>
+        }
+      </combobox.Listbox>
+      <p role="status">
+        if @offered.is_empty() { {wording.why_no_names(box, @start)} }
+      </p>
+    </div>
+  </div>
+}

@@ -1,0 +1,108 @@
+import test_tabs { BrowserTab, css, open_tab }
+import ./helpers { hang, pick, signs }
+
+with test_tabs
+
+fn tray(tab: BrowserTab) -> Text { tab.texts(css(".tray .tile:not(.gap)")).join("") }
+
+fn offered(tab: BrowserTab) -> List<Text> { tab.texts(css("[role=option]")) }
+
+fn book(tab: BrowserTab) -> List<Text> {
+  tab.texts(css(".entry .tiles")).map(tiles => tiles.replace(" ", ""))
+}
+
+fn warnings(tab: BrowserTab) -> List<Text> { tab.texts(css(".warning-note")) }
+
+test "the shop starts at the bare house, with the letters that aren't on a sign" {
+  tab = open_tab("/")
+  expect tab.is_visible("A sign for Dr Patel")
+  expect tray(tab) == "AADDDDEEEGLLSS"
+  expect offered(tab) == [
+    "ALGAE", "DALES", "EAGLE", "EASEL", "GALES", "GEESE", "GLADE", "GLASS", "LADLE", "LEASE",
+    "LEDGE", "SALAD", "SALSA", "SEALS", "SEDGE", "SEEDS",
+  ]
+}
+
+test "hanging a sign takes its letters, and taking it down gives them back" {
+  tab = open_tab("/")
+  hang(tab, "patel", "SALAD")
+  expect signs(tab) == ["HEDGE", "LEDGE", "SALAD"] and book(tab) == signs(tab)
+  expect tray(tab) == "DDDEEEGLS"
+  tab.click("Take it down")
+  expect tray(tab) == "AADDDDEEEGLLSS" and tab.is_disabled("Take it down")
+}
+
+test "a house can reuse its own letters, but not a neighbor's" {
+  tab = open_tab("/")
+  expect not offered(tab).has("SHELL")
+  tab.click(css(".house[data-resident=dimmock]"))
+  expect offered(tab).has("SHELL")
+}
+
+test "a name can be typed in any case, and Enter hangs it" {
+  tab = open_tab("/")
+  tab.type("Name", "gl")
+  expect offered(tab) == ["GLADE", "GLASS"]
+  tab.press("down")
+  expect book(tab)[2] == "GLASS" and signs(tab)[2] == ""
+  tab.press("enter")
+  expect signs(tab)[2] == "GLASS" and book(tab)[2] == "GLASS" and tab.value("Name") == ""
+
+  // A second Enter mustn't hang whatever happens to be first in the list.
+  tab.press("enter")
+  expect signs(tab)[2] == "GLASS"
+}
+
+test "a name that can't be hung gets a reason" {
+  tab = open_tab("/")
+  for (typed, reason) in [
+    ("shell", "To spell SHELL, the box is short of one H."),
+    ("apple", "To spell APPLE, the box is short of two P’s."),
+    ("lllll", "LLLLL isn't on the list of names."),
+    ("é", "No name that the box can spell starts with é."),
+  ] {
+    tab.type("Name", typed)
+    tab.press("enter")
+    expect tab.is_visible(reason) and signs(tab)[2] == ""
+  }
+}
+
+test "a name that's only been looked at is forgotten" {
+  tab = open_tab("/")
+  tab.hover(css(".name", text: "SEDGE"))
+  expect book(tab)[2] == "SEDGE" and tray(tab) == "AADDDELLS"
+  tab.hover(css("h1"))
+  expect book(tab)[2] == ""
+
+  tab.type("Name", "sal")
+  pick(tab, "okoro")
+  expect book(tab) == ["HEDGE", "LEDGE", ""] and tab.value("Name") == ""
+}
+
+test "the book marks shared letters, and says when they'll be trouble" {
+  tab = open_tab("/")
+  hang(tab, "patel", "SEDGE")
+  expect warnings(tab) == ["Too alike", "Too alike", ""]
+
+  // LADLE is three letters from HEDGE and two from LEDGE.
+  hang(tab, "patel", "LADLE")
+  expect tab.texts(css(".book .marked")) == ["D", "E", "L", "D", "E"]
+  expect warnings(tab) == ["Fails Fri", "Fails Wed", ""]
+  hang(tab, "patel", "SALAD")
+  expect warnings(tab) == ["", "", ""]
+}
+
+test "Undo takes back one change, and can take back Reset day" {
+  tab = open_tab("/")
+  expect tab.is_disabled("Undo") and tab.is_disabled("Reset day")
+  hang(tab, "patel", "SALAD")
+  hang(tab, "dimmock", "GEESE")
+  hang(tab, "dimmock", "GEESE")
+  expect tab.is_visible("was HEDGE")
+  tab.click("Reset day")
+  expect signs(tab) == ["HEDGE", "LEDGE", ""] and not tab.is_visible("was HEDGE")
+  tab.click("Undo")
+  expect signs(tab) == ["GEESE", "LEDGE", "SALAD"]
+  tab.click("Undo")
+  expect signs(tab) == ["HEDGE", "LEDGE", "SALAD"]
+}
