@@ -1,5 +1,9 @@
 import icons { Icon }
+import widgets/tooltips
 import ./play
+import ./postmistress { Figures, Postmistress }
+import ./week { Week }
+import ./wording
 import ./scene { Scene }
 import ./sign_shop { SignShop }
 
@@ -8,15 +12,19 @@ view Page() {
     <header class="masthead"><h1>"Snails in the Mailbox"</h1></header>
     <main>
       <div class="outdoors">
+        <Week game={play.current}/>
         <div class="frame">
           <Scene game={play.current} selected={play.house} on.pick={play.pick(value)}/>
         </div>
+        <Figures game={play.current} par={play.par}/>
+        <Postmistress mood={:calm} words={wording.morning_news(play.current, play.par)}/>
       </div>
       <section class="desk">
         <SignShop/>
         <Toolbar/>
       </section>
     </main>
+    <tooltips.Tooltips/>
   </div>
 }
 

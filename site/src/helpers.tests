@@ -8,3 +8,7 @@ pub fn hang(tab: BrowserTab, resident: Str, name: Str) {
 }
 
 pub fn signs(tab: BrowserTab) -> List<Text> { tab.texts(css(".scene .sign")) }
+
+pub fn figures(tab: BrowserTab) -> List<Text> { tab.texts(css(".figures dd")) }
+
+pub fn speech(tab: BrowserTab) -> Text { tab.texts(css(".speech")).join("") }

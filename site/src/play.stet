@@ -3,8 +3,13 @@ import extra/undo
 import ./county
 import ./game { Game }
 import ./names { Name }
+import ./solver { Puzzle }
 
 pub var current = Game(county.villages[0])
+
+// The puzzle only changes overnight, so the search isn't run again for each move.
+live puzzle = Puzzle.of(@current)
+pub live par = @puzzle.par()
 
 // Until the player picks a house, the sign shop works on the first that has no sign.
 var picked: Int? = none

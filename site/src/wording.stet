@@ -1,6 +1,10 @@
 // The sentences that depend on how the game stands.
+import ./game { Game }
 import ./letter_box { LetterBox }
 import ./names { Letter }
+import ./post
+import ./residents { Resident }
+import ./village
 
 // Joins words as in "A, B and C".
 pub fn in_a_list(words: [Text], last_join: Str = "and") -> Text {
@@ -37,4 +41,51 @@ pub fn why_no_names(box: LetterBox, start: Str) -> Text {
 
   if start.char_count() >= names.length { return "{start} isn't on the list of names." }
   "No name that the box can spell starts with {start}."
+}
+
+// What the postmistress says at the start of a day.
+pub fn morning_news(game: Game, par: Int) -> Text {
+  news = if game.day() == 0 { complaint(game) } else { changes(game) }
+  "{news} {challenge(par)}"
+}
+
+fn complaint(game: Game) -> Text {
+  old_signs = game.village.old_signs
+  appetite = game.today().appetite
+  for at, a in old_signs {
+    if old_signs[at + 1..].first_where(b => post.are_confusable(a, b, appetite)) is some(b) {
+      return "{a.text()} or {b.text()}? The snails eat {counted(appetite, "letter")} from every envelope, and I’m tired of guessing! Give each house a name that I can’t mistake, then send the mail."
+    }
+  }
+
+  "Give each house a name that I can’t mistake, then send the mail."
+}
+
+fn changes(game: Game) -> Text {
+  today = game.today()
+  var sentences: List<Text> = ["It’s {village.weekday(game.day())}."]
+  if game.are_snails_hungrier() {
+    sentences.push(
+      "It rained all night, and now the snails eat {counted(today.appetite, "letter")}!"
+    )
+  }
+
+  newcomers = Resident.all[game.village.days[game.day() - 1].houses..today.houses]
+  if not newcomers.is_empty() {
+    sentences.push("Say hello to {in_a_list(newcomers.map(it => "{it.title}"))}.")
+  }
+
+  if not today.letters.is_empty() {
+    sentences.push("The sign painter has left us {tally(today.letters)}.")
+  }
+
+  sentences.join(" ")
+}
+
+fn challenge(par: Int) -> Text {
+  if par == 0 {
+    "It can be done without renaming anyone."
+  } else {
+    "It can be done with {counted(par, "rename")}."
+  }
 }

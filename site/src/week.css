@@ -1,0 +1,38 @@
+.week { display: flex; gap: 4px; margin: 0; padding: 0; list-style: none; }
+
+li {
+  display: grid;
+  flex: 1;
+  grid-template-rows: auto 1fr;
+  place-items: center;
+  min-height: 52px;
+  padding: 3px 0;
+  border: 1px solid var(--rule);
+  border-radius: 8px;
+  color: var(--soft-ink);
+  font-size: 0.8rem;
+}
+
+li[aria-current] { border-color: var(--ink); background: var(--sheet); box-shadow: inset 0 0 0 1px var(--ink); color: var(--ink); }
+.forecast { display: flex; flex-wrap: wrap; gap: 0 8px; justify-content: center; }
+.forecast span { display: inline-flex; gap: 3px; align-items: center; }
+
+/* The dotted outline, in the color of what's behind, makes the perforations. */
+.stamp {
+  display: inline-block;
+  width: 3.1em;
+  outline: 0.25em dotted var(--behind, var(--paper));
+  outline-offset: -0.13em;
+  background: var(--post-red);
+  color: #fff;
+  font: 700 1em/2.1 var(--font-heading);
+  text-align: center;
+  rotate: -3deg;
+  animation: stick 350ms ease-in;
+}
+
+.gold { background: var(--gold); color: var(--ink); rotate: 2deg; }
+
+@keyframes stick {
+  from { scale: 2.2; opacity: 0; }
+}
