@@ -22,7 +22,8 @@ h1, h2, h3 { font-family: var(--font-heading); font-weight: 700; }
 
 /* The page's frame. */
 
-.page { max-width: 1480px; margin: 0 auto; padding: 0 20px 20px; }
+/* The picture shrinks in a short window, so that the postmistress stays in sight. */
+.page { max-width: calc(clamp(560px, (100dvh - 330px) / 0.6, 960px) + 598px); margin: 0 auto; padding: 0 20px 16px; }
 .masthead { display: flex; flex-wrap: wrap; gap: 8px 16px; align-items: center; padding: 12px 0; }
 .masthead h1 { margin: 0; font-size: 1.5rem; }
 main { display: grid; grid-template-columns: minmax(0, 1fr) 540px; gap: 18px; }
@@ -37,8 +38,12 @@ main { display: grid; grid-template-columns: minmax(0, 1fr) 540px; gap: 18px; }
   padding: 14px 16px 0;
   border: 1px solid var(--rule);
   border-radius: 14px;
+  outline: none;
   background: var(--sheet);
 }
+
+.desk-heading { display: flex; gap: 8px; align-items: center; justify-content: space-between; min-height: 34px; }
+.desk-heading h2 { margin: 0; font-size: 1.25rem; }
 
 .toolbar {
   position: sticky;
@@ -49,7 +54,6 @@ main { display: grid; grid-template-columns: minmax(0, 1fr) 540px; gap: 18px; }
   align-items: center;
   margin-top: auto;
   padding: 10px 0;
-  border-top: 1px solid var(--rule);
   background: var(--sheet);
 }
 

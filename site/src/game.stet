@@ -149,3 +149,7 @@ pub fn Game.day_confused(self, a: Name, b: Name) -> Int? {
   at = try @village.days[@day()..].find_where(day => post.are_confusable(a, b, day.appetite))
   @day() + at
 }
+
+pub fn Game.is_same_day(self, other: Game) -> Bool {
+  @village == other.village and @reports == other.reports
+}

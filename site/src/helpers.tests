@@ -12,3 +12,8 @@ pub fn signs(tab: BrowserTab) -> List<Text> { tab.texts(css(".scene .sign")) }
 pub fn figures(tab: BrowserTab) -> List<Text> { tab.texts(css(".figures dd")) }
 
 pub fn speech(tab: BrowserTab) -> Text { tab.texts(css(".speech")).join("") }
+
+pub fn send_mail(tab: BrowserTab) {
+  tab.click("Send the mail")
+  tab.click("Skip")
+}

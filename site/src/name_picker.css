@@ -14,6 +14,7 @@
   padding: 0;
   overflow: visible;
   border: 0;
+  box-shadow: none;
   background: none;
 }
 

@@ -11,6 +11,9 @@ pub var current = Game(county.villages[0])
 live puzzle = Puzzle.of(@current)
 pub live par = @puzzle.par()
 
+// How the day would be recorded, or none if it hasn't been won yet.
+pub live report = @current.report(@par)
+
 // Until the player picks a house, the sign shop works on the first that has no sign.
 var picked: Int? = none
 pub live house = @picked else (@current.signs.find(none) else 0)
@@ -50,4 +53,14 @@ fn change_signs(signs: [Name?]) {
 pub fn undo_change() {
   var signs = copy @current.signs
   if @history.undo(edit signs) { _ = @current.hang(signs) }
+}
+
+pub fn finish_day() {
+  if @current.finish_day(@par) { clear_desk() }
+}
+
+fn clear_desk() {
+  @picked = none
+  @trial = none
+  @history.clear()
 }

@@ -123,3 +123,16 @@ pub fn send_round(signs: [Name], appetite: Appetite) -> List<Envelope> {
 
   List.filled_by(signs.size, house => send(signs, house, appetite))
 }
+
+// Returns each pair of houses that an envelope couldn't tell apart, with the earlier house first.
+pub fn collisions(envelopes: [Envelope]) -> List<(Int, Int)> {
+  var pairs = List<(Int, Int)>()
+  for envelope in envelopes {
+    for other in envelope.matches {
+      pair = (Int(min(envelope.house, other)), Int(max(envelope.house, other)))
+      if other != envelope.house and not pairs.has(pair) { pairs.push(pair) }
+    }
+  }
+
+  pairs
+}

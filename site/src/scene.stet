@@ -5,7 +5,7 @@ import ./landscape { Countryside, PillarBox, Shower, Tree }
 import ./residents { Resident }
 import ./snail { Snail }
 
-pub view Scene(game: Game, selected: Int?, on.pick: Int) {
+pub view Scene(game: Game, selected: Int?, on.pick: Int, children: view()) {
   appetite = game.today().appetite
 
   <svg
@@ -40,6 +40,7 @@ pub view Scene(game: Game, selected: Int?, on.pick: Int) {
         <g class="arriving"><Snail number={number}/></g>
       </g>
     }
+    children()
     if game.are_snails_hungrier() { <Shower/> }
   </svg>
 }

@@ -1,21 +1,33 @@
-.shop-heading { display: flex; gap: 8px; align-items: center; justify-content: space-between; }
-.shop-heading h2 { margin: 0; font-size: 1.25rem; }
-
 .tray {
   --tile-size: 28px;
+  position: relative;
   display: flex;
   flex-wrap: wrap;
   gap: 4px;
   align-content: center;
   justify-content: center;
-  min-height: 84px;
-  padding: 8px;
+  min-height: 72px;
+  padding: 12px 8px 8px;
   border: 3px solid #a57a50;
   border-radius: 10px;
   background: var(--wood);
   box-shadow: inset 0 3px 8px #0006;
 }
 
+.plate {
+  position: absolute;
+  top: -10px;
+  padding: 0 10px;
+  border-radius: 3px;
+  background: var(--gold);
+  font-size: 0.66rem;
+  font-weight: 700;
+  letter-spacing: 0.08em;
+  line-height: 16px;
+  text-transform: uppercase;
+}
+
+.key { margin: 6px 7px 0; color: var(--soft-ink); font-size: 0.68rem; }
 .tray .tile { border-color: #fff0; box-shadow: 0 2px 0 #4d3320; }
 .tray .tile.gap { border-color: #fff6; background: none; box-shadow: none; color: #fff7; }
 

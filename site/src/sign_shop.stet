@@ -6,11 +6,12 @@ import ./name_picker { NamePicker }
 import ./names { Name }
 import ./play
 import ./residents
+import ./round
 
 pub view SignShop() {
   live box = play.current.spare_for(play.house)
 
-  <header class="shop-heading">
+  <header class="desk-heading">
     <h2>"A sign for {residents.of(play.house).title}"</h2>
     <button
       class="ghost small"
@@ -23,16 +24,21 @@ pub view SignShop() {
   </header>
   <Tray box={@box} sign={play.shown_signs[play.house]}/>
   <div class="bench">
-    <AddressBook/>
+    <div>
+      <AddressBook/>
+      <p class="key">"Colored letters are shared with this sign, in the same place."</p>
+    </div>
     <NamePicker key={play.house} box={@box}/>
   </div>
+  <Toolbar/>
 }
 
 // The letters that are on this house's sign leave their outlines behind.
 view Tray(box: LetterBox, sign: Name?) {
   live left = box.after([sign])
 
-  <div class="tray" role="group" aria-label="The letter box">
+  <div class="tray" role="group" aria-labelledby="tray-label">
+    <span id="tray-label" class="plate">"Letter box"</span>
     for letter in names.alphabet {
       for number in 0..box.count(letter) {
         is_taken = number >= @left.count(letter)
@@ -40,4 +46,24 @@ view Tray(box: LetterBox, sign: Name?) {
       }
     }
   </div>
+}
+
+view Toolbar() {
+  <footer class="toolbar">
+    <button class="ghost" disabled={not play.can_undo} on.click={play.undo_change()}>
+      <Icon name={icons.undo_2}/>
+      "Undo"
+    </button>
+    <button
+      class="ghost"
+      disabled={play.current.signs == play.current.morning}
+      on.click={play.start_day_again()}
+    >
+      <Icon name={icons.sunrise}/>
+      "Reset day"
+    </button>
+    <button class="primary" on.click={round.send()}>
+      <Icon name={icons.mail}/>"Send the mail"
+    </button>
+  </footer>
 }

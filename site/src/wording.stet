@@ -1,8 +1,8 @@
 // The sentences that depend on how the game stands.
-import ./game { Game }
+import ./game { Game, Report }
 import ./letter_box { LetterBox }
 import ./names { Letter }
-import ./post
+import ./post { Envelope }
 import ./residents { Resident }
 import ./village
 
@@ -87,5 +87,24 @@ fn challenge(par: Int) -> Text {
     "It can be done without renaming anyone."
   } else {
     "It can be done with {counted(par, "rename")}."
+  }
+}
+
+// Lists the names that an envelope could mean, as in "HEDGE or LEDGE".
+pub fn candidates(envelope: Envelope, round: [Envelope]) -> Text {
+  in_a_list(envelope.matches.map(house => round[house].address.text()), last_join: "or")
+}
+
+pub fn lament(lost: Envelope, round: [Envelope], appetite: Int) -> Text {
+  "“{lost.remains()}” could be {candidates(lost, round)}. I won’t guess! Today, any two names have to differ in at least {counted(appetite + 1, "place")}."
+}
+
+pub fn praise(report: Report) -> Text {
+  if report.is_gold() {
+    "Every envelope delivered, and it couldn’t have been done with fewer renames. That’s a gold stamp!"
+  } else if report.renames > report.par {
+    "Every envelope delivered! That took {counted(report.renames, "rename")}, though. {challenge(report.par)}"
+  } else {
+    "Every envelope delivered! We did that one together, so it’s a red stamp."
   }
 }

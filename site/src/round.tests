@@ -1,0 +1,90 @@
+import test_tabs { BrowserTab, css, open_tab, wait }
+import ./helpers { figures, hang, send_mail, signs, speech }
+
+with test_tabs
+
+fn verdicts(tab: BrowserTab) -> List<Text> { tab.texts(css(".verdict")) }
+
+fn survivors(tab: BrowserTab) -> List<Text> {
+  tab.texts(css(".envelope")).map(letters => letters.replace(" ", ""))
+}
+
+test "a failed delivery shows its holes and the names that collided" {
+  tab = open_tab("/")
+  hang(tab, "patel", "SALAD")
+  send_mail(tab)
+  expect survivors(tab) == ["EDGE", "EDGE", "ALAD"]
+  expect tab.count(css(".envelope[aria-label=_EDGE]")) == 2
+  expect verdicts(tab) == ["HEDGE or LEDGE?", "HEDGE or LEDGE?", "SALAD, to Dr Patel"]
+  expect tab.texts(css(".outcome")) == ["1 of 3 delivered"]
+  expect speech(tab).starts_with("“_EDGE” could be HEDGE or LEDGE.")
+  expect (tab.count(css(".puzzled")), tab.count(css(".arrived"))) == (2, 1)
+  expect not tab.is_visible("On to Tuesday")
+}
+
+test "three houses can collide at once" {
+  tab = open_tab("/")
+  hang(tab, "patel", "SEDGE")
+  send_mail(tab)
+  expect verdicts(tab) == List.filled(3, "HEDGE, LEDGE or SEDGE?")
+  expect tab.count(css(".trail")) == 3
+}
+
+test "a trail stays between two houses until one is renamed" {
+  tab = open_tab("/")
+  hang(tab, "patel", "SALAD")
+  send_mail(tab)
+  tab.click("Back to the signs")
+  expect tab.is_visible("A sign for Mrs Dimmock")
+  expect tab.attribute(css(".trail"), "data-houses") == "0 1"
+  hang(tab, "okoro", "GEESE")
+  expect tab.count(css(".trail, .puzzled")) == 0
+}
+
+test "the mail waits until every house has a sign" {
+  tab = open_tab("/")
+  helpers.pick(tab, "okoro")
+  tab.click("Send the mail")
+  expect tab.is_visible("There’s no sign yet for Dr Patel. Every house needs a name.")
+  expect tab.is_visible("A sign for Dr Patel") and verdicts(tab).is_empty()
+}
+
+test "a round plays out by itself, and a good one leads to the next day" {
+  tab = open_tab("/")
+  hang(tab, "patel", "SALAD")
+  hang(tab, "dimmock", "GEESE")
+  tab.click("Send the mail")
+  expect not tab.is_visible("On to Tuesday")
+  wait(4s)
+  expect tab.count(css(".outcome .stamp.gold")) == 1 and tab.is_focused("On to Tuesday")
+  tab.click("On to Tuesday")
+  expect signs(tab) == ["GEESE", "LEDGE", "SALAD", ""]
+  expect tab.is_visible("A sign for the Vicar") and tab.is_disabled("Undo")
+  expect figures(tab) == ["1 letter", "2+ places", "0 (par 0)", "1"]
+  expect tab.texts(css(".week .stamp")) == ["★1"]
+  expect speech(tab)
+    == "It’s Tuesday. Say hello to the Vicar. The sign painter has left us one A, one E, one L and two S’s. It can be done without renaming anyone."
+}
+
+test "a day that took too many renames earns a red stamp, and can be tried again" {
+  tab = open_tab("/")
+  hang(tab, "patel", "SALAD")
+  hang(tab, "dimmock", "GEESE")
+  hang(tab, "okoro", "HEDGE")
+  send_mail(tab)
+  expect tab.attribute(css(".outcome .stamp"), "aria-label") == "Red stamp, 2 renames"
+  tab.click("Keep working")
+  hang(tab, "okoro", "LEDGE")
+  send_mail(tab)
+  expect tab.attribute(css(".outcome .stamp"), "aria-label") == "Gold stamp, 1 rename"
+}
+
+test "clicking a house in the middle of a round goes back to its sign" {
+  tab = open_tab("/")
+  hang(tab, "patel", "SALAD")
+  tab.click("Send the mail")
+  tab.click(css(".house[data-resident=okoro]"))
+  expect tab.is_visible("A sign for Mr Okoro")
+  wait(10s)
+  expect tab.is_visible("A sign for Mr Okoro")
+}
