@@ -1,11 +1,23 @@
 // The game that's on the screen, and the moves that the player can make in it.
+import storage
 import extra/undo
 import ./county
 import ./game { Game }
 import ./names { Name }
+import ./progress { Progress }
 import ./solver { Puzzle }
+import ./village { Village }
 
-pub var current = Game(county.villages[0])
+// Another tab's moves would be lost if this one could undo past them.
+live slot = storage.slot("snails-in-the-mailbox", Progress {}, on.outside_change: clear_desk())
+pub live saved = @slot.value
+
+pub live villages = county.villages
+
+// Each tab stays in its own village, and opens in the one that was last visited.
+var village_id = copy @saved.last_village
+live plan = @villages.first_where(it => it.id == @village_id) else @villages[@villages.size - 1]
+pub live current = @saved.resume(@plan)
 
 // The puzzle only changes overnight, so the search isn't run again for each move.
 live puzzle = Puzzle.of(@current)
@@ -16,10 +28,15 @@ pub live report = @current.report(@par)
 
 // Until the player picks a house, the sign shop works on the first that has no sign.
 var picked: Int? = none
-pub live house = @picked else (@current.signs.find(none) else 0)
+
+pub live house = if @picked is some(number) and number < @current.signs.size {
+  number
+} else {
+  @current.signs.find(none) else 0
+}
 
 // A name that the player is looking at, but hasn't hung.
-pub var trial: Name? = none
+var trial: Name? = none
 
 pub live shown_signs = if @trial is none {
   @current.signs
@@ -30,9 +47,17 @@ pub live shown_signs = if @trial is none {
 var history = undo.History<List<Name?>>.new()
 pub live can_undo = @history.can_undo()
 
-pub fn pick(number: Int) {
-  @picked = number
+fn save(game: Game) { @slot.change(it => it.save(game)) }
+
+fn clear_desk() {
+  @picked = none
   @trial = none
+  @history.clear()
+}
+
+pub fn pick(number: Int) {
+  if number != @house { @trial = none }
+  @picked = number
 }
 
 pub fn try_out(name: Name?) { @trial = name }
@@ -46,21 +71,31 @@ pub fn set_sign(sign: Name?) {
 pub fn start_day_again() { change_signs(copy @current.morning) }
 
 fn change_signs(signs: [Name?]) {
-  before = copy @current.signs
-  if signs != before and @current.hang(signs) { @history.record(before) }
+  var game = copy @current
+  if signs == game.signs or not game.hang(signs) { return }
+  @history.record(@current.signs)
+  save(game)
 }
 
 pub fn undo_change() {
-  var signs = copy @current.signs
-  if @history.undo(edit signs) { _ = @current.hang(signs) }
+  var game = copy @current, signs = copy @current.signs
+  if @history.undo(edit signs) and game.hang(signs) { save(game) }
 }
 
 pub fn finish_day() {
-  if @current.finish_day(@par) { clear_desk() }
+  var game = copy @current
+  if not game.finish_day(@par) { return }
+  save(game)
+  clear_desk()
 }
 
-fn clear_desk() {
-  @picked = none
-  @trial = none
-  @history.clear()
+pub fn start_week_again() {
+  save(Game(@plan))
+  clear_desk()
+}
+
+pub fn visit(village: Village) {
+  @village_id = village.id
+  @slot.change(it => it.last_village = copy village.id)
+  clear_desk()
 }

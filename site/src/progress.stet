@@ -1,0 +1,57 @@
+// What's kept in the browser between visits.
+import json { Json }
+import ./game { Game }
+import ./names { Name }
+import ./village { Village }
+
+// Both maps are keyed by a village's id. `best_scores` has the fewest renames of a finished week.
+pub data Progress {
+  last_village: Text = "dampling",
+  games: Map<Text, SavedGame> = Map(),
+  best_scores: Map<Text, Int> = Map(),
+}
+
+Progress is Json
+
+// A house that has no sign is saved as "".
+pub data SavedGame { days: List<SavedDay> = [], signs: List<Text> = [], had_hint: Bool = false }
+SavedGame is Json
+
+pub data SavedDay { signs: List<Text>, par: Int, had_hint: Bool }
+SavedDay is Json
+
+pub fn Progress.save(edit self, game: Game) {
+  id = game.village.id
+  days = game.reports.map(report => SavedDay {
+    signs: report.signs.map(name => name.text()),
+    par: report.par,
+    had_hint: report.had_hint,
+  })
+
+  @games[id] = SavedGame {
+    days,
+    signs: game.signs.map(sign => sign?.text() else ""),
+    had_hint: game.had_hint,
+  }
+
+  if game.is_over() {
+    score = game.renames_so_far()
+    @best_scores[id] = min(score, @best_scores.get(id) else score)
+  }
+}
+
+// Plays the saved days again under the rules, so a damaged save goes only as far as it's legal.
+pub fn Progress.resume(self, village: Village) -> Game {
+  var game = Game(village)
+  saved = @games.get(village.id) else return game
+  for day in saved.days {
+    if day.had_hint { game.note_hint() }
+    if not (game.hang(read_signs(day.signs)) and game.finish_day(day.par)) { return game }
+  }
+
+  if saved.had_hint { game.note_hint() }
+  _ = game.hang(read_signs(saved.signs))
+  game
+}
+
+fn read_signs(signs: [Text]) -> List<Name?> { signs.map(sign => names.find(sign)) }

@@ -1,0 +1,63 @@
+import ./game { signs_of }
+import ./village { hamlet }
+
+type House = Int where 0 <= it < 3
+type Word = Int where 0 <= it < 7
+type Move = hang(House, Word) | hint | win_with_answer
+
+const words = signs_of("HEDGE LEDGE LODGE OTTER ROBIN APPLE -")
+
+test "any game comes back just as it was saved" (moves: List<Move>) {
+  var game = Game(hamlet())
+  for move in moves {
+    match move {
+      :hang(house, word) => _ = game.hang(game.signs_with(house, words[word]))
+      :hint => game.note_hint()
+      :win_with_answer => {
+        _ = game.hang(village.hung(hamlet().answer, game.signs.size))
+        _ = game.finish_day(1)
+      }
+    }
+  }
+
+  var progress = Progress {}
+  progress.save(game)
+  expect json.decode<Progress>(json.encode(progress)).resume(hamlet()) == game
+}
+
+fn resumed(saved: SavedGame) -> Game {
+  var progress = Progress {}
+  progress.games["hamlet"] = saved
+  progress.resume(hamlet())
+}
+
+test "a save can't skip a day that wasn't won" {
+  day = SavedDay { signs: ["HEDGE", "LEDGE", "OTTER"], par: 1, had_hint: false }
+  expect resumed(SavedGame { days: [day, day, day] }).reports.is_empty()
+}
+
+test "a save can't hang a made-up name, or use letters that aren't there" {
+  expect resumed(SavedGame { signs: ["HEDGE", "LEDGE", "RRTTO"] }).signs
+    == signs_of("HEDGE LEDGE -")
+  expect resumed(SavedGame { signs: ["JAZZY", "LEDGE", "OTTER"] }).signs
+    == signs_of("HEDGE LEDGE -")
+}
+
+fn finished(monday: Str) -> Game {
+  var game = Game(hamlet())
+  expect game.hang(signs_of(monday)) and game.finish_day(1)
+  expect game.hang(signs_of("HEDGE ROBIN OTTER APPLE")) and game.finish_day(0)
+  game
+}
+
+test "the best score is the lowest of any finished week" {
+  var progress = Progress {}
+  progress.save(Game(hamlet()))
+  expect progress.best_scores.is_empty()
+  progress.save(finished("HEDGE LODGE OTTER"))
+  expect progress.best_scores.get("hamlet") == 2
+  progress.save(finished("HEDGE ROBIN OTTER"))
+  progress.save(finished("HEDGE LODGE OTTER"))
+  progress.save(Game(hamlet()))
+  expect progress.best_scores.get("hamlet") == 1
+}
