@@ -13,6 +13,7 @@
   --post-red: #c2362b;
   --moss: #3d7440;
   --gold: #e9b93c;
+  --airmail: repeating-linear-gradient(135deg, #c2362b 0 8px, #fff 0 14px, #35507a 0 22px, #fff 0 28px);
   --font-heading: "Iowan Old Style", "Palatino Linotype", Palatino, Georgia, "DejaVu Serif", serif;
   --radius: 10px;
 }
@@ -24,8 +25,9 @@ h1, h2, h3 { font-family: var(--font-heading); font-weight: 700; }
 
 /* The picture shrinks in a short window, so that the postmistress stays in sight. */
 .page { max-width: calc(clamp(560px, (100dvh - 330px) / 0.6, 960px) + 598px); margin: 0 auto; padding: 0 20px 16px; }
-.masthead { display: flex; flex-wrap: wrap; gap: 8px 16px; align-items: center; padding: 12px 0; }
-.masthead h1 { margin: 0; font-size: 1.5rem; }
+.masthead { display: flex; flex-wrap: wrap; gap: 8px; align-items: center; padding: 10px 0; }
+.masthead button { background: var(--sheet); }
+.masthead h1 { display: flex; gap: 10px; align-items: center; margin: 0 auto 0 0; font-size: 1.5rem; }
 main { display: grid; grid-template-columns: minmax(0, 1fr) 540px; gap: 18px; }
 .outdoors { display: flex; flex-direction: column; gap: 12px; min-width: 0; }
 .frame { overflow: hidden; border: 2px solid var(--ink); border-radius: 14px; }
@@ -44,6 +46,8 @@ main { display: grid; grid-template-columns: minmax(0, 1fr) 540px; gap: 18px; }
 
 .desk-heading { display: flex; gap: 8px; align-items: center; justify-content: space-between; min-height: 34px; }
 .desk-heading h2 { margin: 0; font-size: 1.25rem; }
+
+dialog { background: var(--sheet); color: var(--ink); }
 
 .toolbar {
   position: sticky;

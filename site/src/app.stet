@@ -1,27 +1,53 @@
+import icons { Icon }
+import widgets/dialog
 import widgets/toasts
 import widgets/tooltips
+import ./county_map { CountyMap }
 import ./delivery_marks { DeliveryMarks }
+import ./finale { Finale }
 import ./play
 import ./postmistress { Figures, Mood, Postmistress }
 import ./round
 import ./scene { Scene }
 import ./sign_shop { SignShop }
+import ./snail { SnailIcon }
 import ./sorting_table { SortingTable }
 import ./week { Week }
 import ./wording
 
 view Page() {
   <div class="page light">
-    <header class="masthead"><h1>"Snails in the Mailbox"</h1></header>
+    <Masthead/>
     <main>
       <Outdoors/>
       <section class="desk" tabindex="-1">
-        if round.is_open { <SortingTable/> } else { <SignShop/> }
+        if play.current.is_over() {
+          <Finale/>
+        } else if round.is_open {
+          <SortingTable/>
+        } else {
+          <SignShop/>
+        }
       </section>
     </main>
+    <dialog.ConfirmDialog/>
     <tooltips.Tooltips/>
     <toasts.ToastList/>
   </div>
+}
+
+view Masthead() {
+  var is_choosing = false
+
+  <header class="masthead">
+    <h1><SnailIcon/>"Snails in the Mailbox"</h1>
+    <button aria-haspopup="dialog" on.click={@is_choosing = true}>
+      <Icon name={icons.signpost}/>
+      {play.current.village.title}
+      <Icon name={icons.chevron_down}/>
+    </button>
+  </header>
+  if @is_choosing { <CountyMap on.close={@is_choosing = false}/> }
 }
 
 view Outdoors() {
@@ -32,18 +58,19 @@ view Outdoors() {
     <div class="frame">
       <Scene
         game={play.current}
-        selected={if round.is_open { none } else { play.house }}
+        selected={if round.is_open or play.current.is_over() { none } else { play.house }}
         on.pick={round.return_to(value)}
       >
         <DeliveryMarks/>
       </Scene>
     </div>
-    <Figures game={play.current} par={play.par}/>
+    if not play.current.is_over() { <Figures game={play.current} par={play.par}/> }
     <Postmistress mood={@remark.0} words={@remark.1}/>
   </div>
 }
 
 fn current_remark() -> (Mood, Text) {
+  if play.current.is_over() { return (:delighted, wording.farewell(play.current)) }
   if not round.is_open { return (:calm, wording.morning_news(play.current, play.par)) }
   if round.is_playing { return (:calm, "Let’s see what the snails have left me…") }
   if round.envelopes.first_where(envelope => not envelope.is_delivered()) is some(lost) {

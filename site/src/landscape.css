@@ -5,7 +5,8 @@
 .pond { fill: #9ed2de; stroke: #6b9f52; stroke-width: 4; }
 .ripple { stroke: #fff; stroke-width: 2; stroke-linecap: round; opacity: 0.7; }
 .stem { fill: none; stroke: #4f8a3f; stroke-width: 1.8; stroke-linecap: round; }
-.duck, .tree, .pillar-box { stroke: var(--ink); stroke-width: 2; stroke-linejoin: round; }
+.bunting { animation: unfurl 900ms ease-out; }
+.bunting, .duck, .tree, .pillar-box { stroke: var(--ink); stroke-width: 2; stroke-linejoin: round; }
 .tree { stroke: #3f6636; }
 .apples { stroke: #e2604a; stroke-width: 7; stroke-linecap: round; }
 .shade { fill: #2c4a1e; opacity: 0.18; stroke: none; }
@@ -30,4 +31,8 @@
 
 @keyframes clear-up {
   from, 70% { opacity: 0.8; }
+}
+
+@keyframes unfurl {
+  from { translate: 0 -100px; }
 }

@@ -81,3 +81,21 @@ pub view Shower() {
     }
   </g>
 }
+
+const flag_colors: List<Literal> = ["#d23b2f", "#fffaf0", "#35507a", "#e9b93c"]
+
+// Two strings of flags, which hang across the sky when the week is over.
+pub view Bunting() {
+  <g class="bunting">
+    <path d="M0 4Q250 104 500 4Q750 104 1000 4" fill="none"/>
+    for flag in 0..24 {
+      along = (F64(flag % 12) + 0.5) / 12.0
+      (x, y) = ((F64(flag) + 0.5) * 1000.0 / 24.0, 4.0 + 200.0 * along * (1.0 - along))
+      <path
+        d="M-15 0H15L0 32Z"
+        transform="translate({x} {y}) rotate({22.0 - 44.0 * along})"
+        fill={flag_colors[flag % 4]}
+      />
+    }
+  </g>
+}

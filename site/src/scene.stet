@@ -1,7 +1,7 @@
 // The picture of the village.
 import ./cottage { Cottage, Sign }
 import ./game { Game }
-import ./landscape { Countryside, PillarBox, Shower, Tree }
+import ./landscape { Bunting, Countryside, PillarBox, Shower, Tree }
 import ./residents { Resident }
 import ./snail { Snail }
 
@@ -10,6 +10,7 @@ pub view Scene(game: Game, selected: Int?, on.pick: Int, children: view()) {
 
   <svg
     class="scene"
+    class.evening={game.is_over()}
     viewBox="0 0 1000 600"
     role="img"
     aria-label="{game.village.title}, with {game.signs.size} houses and {appetite.with_noun("snail", "snails")}"
@@ -41,6 +42,6 @@ pub view Scene(game: Game, selected: Int?, on.pick: Int, children: view()) {
       </g>
     }
     children()
-    if game.are_snails_hungrier() { <Shower/> }
+    if game.is_over() { <Bunting/> } else if game.are_snails_hungrier() { <Shower/> }
   </svg>
 }

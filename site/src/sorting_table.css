@@ -26,7 +26,7 @@ li { width: var(--width); }
   height: calc(var(--width) * 0.56);
   padding-bottom: calc(var(--width) * 0.08);
   border: 4px solid;
-  border-image: repeating-linear-gradient(135deg, #c2362b 0 8px, #fff 0 14px, #35507a 0 22px, #fff 0 28px) 4;
+  border-image: var(--airmail) 4;
   background: #fff;
   box-shadow: 0 2px 6px #0006;
   font: 700 calc(var(--width) * 0.15) / 1.4 var(--font-heading);

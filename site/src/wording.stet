@@ -108,3 +108,25 @@ pub fn praise(report: Report) -> Text {
     "Every envelope delivered! We did that one together, so it’s a red stamp."
   }
 }
+
+pub fn farewell(game: Game) -> Text {
+  if game.renames_so_far() <= game.village.perfect_score() {
+    "A perfect week! Nobody could have done it with fewer renames. The snails are thinking of moving away."
+  } else {
+    "A whole week, and I never had to guess! You could save some renames by choosing Monday’s names with the hungriest day in mind."
+  }
+}
+
+// A result to share, which spoils nothing.
+pub fn postcard(game: Game) -> Text {
+  stamps = game.reports.map(report => if report.is_gold() { "🟨" } else { "🟥" }).join("")
+  score = game.renames_so_far().with_noun("rename", "renames")
+  "🐌 Snails in the Mailbox\n{game.village.title}: {score}\n{stamps}"
+}
+
+// Says how far the player has got in a village.
+pub fn standing(game: Game, best: Int?) -> Text {
+  is_under_way = not game.is_over() and (game.day() > 0 or game.signs != game.morning)
+  if is_under_way { return "On {village.weekday(game.day())}" }
+  if best is some(score) { "Best: {score.with_noun("rename", "renames")}" } else { "Not started" }
+}

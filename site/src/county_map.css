@@ -1,0 +1,22 @@
+.villages { display: grid; gap: 8px; margin: 0; padding: 0; list-style: none; }
+
+.signpost {
+  display: flex;
+  gap: 12px;
+  align-items: center;
+  justify-content: space-between;
+  width: 100%;
+  padding: 10px 14px;
+  border: 1px solid var(--rule);
+  border-radius: 10px;
+  background: #fff;
+  text-align: start;
+  cursor: pointer;
+}
+
+.signpost:hover { background: var(--paper); }
+.signpost[aria-current="true"] { border-color: var(--post-red); box-shadow: inset 0 0 0 1px var(--post-red); }
+b { font: 700 1.05rem var(--font-heading); }
+small { display: block; color: var(--soft-ink); }
+.standing { text-align: end; }
+.snails { display: flex; justify-content: end; }

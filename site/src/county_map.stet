@@ -1,0 +1,67 @@
+// The dialog in which the player chooses a village.
+import widgets/dialog
+import ./play
+import ./snail { SnailIcon }
+import ./village { Village }
+import ./wording
+
+pub view CountyMap(on.close) {
+  action start_over() {
+    skip if running
+
+    is_sure = await dialog.confirm(
+      "Start {play.current.village.title} again?",
+      detail: "This week’s signs and stamps will go. Your best score stays.",
+      accept: "Start again",
+      is_destructive: true,
+    )
+    if is_sure {
+      play.start_week_again()
+      await on.close()
+    }
+  }
+
+  <dialog.Dialog aria-labelledby="villages-title" on.close={on.close()}>
+    <h2 id="villages-title">"Choose a village"</h2>
+    <ul class="villages">
+      for plan in play.villages key plan.id {
+        <Signpost
+          plan={plan}
+          on.choose={
+            play.visit(plan)
+            on.close()
+          }
+        />
+      }
+    </ul>
+    <footer>
+      <button class="ghost" on.click={start_over()}>"Start this week again"</button>
+      <button on.click={on.close()}>"Close"</button>
+    </footer>
+  </dialog.Dialog>
+}
+
+view Signpost(plan: Village, on.choose) {
+  live last_day = plan.days[plan.days.size - 1]
+
+  <li>
+    <button
+      class="plain signpost"
+      aria-current={plan.id == play.current.village.id}
+      on.click={on.choose()}
+    >
+      <span>
+        <b>{plan.title}</b>
+        <small class="size">"{plan.days.size} days, {@last_day.houses} houses"</small>
+      </span>
+      <span class="standing">
+        <span class="snails" role="img" aria-label="Up to {@last_day.appetite} snails">
+          for number in 0..@last_day.appetite { <SnailIcon number={number}/> }
+        </span>
+        <small>
+          {wording.standing(play.saved.resume(plan), play.saved.best_scores.get(plan.id))}
+        </small>
+      </span>
+    </button>
+  </li>
+}

@@ -1,0 +1,51 @@
+// The end of a week: its stamps, its score and where to go next.
+import icons { Icon }
+import widgets/toasts
+import ./play
+import ./village
+import ./week { Stamp }
+import ./wording
+
+pub view Finale() {
+  live game = play.current
+  live score = @game.renames_so_far()
+  live best = play.saved.best_scores.get(@game.village.id) else @score
+  live next = play.villages.first_where(it => not play.saved.best_scores.has(it.id))
+
+  <div class="certificate">
+    <p class="issuer">"From the Post Office, with thanks"</p>
+    <h2>"{@game.village.title} gets its mail"</h2>
+    <ol class="album">
+      for day, report in @game.reports key day {
+        <li><span><Stamp report={report}/></span>{village.weekday(day)[..3]}</li>
+      }
+    </ol>
+    <p class="score"><b>{@score}</b>" {if @score == 1 { "rename" } else { "renames" }} all week"</p>
+    <p class="records">
+      "Your best is {@best}. A perfect week takes {@game.village.perfect_score()}."
+    </p>
+  </div>
+  <footer class="toolbar">
+    <button class="ghost" on.click={play.start_week_again()}>
+      <Icon name={icons.rotate_ccw}/>"Play again"
+    </button>
+    <button class="ghost" on.click={copy_result()}>
+      <Icon name={icons.share_2}/>"Copy result"
+    </button>
+    if @next is some(plan) {
+      <button class="primary" on.click={play.visit(plan)}>
+        "Next village"<Icon name={icons.arrow_right}/>
+      </button>
+    }
+  </footer>
+}
+
+action copy_result() {
+  skip if running
+
+  if await Clipboard.write(wording.postcard(play.current)) {
+    toasts.show("Copied. It gives no names away.", kind: :success)
+  } else {
+    toasts.show("This browser wouldn’t copy it.", kind: :error)
+  }
+}

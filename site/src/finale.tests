@@ -1,0 +1,79 @@
+import test_tabs { BrowserTab, css, open_tab }
+import ./helpers { figures, hang, pick, send_mail, signs, speech }
+
+with test_tabs
+
+// Plays Little Dampling. Thursday's SHARD shares two letters with SALAD, so it has to go on Friday.
+fn play_the_week(tab: BrowserTab) {
+  hang(tab, "dimmock", "SEEDS")
+  hang(tab, "patel", "GLADE")
+  finish_day(tab, "On to Tuesday")
+  hang(tab, "vicar", "SALAD")
+  finish_day(tab, "On to Wednesday")
+  expect speech(tab).contains("now the snails eat two letters!")
+    and tab.count(css(".scene .snail")) == 2
+  hang(tab, "tibbs", "EAGLE")
+  finish_day(tab, "On to Thursday")
+  hang(tab, "ned", "SHARD")
+  finish_day(tab, "On to Friday")
+  expect figures(tab) == ["3 letters", "4+ places", "0 (par 1)", "1"]
+  hang(tab, "ned", "LASER")
+  finish_day(tab, "Finish the week")
+}
+
+fn finish_day(tab: BrowserTab, button: Str) {
+  send_mail(tab)
+  tab.click(button)
+}
+
+fn standings(tab: BrowserTab) -> List<Text> { tab.texts(css(".standing small")) }
+
+test "a finished week shows its stamps and its score, which can be copied" {
+  tab = open_tab("/")
+  play_the_week(tab)
+  expect tab.texts(css(".album .stamp")) == ["★1", "★0", "★0", "★0", "★1"]
+  expect tab.texts(css(".score")) == ["2 renames all week"]
+  expect tab.is_visible("Your best is 2. A perfect week takes 1.")
+  tab.click("Copy result")
+  expect tab.copied() == "🐌 Snails in the Mailbox\nLittle Dampling: 2 renames\n🟨🟨🟨🟨🟨"
+
+  tab.click("Next village")
+  expect signs(tab) == ["STARE", "SPARE", "START", ""]
+}
+
+test "playing again starts from the old signs, and keeps the best score" {
+  tab = open_tab("/")
+  play_the_week(tab)
+  tab.click("Play again")
+  expect signs(tab) == ["HEDGE", "LEDGE", ""] and tab.count(css(".stamp")) == 0
+  tab.click("Little Dampling")
+  expect standings(tab)[..2] == ["Best: 2 renames", "Not started"]
+}
+
+test "each village keeps its own game, and the last one visited opens next time" {
+  tab = open_tab("/")
+  hang(tab, "patel", "SALAD")
+  tab.click("Little Dampling")
+  expect standings(tab)[0] == "On Monday"
+  expect tab.texts(css(".signpost .size"))[2] == "7 days, 10 houses"
+  tab.click(css(".signpost b", text: "Chipping Drizzle"))
+  expect tab.is_disabled("Undo")
+  tab.reload()
+  expect signs(tab) == ["CRANE", "CRATE", "GRATE", "GRACE", ""]
+  pick(tab, "tibbs")
+  tab.click("Chipping Drizzle")
+  tab.click(css(".signpost b", text: "Little Dampling"))
+  expect signs(tab) == ["HEDGE", "LEDGE", "SALAD"]
+}
+
+test "starting a week again asks first" {
+  tab = open_tab("/")
+  hang(tab, "patel", "SALAD")
+  tab.click("Little Dampling")
+  tab.click("Start this week again")
+  tab.click("Cancel")
+  expect signs(tab)[2] == "SALAD"
+  tab.click("Start this week again")
+  tab.click("Start again")
+  expect signs(tab)[2] == "" and not tab.is_visible("Choose a village")
+}
