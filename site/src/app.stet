@@ -71,7 +71,13 @@ view Outdoors() {
 
 fn current_remark() -> (Mood, Text) {
   if play.current.is_over() { return (:delighted, wording.farewell(play.current)) }
-  if not round.is_open { return (:calm, wording.morning_news(play.current, play.par)) }
+  if not round.is_open {
+    return (
+      :calm,
+      play.hint.map(hint => wording.advice(hint)) else wording.morning_news(play.current, play.par),
+    )
+  }
+
   if round.is_playing { return (:calm, "Let’s see what the snails have left me…") }
   if round.envelopes.first_where(envelope => not envelope.is_delivered()) is some(lost) {
     return (:cross, wording.lament(lost, round.envelopes, play.current.today().appetite))

@@ -32,6 +32,7 @@
 }
 
 .name.tried { border-color: var(--ink); background: #fbe9b4; color: var(--ink); }
+.name.hinted { border-color: var(--ink); background: var(--gold); }
 .name.hung { border-color: var(--wood); background: var(--wood); color: #fff; }
 
 @media (max-width: 560px) {

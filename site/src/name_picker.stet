@@ -83,6 +83,7 @@ pub view NamePicker(box: LetterBox) {
           <span
             class="name"
             class.tried={name == @trial}
+            class.hinted={play.hint == :hang(play.house, name)}
             class.hung={name == play.current.signs[play.house]}
             on.pointermove={hover(name)}
           >

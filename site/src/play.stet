@@ -3,6 +3,7 @@ import storage
 import extra/undo
 import ./county
 import ./game { Game }
+import ./hints { Hint }
 import ./names { Name }
 import ./progress { Progress }
 import ./solver { Puzzle }
@@ -47,11 +48,16 @@ pub live shown_signs = if @trial is none {
 var history = undo.History<List<Name?>>.new()
 pub live can_undo = @history.can_undo()
 
+// A hint is only good for the game that it was asked about.
+var hinted: Game? = none
+pub live hint: Hint? = if @hinted == @current { hints.next(@current, @par) } else { none }
+
 fn save(game: Game) { @slot.change(it => it.save(game)) }
 
 fn clear_desk() {
   @picked = none
   @trial = none
+  @hinted = none
   @history.clear()
 }
 
@@ -80,6 +86,21 @@ fn change_signs(signs: [Name?]) {
 pub fn undo_change() {
   var game = copy @current, signs = copy @current.signs
   if @history.undo(edit signs) and game.hang(signs) { save(game) }
+}
+
+pub fn ask_for_hint() {
+  var game = copy @current
+  match hints.next(game, @par) {
+    :hang(number, _) | :take_down(number) => {
+      pick(number)
+      game.note_hint()
+      save(game)
+    }
+    // Hearing that there's nothing left to do doesn't cost the gold stamp.
+    :send => {}
+  }
+
+  @hinted = game
 }
 
 pub fn finish_day() {

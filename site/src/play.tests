@@ -45,3 +45,28 @@ test "the game goes on when the browser has no room to save it" {
   hang(tab, "dimmock", "GEESE")
   expect signs(tab) == ["GEESE", "LEDGE", "SALAD"]
 }
+
+test "a hint points at a name, and costs the gold stamp even after Undo and a reload" {
+  tab = open_tab("/")
+  tab.click("Hint")
+  name = tab.texts(css(".hinted"))[0]
+  expect helpers.speech(tab) == "Between you and me, I’d try {name} for Mr Okoro."
+  tab.click(css(".hinted"))
+  expect not helpers.speech(tab).contains("Between you and me")
+  tab.click("Undo")
+  tab.reload()
+  hang(tab, "patel", "SALAD")
+  hang(tab, "dimmock", "GEESE")
+  send_mail(tab)
+  expect tab.attribute(css(".outcome .stamp"), "aria-label") == "Red stamp, 1 rename"
+}
+
+test "asking for a hint when the day is already won is free" {
+  tab = open_tab("/")
+  hang(tab, "patel", "SALAD")
+  hang(tab, "dimmock", "GEESE")
+  tab.click("Hint")
+  expect helpers.speech(tab) == "You don’t need my help, dear. Send the mail!"
+  send_mail(tab)
+  expect tab.count(css(".outcome .stamp.gold")) == 1
+}

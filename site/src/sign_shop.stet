@@ -62,6 +62,14 @@ view Toolbar() {
       <Icon name={icons.sunrise}/>
       "Reset day"
     </button>
+    <button
+      class="ghost"
+      data-tip="A hint costs the day’s gold stamp"
+      on.click={play.ask_for_hint()}
+    >
+      <Icon name={icons.lightbulb}/>
+      "Hint"
+    </button>
     <button class="primary" on.click={round.send()}>
       <Icon name={icons.mail}/>"Send the mail"
     </button>

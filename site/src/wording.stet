@@ -1,5 +1,6 @@
 // The sentences that depend on how the game stands.
 import ./game { Game, Report }
+import ./hints { Hint }
 import ./letter_box { LetterBox }
 import ./names { Letter }
 import ./post { Envelope }
@@ -129,4 +130,14 @@ pub fn standing(game: Game, best: Int?) -> Text {
   is_under_way = not game.is_over() and (game.day() > 0 or game.signs != game.morning)
   if is_under_way { return "On {village.weekday(game.day())}" }
   if best is some(score) { "Best: {score.with_noun("rename", "renames")}" } else { "Not started" }
+}
+
+pub fn advice(hint: Hint) -> Text {
+  match hint {
+    :hang(house, name) =>
+      "Between you and me, I’d try {name.text()} for {residents.of(house).title}."
+    :take_down(house) =>
+      "I’d take down the sign for {residents.of(house).title}. Its letters are needed elsewhere."
+    :send => "You don’t need my help, dear. Send the mail!"
+  }
 }
