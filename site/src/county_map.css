@@ -20,3 +20,4 @@ b { font: 700 1.05rem var(--font-heading); }
 small { display: block; color: var(--soft-ink); }
 .standing { text-align: end; }
 .snails { display: flex; justify-content: end; }
+.badge { margin-inline-start: 8px; background: var(--gold); color: var(--ink); }

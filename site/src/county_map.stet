@@ -52,6 +52,7 @@ view Signpost(plan: Village, on.choose) {
     >
       <span>
         <b>{plan.title}</b>
+        if plan.date is not none { <span class="badge">"Today only"</span> }
         <small class="size">"{plan.days.size} days, {@last_day.houses} houses"</small>
       </span>
       <span class="standing">

@@ -1,4 +1,4 @@
-import test_tabs { BrowserTab, css, open_tab }
+import test_tabs { BrowserTab, css, open_tab, wait }
 import ./helpers { figures, hang, pick, send_mail, signs, speech }
 
 with test_tabs
@@ -76,4 +76,22 @@ test "starting a week again asks first" {
   tab.click("Start this week again")
   tab.click("Start again")
   expect signs(tab)[2] == "" and not tab.is_visible("Choose a village")
+}
+
+test "the village of the day lasts until a visit on a later date" {
+  tab = open_tab("/")
+  tab.click("Little Dampling")
+  tab.click(css(".signpost .badge"))
+  old_signs = signs(tab)
+  expect old_signs.size == 4
+  tab.click("Hint")
+  tab.click(css(".hinted"))
+  changed = signs(tab)
+  tab.reload()
+  expect signs(tab) == changed and changed != old_signs
+
+  wait(24h)
+  expect signs(tab) == changed
+  tab.reload()
+  expect signs(tab).size == 4 and signs(tab)[0] != old_signs[0] and signs(tab)[0] != changed[0]
 }

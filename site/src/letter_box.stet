@@ -65,11 +65,10 @@ pub fn LetterBox.can_make(self, name: Name) -> Bool {
 // Returns every name that could be made from the box, in alphabetical order.
 pub fn LetterBox.choices(self) -> List<Name> { names.all.filter(name => @can_make(name)) }
 
-// Returns the letters that would have to be added to make a name, with repeats.
-pub fn LetterBox.lacks(self, name: Name) -> List<Letter> {
-  names.alphabet.flat_map(
-    letter => List.filled(max(name.count(letter) - @count(letter), 0), letter)
-  )
+// Returns the letters that would have to be added to make all of these names, with repeats.
+pub fn LetterBox.lacks(self, wanted: [Name]) -> List<Letter> {
+  rest = @after(wanted.map(name => some(name)))
+  names.alphabet.flat_map(letter => List.filled(max(-rest.count(letter), 0), letter))
 }
 
 // Reads capitals that are written in the source.

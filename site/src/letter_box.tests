@@ -14,8 +14,8 @@ test "a box offers just the names that it can spell" {
 
 test "a double letter takes two from the box" {
   expect not box_of("AELPX").can_make(name("APPLE"))
-  expect box_of("AELPX").lacks(name("APPLE")) == letters_of("P")
-  expect box_of("AL").lacks(name("APPLE")) == letters_of("EPP")
+  expect box_of("AELPX").lacks([name("APPLE")]) == letters_of("P")
+  expect box_of("AL").lacks([name("APPLE")]) == letters_of("EPP")
 }
 
 test "signs can't share a letter" {

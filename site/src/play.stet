@@ -1,7 +1,9 @@
 // The game that's on the screen, and the moves that the player can make in it.
 import storage
+import time
 import extra/undo
 import ./county
+import ./daily
 import ./game { Game }
 import ./hints { Hint }
 import ./names { Name }
@@ -13,9 +15,12 @@ import ./village { Village }
 live slot = storage.slot("snails-in-the-mailbox", Progress {}, on.outside_change: clear_desk())
 pub live saved = @slot.value
 
-pub live villages = county.villages
+// The date is read once, so the village of the day doesn't change under a player at midnight.
+var today = time.date(Clock.now() + 1m * Window.utc_offset_minutes())
+pub live villages = county.villages + [daily.village_for(@today)]
 
-// Each tab stays in its own village, and opens in the one that was last visited.
+// Each tab stays in its own village, and opens in the one that was last visited. If that was an
+// earlier village of the day, today's takes its place.
 var village_id = copy @saved.last_village
 live plan = @villages.first_where(it => it.id == @village_id) else @villages[@villages.size - 1]
 pub live current = @saved.resume(@plan)

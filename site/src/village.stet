@@ -1,4 +1,5 @@
 // A village is a plan for up to a week: when houses are built, and how hungry the snails get.
+import time { Date }
 import ./letter_box { LetterBox }
 import ./names { Letter, Name }
 import ./post
@@ -15,6 +16,7 @@ pub data Day { houses: HouseCount, appetite: Appetite, letters: List<Letter> }
 pub data Village {
   id: Text,
   title: Text,
+  date: Date? = none,  // Only a village of the day has one.
   old_signs: List<Name>,
   days: List<Day>,
   answer: List<Name>,

@@ -37,7 +37,7 @@ pub fn why_no_names(box: LetterBox, start: Str) -> Text {
   }
 
   if names.find(start) is some(name) {
-    return "To spell {start}, the box is short of {tally(box.lacks(name))}."
+    return "To spell {start}, the box is short of {tally(box.lacks([name]))}."
   }
 
   if start.char_count() >= names.length { return "{start} isn't on the list of names." }
@@ -122,7 +122,8 @@ pub fn farewell(game: Game) -> Text {
 pub fn postcard(game: Game) -> Text {
   stamps = game.reports.map(report => if report.is_gold() { "🟨" } else { "🟥" }).join("")
   score = game.renames_so_far().with_noun("rename", "renames")
-  "🐌 Snails in the Mailbox\n{game.village.title}: {score}\n{stamps}"
+  edition = game.village.date.map(date => ", {date}") else ""
+  "🐌 Snails in the Mailbox{edition}\n{game.village.title}: {score}\n{stamps}"
 }
 
 // Says how far the player has got in a village.
