@@ -5,6 +5,7 @@ import widgets/tooltips
 import ./county_map { CountyMap }
 import ./delivery_marks { DeliveryMarks }
 import ./finale { Finale }
+import ./help { Help }
 import ./play
 import ./postmistress { Figures, Mood, Postmistress }
 import ./round
@@ -38,6 +39,7 @@ view Page() {
 
 view Masthead() {
   var is_choosing = false
+  var is_asking = false
 
   <header class="masthead">
     <h1><SnailIcon/>"Snails in the Mailbox"</h1>
@@ -46,7 +48,11 @@ view Masthead() {
       {play.current.village.title}
       <Icon name={icons.chevron_down}/>
     </button>
+    <button on.click={@is_asking = true}>
+      <Icon name={icons.circle_question_mark}/>"How to play"
+    </button>
   </header>
+  if @is_asking { <Help on.close={@is_asking = false}/> }
   if @is_choosing { <CountyMap on.close={@is_choosing = false}/> }
 }
 

@@ -26,3 +26,11 @@ test "the figures count renames, but not a new house's first name" {
   hang(tab, "dimmock", "HEDGE")
   expect figures(tab) == ["1 letter", "2+ places", "0 (par 1)", "0"]
 }
+
+test "the help opens, marks its examples' shared letters, and closes" {
+  tab = open_tab("/")
+  tab.click("How to play")
+  expect tab.texts(css("figure .marked")).join("") == "EDGEEDGEDGEDGE"
+  tab.press("escape")
+  expect not tab.is_visible("Got it")
+}

@@ -51,7 +51,7 @@ fn choose_answer(edit rng: Rng, old_signs: [Name]) -> List<Name>? {
   while answer.size < last_day.houses {
     newest = answer[answer.size - 1]
     candidates.retain(name => not post.are_confusable(name, newest, last_day.appetite))
-    known = letters_in(old_signs + answer)
+    known = letters_in(old_signs) + letters_in(answer)
     answer.push(try candidates.min_by(name => name.letters.count(letter => not known.has(letter))))
   }
 
