@@ -26,6 +26,13 @@ pub live mix_ups = if @sent is some(game) and game.is_same_day(play.current) {
   []
 }
 
+// Without this, the round would open again if the game ever came back to the same signs.
+task dismiss_when_stale {
+  restart on @is_open
+
+  if not @is_open { @is_dismissed = true }
+}
+
 fn send_from(game: Game) -> List<Envelope> {
   post.send_round(
     game.addresses() else panic("mail is only sent to named houses"),

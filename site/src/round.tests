@@ -88,3 +88,14 @@ test "clicking a house in the middle of a round goes back to its sign" {
   wait(10s)
   expect tab.is_visible("A sign for Mr Okoro")
 }
+
+test "an old round doesn't come back when the same signs are hung again" {
+  tab = open_tab("/")
+  hang(tab, "patel", "SALAD")
+  send_mail(tab)
+  tab.click("Little Dampling")
+  tab.click("Start this week again")
+  tab.click("Start again")
+  hang(tab, "patel", "SALAD")
+  expect tab.is_visible("A sign for Dr Patel")
+}
