@@ -69,6 +69,14 @@ dialog { background: var(--sheet); color: var(--ink); }
   .desk { padding-inline: 10px; }
 }
 
+@media (max-width: 560px) {
+  .masthead h1 { width: 100%; font-size: 1.3rem; }
+  .masthead button { flex: 1; }
+  .desk-heading h2 { font-size: 1rem; }
+  .toolbar { gap: 0; padding: 6px 0; }
+  .toolbar .ghost { flex-direction: column; gap: 2px; height: auto; padding: 4px 8px; font-size: 0.72rem; }
+}
+
 /* Letter tiles, which appear in the address book, in the box and on envelopes. */
 
 .tiles { display: inline-flex; gap: 2px; }

@@ -14,7 +14,7 @@
 }
 
 .entry:hover { background: #f6eedb; }
-.entry[aria-pressed="true"] { background: #f6eedb; box-shadow: inset 0 0 0 2px var(--post-red); }
+.entry[aria-pressed="true"] { background: #f6eedb; box-shadow: inset 0 0 0 2px var(--wood); }
 .roof { height: 14px; clip-path: polygon(50% 0, 100% 50%, 85% 50%, 85% 100%, 15% 100%, 15% 50%, 0 50%); }
 .who { font-size: 0.82rem; line-height: 1.1; white-space: nowrap; }
 .who small { display: block; color: var(--soft-ink); font-size: 0.68rem; }

@@ -17,11 +17,32 @@ import ./week { Week }
 import ./wording
 
 view Page() {
+  live morning = (play.current.village.id, play.current.reports.size)
+
+  // On a phone, the picture and the desk don't fit on the screen together.
+  task show_new_day {
+    restart on @morning
+
+    Window.scroll_into_view("week")
+  }
+
+  task show_round {
+    run while round.is_open
+
+    Window.scroll_into_view("desk")
+  }
+
+  task show_hint {
+    run while play.hint is not none
+
+    Window.scroll_into_view("speech")
+  }
+
   <div class="page light">
     <Masthead/>
     <main>
       <Outdoors/>
-      <section class="desk" tabindex="-1">
+      <section id="desk" class="desk" tabindex="-1">
         if play.current.is_over() {
           <Finale/>
         } else if round.is_open {

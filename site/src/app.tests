@@ -1,5 +1,5 @@
-import test_tabs { css, open_tab }
-import ./helpers { figures, hang, speech }
+import test_tabs { BrowserTab, css, open_tab }
+import ./helpers { figures, hang, send_mail, speech }
 
 with test_tabs
 
@@ -33,4 +33,28 @@ test "the help opens, marks its examples' shared letters, and closes" {
   expect tab.texts(css("figure .marked")).join("") == "EDGEEDGEDGEDGE"
   tab.press("escape")
   expect not tab.is_visible("Got it")
+}
+
+fn is_on_screen(tab: BrowserTab, selector: Str) -> Bool {
+  box = tab.bounding_box(css(selector))
+  box.y >= -1.0 and box.y + box.height <= 701.0
+}
+
+test "the page fits a phone, and scrolls to what has just happened" {
+  tab = open_tab("/")
+  tab.resize(360, 700)
+  hang(tab, "patel", "SALAD")
+  hang(tab, "dimmock", "GEESE")
+  expect not tab.overflows_horizontally(css("html"))
+  send_mail(tab)
+  expect is_on_screen(tab, ".envelopes") and not tab.overflows_horizontally(css("html"))
+  tab.click("On to Tuesday")
+  expect is_on_screen(tab, ".scene")
+}
+
+test "no run of clicks, typing and reloads breaks the page" {
+  set_time_limit(120s)
+  tab = open_tab("/")
+  tab.run_random_steps(150)
+  expect tab.count(css(".scene")) == 1
 }

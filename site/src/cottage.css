@@ -14,7 +14,8 @@
 }
 
 .board { fill: var(--wood); stroke: var(--ink); stroke-width: 2; }
-.selected .board { fill: var(--post-red); stroke: #fff; stroke-width: 4; }
+.selected .board { fill: #e3a51e; stroke-width: 3; }
+.pointer { fill: var(--gold); stroke: var(--ink); stroke-width: 2.5; stroke-linejoin: round; animation: bob 700ms ease-in-out infinite alternate; }
 .gap { fill: #0002; stroke: #fff9; stroke-width: 1.5; stroke-dasharray: 4 3; }
 .letter { animation: hang 300ms backwards; }
 .letter rect { fill: var(--tile); }
@@ -22,4 +23,8 @@
 
 @keyframes hang {
   from { translate: 0 -14px; opacity: 0; }
+}
+
+@keyframes bob {
+  to { translate: 0 5px; }
 }

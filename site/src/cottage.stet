@@ -69,6 +69,7 @@ view Pane(x: Int, y: Int) {
 
 pub view Sign(sign: Name?, is_selected: Bool) {
   <g class="sign" class.selected={is_selected}>
+    if is_selected { <path d="M0 52l15 22h-30Z" class="pointer"/> }
     <rect x="-80" y="4" width="160" height="42" rx="7" class="board"/>
     for place in names.places {
       <g transform="translate({place * 30 - 60} 25)">

@@ -16,8 +16,8 @@
 
 .signpost:hover { background: var(--paper); }
 .signpost[aria-current="true"] { border-color: var(--post-red); box-shadow: inset 0 0 0 1px var(--post-red); }
-b { font: 700 1.05rem var(--font-heading); }
+b { margin-inline-end: 8px; font: 700 1.05rem var(--font-heading); }
 small { display: block; color: var(--soft-ink); }
 .standing { text-align: end; }
 .snails { display: flex; justify-content: end; }
-.badge { margin-inline-start: 8px; background: var(--gold); color: var(--ink); }
+.badge { background: var(--gold); color: var(--ink); }

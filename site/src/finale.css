@@ -13,7 +13,7 @@
 
 .certificate > * { margin: 0; }
 .issuer { color: var(--soft-ink); font-size: 0.75rem; letter-spacing: 0.12em; text-transform: uppercase; }
-h2 { font-size: 1.75rem; }
+h2 { font-size: 1.5rem; text-wrap: balance; }
 .album { display: flex; flex-wrap: wrap; gap: 10px 6px; justify-content: center; padding: 0; list-style: none; }
 .album li { display: grid; gap: 6px; color: var(--soft-ink); font-size: 0.8rem; }
 .album span { font-size: 1.1rem; }

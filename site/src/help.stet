@@ -14,12 +14,18 @@ pub view Help(on.close) {
       <Example words="SPEAR PEARS" outcome="Always safe, as no letter is in the same place."/>
     </div>
     <ul>
-      <li><b>"Letters are scarce. "</b>"All the signs come out of one box. Take a sign down to get its letters back."</li>
+      <li>
+        <b>"Letters are scarce. "</b>
+        "All the signs come out of one box. Take a sign down to get its letters back."
+      </li>
       <li>
         <b>"Rename as few houses as you can. "</b>
         "A rename is a house that ends the day with a different name than it woke up with. Naming new houses, trying things out and sending the mail are free."
       </li>
-      <li><b>"Par "</b>"is the fewest renames that can win the day. Match it without a hint for a gold stamp."</li>
+      <li>
+        <b>"Par "</b>
+        "is the fewest renames that can win the day. Match it without a hint for a gold stamp."
+      </li>
       <li><b>"Look ahead. "</b>"The calendar shows when more snails are coming."</li>
     </ul>
     <details>
@@ -34,7 +40,9 @@ view Example(words: Str, outcome: Str) {
   pair = names.listed(words)
 
   <figure>
-    for name in pair key name.text() { <Tiles name={name} marked={pair[0].shared_places(pair[1])}/> }
+    for name in pair key name.text() {
+      <Tiles name={name} marked={pair[0].shared_places(pair[1])}/>
+    }
     <figcaption>{outcome}</figcaption>
   </figure>
 }

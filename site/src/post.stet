@@ -7,10 +7,10 @@ pub data Envelope { house: Size, address: Name, bite: Bite, matches: List<Size> 
 
 pub fn Envelope.is_delivered(self) -> Bool { @matches.size == 1 }
 
-// Returns the address as the postmistress sees it, such as "_EDGE".
+// Returns the address as the postmistress sees it, such as "?EDGE".
 pub fn Envelope.remains(self) -> Text {
   places
-    .map(place => if snails.eats(@bite, place) { '_' } else { @address.letters[place] })
+    .map(place => if snails.eats(@bite, place) { '?' } else { @address.letters[place] })
     .utf8_lossy()
 }
 

@@ -4,7 +4,7 @@ fn round(words: Str, appetite: Appetite) -> List<Text> {
 }
 
 test "look-alikes collide, and their neighbor still gets its mail" {
-  expect round("HEDGE OTTER LEDGE", 1) == ["_EDGE 0,2", "_TTER 1", "_EDGE 0,2"]
+  expect round("HEDGE OTTER LEDGE", 1) == ["?EDGE 0,2", "?TTER 1", "?EDGE 0,2"]
 }
 
 test "names need one more difference than the snails can eat" {
@@ -14,7 +14,7 @@ test "names need one more difference than the snails can eat" {
 }
 
 test "two houses with one name never get their mail" {
-  expect round("OTTER OTTER", 1) == ["_TTER 0,1", "_TTER 0,1"]
+  expect round("OTTER OTTER", 1) == ["?TTER 0,1", "?TTER 0,1"]
 }
 
 test "the same letters in other places are no trouble" {
@@ -45,6 +45,6 @@ test "an envelope fails just when trying every bite finds a mix-up" (
   for house, envelope in send_round(signs, appetite) {
     rivals = signs.count(sign => can_be_mistaken(signs[house].text(), sign.text(), appetite)) - 1
     expect envelope.is_delivered() == (rivals == 0)
-    expect envelope.remains().bytes.count(letter => letter == '_') == appetite
+    expect envelope.remains().bytes.count(letter => letter == '?') == appetite
   }
 }

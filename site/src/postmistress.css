@@ -21,6 +21,7 @@ svg {
   flex: 1;
   align-items: center;
   min-height: 96px;
+  scroll-margin: 8px;
   margin: 0;
   padding: 10px 16px;
   border: 1px solid var(--rule);

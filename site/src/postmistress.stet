@@ -6,7 +6,7 @@ pub type Mood = calm | cross | delighted
 pub view Postmistress(mood: Mood, words: Str) {
   <div class="postmistress">
     <Portrait mood={mood}/>
-    <p class="speech" role="status">{words}</p>
+    <p id="speech" class="speech" role="status">{words}</p>
   </div>
 }
 

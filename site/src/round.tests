@@ -14,10 +14,10 @@ test "a failed delivery shows its holes and the names that collided" {
   hang(tab, "patel", "SALAD")
   send_mail(tab)
   expect survivors(tab) == ["EDGE", "EDGE", "ALAD"]
-  expect tab.count(css(".envelope[aria-label=_EDGE]")) == 2
+  expect tab.count(css(".envelope[aria-label='?EDGE']")) == 2
   expect verdicts(tab) == ["HEDGE or LEDGE?", "HEDGE or LEDGE?", "SALAD, to Dr Patel"]
   expect tab.texts(css(".outcome")) == ["1 of 3 delivered"]
-  expect speech(tab).starts_with("“_EDGE” could be HEDGE or LEDGE.")
+  expect speech(tab).starts_with("“?EDGE” could be HEDGE or LEDGE.")
   expect (tab.count(css(".puzzled")), tab.count(css(".arrived"))) == (2, 1)
   expect not tab.is_visible("On to Tuesday")
 }

@@ -1,7 +1,8 @@
 .scene { --sky: #cde8f2; --glass: #cfe9f5; display: block; width: 100%; user-select: none; }
 .evening { --sky: #f7bf9b; --glass: #ffd766; }
-.evening .house { pointer-events: none; }
-.house { cursor: pointer; animation: build 600ms cubic-bezier(0.3, 1.5, 0.6, 1); transition: scale 150ms; }
+.evening .lot { pointer-events: none; }
+.lot { cursor: pointer; }
+.house { animation: build 600ms cubic-bezier(0.3, 1.5, 0.6, 1); transition: scale 150ms; }
 .house:hover { scale: 1.04; }
 .arriving { animation: arrive 2.5s ease-out; }
 

@@ -17,19 +17,10 @@ pub view Scene(game: Game, selected: Int?, on.pick: Int, children: view()) {
   >
     <Countryside/>
     for house, resident in Resident.all key house {
-      if game.signs.get(house) is some(sign) {
-        <g transform="translate({resident.x} {resident.y})">
-          // The address book has a button for each house, so this is only a shortcut.
-          <g
-            class="house"
-            role="presentation"
-            data-resident={resident.name}
-            on.click={on.pick(house)}
-          >
-            <Cottage resident={resident}/>
-            <Sign sign={sign} is_selected={selected == house}/>
-          </g>
-        </g>
+      if house < game.signs.size {
+        <Lot house={house} on.pick={on.pick(house)}>
+          <g class="house" data-resident={resident.name}><Cottage resident={resident}/></g>
+        </Lot>
       } else {
         <Tree x={resident.x - 22} y={resident.y + 4}/>
         <Tree x={resident.x + 27} y={resident.y + 24}/>
@@ -42,6 +33,26 @@ pub view Scene(game: Game, selected: Int?, on.pick: Int, children: view()) {
       </g>
     }
     children()
+    // The signs come last, so that nothing is drawn across them.
+    for house, sign in game.signs key house {
+      <Lot house={house} on.pick={on.pick(house)}>
+        <Sign sign={sign} is_selected={selected == house}/>
+      </Lot>
+    }
     if game.is_over() { <Bunting/> } else if game.are_snails_hungrier() { <Shower/> }
   </svg>
+}
+
+// The address book has a button for each house, so a click here is only a shortcut.
+view Lot(house: Int, on.pick, children: view()) {
+  resident = residents.of(house)
+
+  <g
+    class="lot"
+    role="presentation"
+    transform="translate({resident.x} {resident.y})"
+    on.click={on.pick()}
+  >
+    children()
+  </g>
 }

@@ -34,5 +34,6 @@
 .bench { display: grid; flex: 1; grid-template-columns: 310px 1fr; gap: 12px; }
 
 @media (max-width: 560px) {
+  .tray { --tile-size: 22px; gap: 3px; min-height: 56px; }
   .bench { grid-template-columns: 1fr; }
 }

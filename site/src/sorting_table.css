@@ -51,7 +51,7 @@ li:nth-child(even) li { width: var(--width); }
 }
 
 .diner { position: absolute; bottom: 0.4em; left: 0; font-size: 1.1em; line-height: 1; opacity: 0; }
-.verdict { display: flex; gap: 4px; justify-content: center; margin: 7px -4px 0; padding: 2px; border-radius: 6px; color: #e6f4df; font-size: 0.76rem; line-height: 1.3; }
+.verdict { display: flex; gap: 4px; justify-content: center; margin: 7px 0 0; padding: 2px; border-radius: 6px; color: #e6f4df; font-size: 0.72rem; line-height: 1.35; }
 .verdict :global(svg) { flex: none; }
 .lost .verdict { background: var(--post-red); color: #fff; font-weight: 700; }
 

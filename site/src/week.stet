@@ -5,7 +5,7 @@ import ./snail { SnailIcon }
 import ./village { Day }
 
 pub view Week(game: Game) {
-  <ol class="week" aria-label="The week">
+  <ol id="week" class="week" aria-label="The week">
     for number, day in game.village.days key number {
       <li aria-current={if number == game.reports.size { "step" } else { none }}>
         <b>{village.weekday(number)[..3]}</b>
