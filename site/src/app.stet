@@ -6,6 +6,7 @@ import ./county_map { CountyMap }
 import ./delivery_marks { DeliveryMarks }
 import ./finale { Finale }
 import ./help { Help }
+import ./name_picker
 import ./play
 import ./postmistress { Figures, Mood, Postmistress }
 import ./round
@@ -38,7 +39,7 @@ view Page() {
     Window.scroll_into_view("speech")
   }
 
-  <div class="page light">
+  <div class="page light" on.keydown={name_picker.catch_letter(event)}>
     <Masthead/>
     <main>
       <Outdoors/>

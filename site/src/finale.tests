@@ -85,6 +85,7 @@ test "the village of the day lasts until a visit on a later date" {
   old_signs = signs(tab)
   expect old_signs.size == 4
   tab.click("Hint")
+  tab.click("Ask her")
   tab.click(css(".hinted"))
   changed = signs(tab)
   tab.reload()

@@ -1,9 +1,18 @@
 // The names that the box can spell, to click or to type.
+import browser
 import widgets/combobox
 import ./letter_box { LetterBox }
 import ./names { Name }
 import ./play
 import ./wording
+
+// Lets a name be typed from anywhere. The focus has to move at once, so that the field gets this
+// key.
+pub fn catch_letter(event: KeyEvent) {
+  is_letter = event.key.size == 1 and event.key[0] is 'a'..='z' | 'A'..='Z'
+  if not is_letter or event.in_text_field or event.ctrl or event.meta or event.alt { return }
+  document.get_element_by_id("name")?.as<HTMLInputElement>()?.focus()
+}
 
 pub view NamePicker(box: LetterBox) {
   var typed = ""

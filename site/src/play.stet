@@ -93,16 +93,15 @@ pub fn undo_change() {
   if @history.undo(edit signs) and game.hang(signs) { save(game) }
 }
 
-pub fn ask_for_hint() {
+// Hearing that there's nothing left to do doesn't cost the gold stamp.
+pub fn is_hint_free() -> Bool { @current.had_hint or hints.next(@current, @par) == :send }
+
+pub fn take_hint() {
   var game = copy @current
-  match hints.next(game, @par) {
-    :hang(number, _) | :take_down(number) => {
-      pick(number)
-      game.note_hint()
-      save(game)
-    }
-    // Hearing that there's nothing left to do doesn't cost the gold stamp.
-    :send => {}
+  if hints.next(game, @par) is :hang(number, _) | :take_down(number) {
+    pick(number)
+    game.note_hint()
+    save(game)
   }
 
   @hinted = game

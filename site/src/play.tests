@@ -49,10 +49,15 @@ test "the game goes on when the browser has no room to save it" {
 test "a hint points at a name, and costs the gold stamp even after Undo and a reload" {
   tab = open_tab("/")
   tab.click("Hint")
+  tab.click("Ask her")
   name = tab.texts(css(".hinted"))[0]
   expect helpers.speech(tab) == "Between you and me, I’d try {name} for Mr Okoro."
   tab.click(css(".hinted"))
   expect not helpers.speech(tab).contains("Between you and me")
+
+  // She only asks once a day.
+  tab.click("Hint")
+  expect helpers.speech(tab).ends_with("for Dr Patel.")
   tab.click("Undo")
   tab.reload()
   hang(tab, "patel", "SALAD")
@@ -61,8 +66,11 @@ test "a hint points at a name, and costs the gold stamp even after Undo and a re
   expect tab.attribute(css(".outcome .stamp"), "aria-label") == "Red stamp, 1 rename"
 }
 
-test "asking for a hint when the day is already won is free" {
+test "a hint that's turned down is free, and so is one when the day is already won" {
   tab = open_tab("/")
+  tab.click("Hint")
+  tab.click("Cancel")
+  expect tab.count(css(".hinted")) == 0
   hang(tab, "patel", "SALAD")
   hang(tab, "dimmock", "GEESE")
   tab.click("Hint")

@@ -106,3 +106,11 @@ test "Undo takes back one change, and can take back Reset day" {
   tab.click("Undo")
   expect signs(tab) == ["HEDGE", "LEDGE", "SALAD"]
 }
+
+test "a name can be typed without clicking the field first" {
+  tab = open_tab("/")
+  pick(tab, "dimmock")
+  for key in ["s", "h", "e", "l", "enter"] { tab.press(key) }
+
+  expect signs(tab) == ["SHELL", "LEDGE", ""]
+}
