@@ -76,6 +76,9 @@ pub fn Game.is_renamed(self, house: Int) -> Bool {
 }
 
 pub fn Game.renames_today(self) -> Int {
+  claim result == range_list(0, @signs.size)
+    .count(house => @morning[house] is some(former) and @signs[house] != former)
+
   var renames = 0
   for house in 0..@signs.size {
     if @is_renamed(house) { renames += 1 }
@@ -124,7 +127,16 @@ pub fn Game.finish_day(edit self, par: Int) -> Bool {
 
   claim if not result { identical(self, old self) }
 
-  // No sign changes overnight.
+  // The box gains just the letters that come on the new day.
+  claim if result and @village.days.get(@reports.size) is some(tomorrow) {
+    every letter: Letter {
+      @stock.count(letter)
+        == old @stock.count(letter) + tomorrow.letters.count(new => new == letter)
+    }
+  }
+
+  // No sign changes overnight, and the new day's renames are counted from there.
+  claim if result { @morning == @signs }
   claim every house, sign in old @signs { @signs.get(house) == some(sign) }
 
   if @is_over() { return false }

@@ -7,7 +7,7 @@
   align-content: center;
   justify-content: center;
   min-height: 72px;
-  padding: 12px 8px 8px;
+  padding: 14px 8px 10px;
   border: 3px solid #a57a50;
   border-radius: 10px;
   background: var(--wood);
@@ -27,7 +27,7 @@
   text-transform: uppercase;
 }
 
-.key { margin: 6px 7px 0; color: var(--soft-ink); font-size: 0.68rem; }
+.key { margin: 6px 7px 0; color: var(--soft-ink); font-size: 0.72rem; line-height: 1.35; }
 .tray .tile { border-color: #fff0; box-shadow: 0 2px 0 #4d3320; }
 .tray .tile.gap { border-color: #fff6; background: none; box-shadow: none; color: #fff7; }
 

@@ -27,7 +27,9 @@ pub view SignShop() {
   <div class="bench">
     <div>
       <AddressBook/>
-      <p class="key">"Colored letters are shared with this sign, in the same place."</p>
+      <p class="key">
+        "Pick any house to work on its sign. Colored letters are those that it shares with another, in the same place."
+      </p>
     </div>
     <NamePicker key={play.house} box={@box}/>
   </div>

@@ -58,7 +58,7 @@ test "a name that can't be hung gets a reason" {
   for (typed, reason) in [
     ("shell", "To spell SHELL, the box is short of one H."),
     ("apple", "To spell APPLE, the box is short of two P’s."),
-    ("lllll", "LLLLL isn't on the list of names."),
+    ("lllll", "LLLLL isn’t on the list of names."),
     ("é", "No name that the box can spell starts with é."),
   ] {
     tab.type("Name", typed)

@@ -33,14 +33,14 @@ fn tally(letters: [Letter]) -> Text {
 // Explains why the box offers no name that starts with what was typed.
 pub fn why_no_names(box: LetterBox, start: Str) -> Text {
   if start.is_empty() {
-    return "These letters don't spell a name. Take down another sign for more."
+    return "These letters don’t spell a name. Take down another sign for more."
   }
 
   if names.find(start) is some(name) {
     return "To spell {start}, the box is short of {tally(box.lacks([name]))}."
   }
 
-  if start.char_count() >= names.length { return "{start} isn't on the list of names." }
+  if start.char_count() >= names.length { return "{start} isn’t on the list of names." }
   "No name that the box can spell starts with {start}."
 }
 

@@ -1,0 +1,36 @@
+import time { Date }
+import ./game { signs_of }
+import ./letter_box { letters_of }
+import ./village { Village, hamlet }
+
+expect in_a_list(["A"]) == "A"
+expect in_a_list(["A", "B", "C"], last_join: "or") == "A, B or C"
+expect tally(letters_of("SEAS")) == "one A, one E and two S’s"
+expect counted(11, "rename") == "11 renames"
+expect why_no_names(LetterBox(), "").starts_with("These letters don’t spell a name.")
+
+// Plays the hamlet's two days at par 1 and par 0, ending with its answer.
+fn finished(plan: Village, monday: Str) -> Game {
+  var game = Game(plan)
+  expect game.hang(signs_of(monday)) and game.finish_day(1)
+  expect game.hang(signs_of("HEDGE ROBIN OTTER APPLE")) and game.finish_day(0)
+  game
+}
+
+test "only a week with the perfect score is called perfect" {
+  expect farewell(finished(hamlet(), "HEDGE ROBIN OTTER")).starts_with("A perfect week!")
+  expect farewell(finished(hamlet(), "HEDGE LODGE OTTER")).starts_with("A whole week")
+}
+
+test "the postmistress says why a stamp is red" {
+  reports = finished(hamlet(), "HEDGE LODGE OTTER").reports
+  expect praise(reports[0]).ends_with("That’s a gold stamp!")
+  expect praise(reports[1])
+    .ends_with("That took one rename, though. It can be done without renaming anyone.")
+}
+
+test "a village of the day's postcard has its date, and a square for each stamp" {
+  plan = Village { ..hamlet(), date: Date.of(2027, 1, 9) }
+  expect postcard(finished(plan, "HEDGE LODGE OTTER"))
+    == "🐌 Snails in the Mailbox, 2027-01-09\nHamlet: 2 renames\n🟨🟥"
+}
