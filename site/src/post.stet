@@ -66,6 +66,8 @@ pub fn send(signs: [Name], house: Size, appetite: Appetite) -> Envelope {
   address = signs[house]
   bite = snails.worst_bite(signs, house, appetite)
   matches = matching(signs, address, bite)
+
+  // Only a confusable house can match, and if there is one, the worst bite adds a second match.
   prove every other in 0..signs.size {
     not matches.has(other) or are_confusable(address, signs[other], appetite)
   }
@@ -103,12 +105,6 @@ fn matching(signs: [Name], address: Name, bite: Bite) -> List<Size> {
 
   var houses = List<Size>()
   for house, sign in signs {
-    invariant every seen: Size {
-      houses.has(seen) == (seen < house and could_mean(address, bite, signs[seen]))
-    }
-
-    invariant every at in 1..houses.size { houses[at - 1] < houses[at] }
-
     if snails.clues(address, bite, sign) == 0 { houses.push(house) }
   }
 

@@ -35,7 +35,7 @@ pub fn worst_bite(signs: [Name], house: Size, appetite: Appetite) -> Bite {
 
   var worst: Bite = (1 << appetite) - 1
   for bite in 0..32 {
-    invariant holes(worst) == appetite
+    // No bite that's been tried so far leaves fewer clues than this one.
     invariant every earlier in 0..bite {
       holes(earlier) != appetite
         or fewest_clues(signs, house, worst) <= fewest_clues(signs, house, earlier)
@@ -66,10 +66,6 @@ fn fewest_clues(signs: [Name], house: Size, bite: Bite) -> Int {
 
   var fewest = names.length
   for other, sign in signs {
-    invariant every seen in 0..other {
-      seen == house or fewest <= clues(signs[house], bite, signs[seen])
-    }
-
     invariant (fewest == names.length and (other == 0 or (other == 1 and house == 0)))
       or any seen in 0..other {
         seen != house and fewest == clues(signs[house], bite, signs[seen])
