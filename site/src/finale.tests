@@ -15,6 +15,7 @@ fn play_the_week(tab: BrowserTab) {
   hang(tab, "tibbs", "EAGLE")
   finish_day(tab, "On to Thursday")
   hang(tab, "ned", "SHARD")
+  expect tab.texts(css(".warning-note")) == ["", "", "", "Fails Fri", "", ""]
   finish_day(tab, "On to Friday")
   expect figures(tab) == ["3 letters", "4+ places", "0 (par 1)", "1"]
   hang(tab, "ned", "LASER")
@@ -39,6 +40,13 @@ test "a finished week shows its stamps and its score, which can be copied" {
 
   tab.click("Next village")
   expect signs(tab) == ["STARE", "SPARE", "START", ""]
+}
+
+test "an earlier, better week stays the best" {
+  tab = open_tab("/")
+  tab.store(:local, "snails-in-the-mailbox", `{"best_scores": {"dampling": 1}}`)
+  play_the_week(tab)
+  expect tab.is_visible("Your best is 1. A perfect week takes 1.")
 }
 
 test "playing again starts from the old signs, and keeps the best score" {
