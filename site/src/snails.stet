@@ -16,22 +16,27 @@ pub fn clues(address: Name, bite: Bite, other: Name) -> Int {
   places.count(place => not eats(bite, place) and address.letters[place] != other.letters[place])
 }
 
-// Chooses the holes that make a house's address hardest to tell from some other house's.
-pub fn worst_bite(signs: [Name], house: Size, appetite: Appetite) -> Bite {
+// Whether no bite of the same size leaves fewer clues between this house and any neighbor.
+pub spec fn is_worst(signs: [Name], house: Size, chosen: Bite) -> Bool {
   require house < signs.size
-  claim holes(result) == appetite
 
-  // No other bite of that size leaves fewer clues between this house and any neighbor.
-  claim every bite: Bite {
+  every bite: Bite {
     every other in 0..signs.size {
-      if holes(bite) == appetite and other != house {
+      if holes(bite) == holes(chosen) and other != house {
         any rival in 0..signs.size {
           rival != house
-            and clues(signs[house], result, signs[rival]) <= clues(signs[house], bite, signs[other])
+            and clues(signs[house], chosen, signs[rival]) <= clues(signs[house], bite, signs[other])
         }
       }
     }
   }
+}
+
+// Chooses the holes that make a house's address hardest to tell from some other house's.
+pub fn worst_bite(signs: [Name], house: Size, appetite: Appetite) -> Bite {
+  require house < signs.size
+  claim holes(result) == appetite
+  claim is_worst(signs, house, result)
 
   var worst: Bite = (1 << appetite) - 1
   for bite in 0..32 {
