@@ -40,7 +40,11 @@ fn Name.is_spelled(self, word: [u8]) -> Bool {
   word.size == length and places.all(place => @letters[place] == word[place])
 }
 
-pub fn Name.text(self) -> Text { @letters.map(letter => u8(letter)).utf8_lossy() }
+pub fn Name.text(self) -> Text {
+  claim result.size == length and every place: Place { result[place] == @letters[place] }
+
+  @letters.map(letter => u8(letter)).utf8_lossy()
+}
 
 pub fn Name.count(self, letter: Letter) -> Int { places.count(place => @letters[place] == letter) }
 

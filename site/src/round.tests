@@ -1,5 +1,10 @@
+import json
 import test_tabs { BrowserTab, css, open_tab, wait }
+import ./county
+import ./game { Game, signs_of }
 import ./helpers { figures, hang, send_mail, signs, speech }
+import ./progress { Progress }
+import ./village
 
 with test_tabs
 
@@ -28,6 +33,50 @@ test "three houses can collide at once" {
   send_mail(tab)
   expect verdicts(tab) == List.filled(3, "HEDGE, LEDGE or SEDGE?")
   expect tab.count(css(".trail")) == 3
+}
+
+// Opens Chipping Drizzle on Sunday, when it has ten houses and three snails, with these signs up.
+fn open_largest_village(words: Str) -> BrowserTab {
+  plan = county.villages[2]
+  var game = Game(plan), progress = Progress { last_village: plan.id }
+  while game.signs.size < 10 {
+    expect game.hang(village.hung(plan.answer, game.signs.size)) and game.finish_day(0)
+  }
+
+  expect game.hang(signs_of(words))
+  progress.save(game)
+  tab = open_tab("/")
+  tab.store(:local, "snails-in-the-mailbox", json.encode(progress))
+  tab.reload()
+  tab
+}
+
+fn trails(tab: BrowserTab, from: Int, to: Int) -> Int {
+  tab.count(css(".trail[data-houses='{from} {to}']"))
+}
+
+test "when six houses collide, each envelope names all six, and a trail joins every two" {
+  tab = open_largest_village("TONER RACER ENTER EAGER OTTER ETHER CHART RANGE COCOA NOTCH")
+  send_mail(tab)
+  all_six = "TONER, RACER, ENTER, EAGER, OTTER or ETHER"
+  expect survivors(tab)[..6] == List.filled(6, "ER")
+  expect verdicts(tab)
+    == List.filled(6, "{all_six}?")
+      + ["CHART, to Granny Wu", "RACER or RANGE?", "COCOA, to the Twins", "NOTCH, to the Captain"]
+  expect speech(tab).starts_with("“???ER” could be {all_six}. I won’t guess!")
+  expect tab.texts(css(".outcome")) == ["3 of 10 delivered"]
+  for to in 0..6 {
+    for from in 0..to { expect trails(tab, from, to) == 1 }
+  }
+
+  // RACER's own envelope doesn't show its mix-up with RANGE.
+  expect trails(tab, 1, 7) == 1 and tab.count(css(".trail")) == 16
+
+  // Only the trails that lead to a changed sign go.
+  tab.click("Back to the signs")
+  helpers.pick(tab, "okoro")
+  tab.click("Take it down")
+  expect (tab.count(css(".trail")), tab.count(css(".puzzled"))) == (10, 5)
 }
 
 test "a trail stays between two houses until one is renamed" {

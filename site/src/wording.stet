@@ -9,6 +9,8 @@ import ./village
 
 // Joins words as in "A, B and C".
 pub fn in_a_list(words: [Text], last_join: Str = "and") -> Text {
+  claim every word in words { result.contains(word) }
+
   last = words.last() else return ""
   if words.size == 1 { last } else { "{words[..words.size - 1].join(", ")} {last_join} {last}" }
 }
@@ -93,10 +95,15 @@ fn challenge(par: Int) -> Text {
 
 // Lists the names that an envelope could mean, as in "HEDGE or LEDGE".
 pub fn candidates(envelope: Envelope, round: [Envelope]) -> Text {
+  // However many collided, none is left out.
+  claim every house in envelope.matches { result.contains(round[house].address.text()) }
+
   in_a_list(envelope.matches.map(house => round[house].address.text()), last_join: "or")
 }
 
 pub fn lament(lost: Envelope, round: [Envelope], appetite: Int) -> Text {
+  claim every house in lost.matches { result.contains(round[house].address.text()) }
+
   "“{lost.remains()}” could be {candidates(lost, round)}. I won’t guess! Today, any two names have to differ in at least {counted(appetite + 1, "place")}."
 }
 

@@ -34,3 +34,10 @@ test "a village of the day's postcard has its date, and a square for each stamp"
   expect postcard(finished(plan, "HEDGE LODGE OTTER"))
     == "🐌 Snails in the Mailbox, 2027-01-09\nHamlet: 2 renames\n🟨🟥"
 }
+
+test "a failed delivery names every house that it could mean, and no other" {
+  signs = names.listed("STARE SPARE SPORE OTTER STORE STORK START SLATE SHORE SHARE")
+  round = post.send_round(signs, 4)
+  expect lament(round[0], round, 4)
+    == "“S????” could be STARE, SPARE, SPORE, STORE, STORK, START, SLATE, SHORE or SHARE. I won’t guess! Today, any two names have to differ in at least five places."
+}
