@@ -33,9 +33,7 @@ li { width: var(--width); }
   rotate: -1.5deg;
 }
 
-li:nth-child(even) li { width: var(--width); }
-
-.envelope { rotate: 1.2deg; }
+li:nth-child(even) .envelope { rotate: 1.2deg; }
 .postage { position: absolute; top: 5px; right: 5px; width: 17px; height: 20px; outline: 3px dotted #fff; outline-offset: -1.5px; }
 .place { position: relative; width: 1.16em; text-align: center; }
 .eaten .ink { visibility: hidden; }
@@ -57,9 +55,7 @@ li:nth-child(even) li { width: var(--width); }
 
 /* A snail crosses each envelope, and the holes open as it passes. */
 .playing .place { --bitten: calc(var(--delay) + 350ms + var(--place) * 190ms); }
-.playing li { width: var(--width); }
-
-.envelope { animation: deal 250ms var(--delay) backwards; }
+.playing .envelope { animation: deal 250ms var(--delay) backwards; }
 .playing .diner { animation: cross 1300ms calc(var(--delay) + 150ms) linear; }
 .playing .eaten::after { animation: nibble 240ms var(--bitten) steps(3) backwards; }
 .playing .eaten .ink { animation: linger 240ms var(--bitten) backwards; }
