@@ -16,7 +16,12 @@ pub type Report {
   // No day is won unless all of its mail is sure to arrive.
   claim post.is_certain(@signs, @appetite)
 
-pub fn Report.is_gold(self) -> Bool { @renames <= @par and not @had_hint }
+pub fn Report.is_gold(self) -> Bool {
+  claim if @had_hint or @renames > @par { not result }
+  claim if not @had_hint and @renames == @par { result }
+
+  @renames <= @par and not @had_hint
+}
 
 // `morning` has the signs as they were when the day began, and a house that has no sign is none.
 pub type Game {
@@ -30,8 +35,20 @@ pub type Game {
   // The signs never use a letter more often than the village owns it.
   claim every letter: Letter { hanging(@signs, letter) <= @stock.count(letter) }
   claim @signs.size == @morning.size
+  // The houses that stand are the ones that the village plans for today.
+  claim @reports.size <= @village.days.size
+  claim @signs.size == @village.days[min(@reports.size, @village.days.size - 1)].houses
+  // Each past day was won with all of its houses, against its own snails.
+  claim every day, report in @reports {
+    report.signs.size == @village.days[day].houses
+      and report.appetite == @village.days[day].appetite
+  }
 
 pub fn Game.new(take plan: Village) -> Game {
+  claim result.village == old plan and result.reports.is_empty() and not result.had_hint
+  claim every house, sign in result.signs { sign == old plan.old_signs.get(house) }
+  claim result.morning == result.signs
+
   stock = village.stock(plan.days, 0)
   signs = village.hung(plan.old_signs, plan.days[0].houses)
   if not stock.covers(signs) { panic("a village has the letters for its old signs") }
@@ -43,7 +60,11 @@ pub fn Game.is_over(self) -> Bool { @reports.size == @village.days.size }
 // Once the week is over, this stays at its last day.
 pub fn Game.day(self) -> Int { min(@reports.size, @village.days.size - 1) }
 
-pub fn Game.today(self) -> read Day { @village.days[@day()] }
+pub fn Game.today(self) -> read Day {
+  claim if not @is_over() { result == @village.days[@reports.size] }
+
+  @village.days[@day()]
+}
 
 pub fn Game.spare(self) -> LetterBox { @stock.after(@signs) }
 
@@ -68,7 +89,11 @@ pub fn Game.hang(edit self, signs: [Name?]) -> Bool {
   true
 }
 
-pub fn Game.note_hint(edit self) { @had_hint = true }
+pub fn Game.note_hint(edit self) {
+  claim identical(self, Game { ..old self, had_hint: true })
+
+  @had_hint = true
+}
 
 // Naming a new house is free, and so is a name that was changed and then changed back.
 pub fn Game.is_renamed(self, house: Int) -> Bool {
@@ -110,6 +135,8 @@ pub fn Game.report(self, par: Int) -> Report? {
     report.signs == @addresses()
       and report.appetite == @today().appetite
       and report.renames == @renames_today()
+      and report.par == par
+      and report.had_hint == @had_hint
   }
 
   signs = try @addresses()
@@ -121,11 +148,25 @@ pub fn Game.report(self, par: Int) -> Report? {
 // Records the day and starts the next, or returns false if the day hasn't been won.
 pub fn Game.finish_day(edit self, par: Int) -> Bool {
   claim result == (not old @is_over() and old @report(par) is not none)
+  claim if not result { identical(self, old self) }
+  claim identical(@village, old @village)
+
+  // The day's report is added, and those of earlier days stay as they were.
   claim if result {
     @reports.size == old @reports.size + 1 and @reports.last() == old @report(par)
   }
 
-  claim if not result { identical(self, old self) }
+  claim every day, report in old @reports { @reports.get(day) == report }
+
+  // The new day has the houses that were planned for it, and the new ones are bare.
+  claim if result and @village.days.get(@reports.size) is some(tomorrow) {
+    @signs.size == tomorrow.houses
+  }
+
+  claim every house, sign in @signs { house < old @signs.size or sign is none }
+
+  // A hint only costs the stamp of the day on which it was given.
+  claim if result { not @had_hint }
 
   // The box gains just the letters that come on the new day.
   claim if result and @village.days.get(@reports.size) is some(tomorrow) {
