@@ -35,9 +35,13 @@ pub type Game {
   // The signs never use a letter more often than the village owns it.
   claim every letter: Letter { hanging(@signs, letter) <= @stock.count(letter) }
   claim @signs.size == @morning.size
-  // The houses that stand are the ones that the village plans for today.
+  // The houses that stand, and the letters that have come, are those that the village plans.
   claim @reports.size <= @village.days.size
   claim @signs.size == @village.days[min(@reports.size, @village.days.size - 1)].houses
+  claim every letter: Letter {
+    @stock.count(letter)
+      == village.delivered(@village.days[..min(@reports.size + 1, @village.days.size)], letter)
+  }
   // Each past day was won with all of its houses, against its own snails.
   claim every day, report in @reports {
     report.signs.size == @village.days[day].houses
@@ -66,12 +70,26 @@ pub fn Game.today(self) -> read Day {
   @village.days[@day()]
 }
 
+// Whether the village owns enough letters to make all of these signs at once.
+pub spec fn Game.has_letters_for(self, signs: [Name?]) -> Bool {
+  every letter: Letter { hanging(signs, letter) <= @stock.count(letter) }
+}
+
 pub fn Game.spare(self) -> LetterBox { @stock.after(@signs) }
 
 // A new sign can reuse the letters of the one that it replaces.
-pub fn Game.spare_for(self, house: Int) -> LetterBox { @stock.after(@signs_with(house, none)) }
+pub fn Game.spare_for(self, house: Int) -> LetterBox {
+  // The shop offers a name just when the village has the letters to hang it there.
+  claim every name: Name {
+    result.can_make(name) == @has_letters_for(@signs.with_item_at(house, some(name)))
+  }
+
+  @stock.after(@signs_with(house, none))
+}
 
 pub fn Game.signs_with(self, house: Int, sign: Name?) -> List<Name?> {
+  claim result == @signs.with_item_at(house, sign)
+
   var signs = copy @signs
   signs[house] = sign
   signs
@@ -79,7 +97,7 @@ pub fn Game.signs_with(self, house: Int, sign: Name?) -> List<Name?> {
 
 // Changes the signs, or returns false if there aren't the letters for them.
 pub fn Game.hang(edit self, signs: [Name?]) -> Bool {
-  spec has_letters = every letter: Letter { hanging(signs, letter) <= old @stock.count(letter) }
+  spec has_letters = (old self).has_letters_for(signs)
   claim result == (not old @is_over() and signs.size == old @signs.size and has_letters)
   claim identical(self, Game { ..old self, signs: @signs })
   claim @signs[..] == if result { signs } else { old @signs[..] }
@@ -193,12 +211,28 @@ pub fn Game.finish_day(edit self, par: Int) -> Bool {
   true
 }
 
+// Whatever the player has done, there are names that the box can spell and that win today.
+pub proof fn is_never_stuck(game: Game) {
+  spec answer = game.village.answer
+  claim game.has_letters_for(village.hung(answer, game.signs.size))
+  claim game.signs.size <= answer.size
+    and post.is_certain(answer[..game.signs.size], game.today().appetite)
+}
+
 pub fn Game.are_snails_hungrier(self) -> Bool {
   @day() > 0 and @today().appetite > @village.days[@day() - 1].appetite
 }
 
 // Returns the first day, from today on, when the snails could confuse two names.
 pub fn Game.day_confused(self, a: Name, b: Name) -> Int? {
+  claim every day in @day()..(result else @village.days.size) {
+    not post.are_confusable(a, b, @village.days[day].appetite)
+  }
+
+  claim if result is some(day) {
+    day >= @day() and post.are_confusable(a, b, @village.days[day].appetite)
+  }
+
   at = try @village.days[@day()..].find_where(day => post.are_confusable(a, b, day.appetite))
   @day() + at
 }

@@ -59,11 +59,21 @@ pub fn LetterBox.covers(self, signs: [Name?]) -> Bool {
 }
 
 pub fn LetterBox.can_make(self, name: Name) -> Bool {
+  claim result == every letter: Letter {
+    name.count(letter) == 0 or name.count(letter) <= @count(letter)
+  }
+
   name.letters.all(letter => name.count(letter) <= @count(letter))
 }
 
 // Returns every name that could be made from the box, in alphabetical order.
-pub fn LetterBox.choices(self) -> List<Name> { names.all.filter(name => @can_make(name)) }
+pub fn LetterBox.choices(self) -> List<Name> {
+  claim every name: Name {
+    result.has(name) == (names.all.has(name) and @can_make(name))
+  }
+
+  names.all.filter(name => @can_make(name))
+}
 
 // Returns the letters that would have to be added to make all of these names, with repeats.
 pub fn LetterBox.lacks(self, wanted: [Name]) -> List<Letter> {

@@ -46,7 +46,11 @@ pub fn Name.text(self) -> Text {
   @letters.map(letter => u8(letter)).utf8_lossy()
 }
 
-pub fn Name.count(self, letter: Letter) -> Int { places.count(place => @letters[place] == letter) }
+pub fn Name.count(self, letter: Letter) -> Int {
+  claim result == @letters.count(own => own == letter)
+
+  places.count(place => @letters[place] == letter)
+}
 
 // Counts the places at which two names have different letters.
 pub fn Name.distance(self, other: Name) -> Int {

@@ -1,6 +1,6 @@
 // A village is a plan for up to a week: when houses are built, and how hungry the snails get.
 import time { Date }
-import ./letter_box { LetterBox }
+import ./letter_box { LetterBox, hanging }
 import ./names { Letter, Name }
 import ./post
 import ./snails { Appetite }
@@ -28,8 +28,16 @@ const weekdays: List<Text> = [
 
 pub fn weekday(day: Int) -> Text { weekdays[day] }
 
+// Counts how many of a letter come on these days.
+pub spec fn delivered(days: [Day], letter: Letter) -> Int {
+  days.sum(day => day.letters.count(new => new == letter))
+}
+
 // Returns all the letters that have come by this day, which is counted from 0.
 pub fn stock(days: [Day], day: Int) -> LetterBox {
+  require 0 <= day < days.size
+  claim every letter: Letter { result.count(letter) == delivered(days[..day + 1], letter) }
+
   var box = LetterBox()
   for earlier in days[..day + 1] { box.add(earlier.letters) }
 
@@ -37,11 +45,29 @@ pub fn stock(days: [Day], day: Int) -> LetterBox {
 }
 
 // Hangs names on the first houses, and leaves the others bare.
-pub fn hung(names: [Name], houses: Int) -> List<Name?> {
+pub fn hung(names: [Name], houses: HouseCount) -> List<Name?> {
+  claim never panics
+  claim result.size == houses and every house, sign in result { sign == names.get(house) }
+
   List.filled_by(houses, house => names.get(house))
 }
 
 fn is_playable(old_signs: [Name], days: [Day], answer: [Name]) -> Bool {
+  claim if result {
+    every at in 1..days.size { days[at - 1].houses <= days[at].houses }
+  }
+
+  // The answer wins every day, with just the letters that have come by then.
+  claim if result {
+    every at, day in days {
+      day.houses <= answer.size
+        and post.is_certain(answer[..day.houses], day.appetite)
+        and every letter: Letter {
+          hanging(hung(answer, day.houses), letter) <= delivered(days[..at + 1], letter)
+        }
+    }
+  }
+
   first = days.first() else return false
   if days.size > weekdays.size or old_signs.size > first.houses { return false }
   if not stock(days, 0).covers(hung(old_signs, first.houses)) { return false }
