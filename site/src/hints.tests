@@ -33,7 +33,16 @@ test "a hint puts back a name that didn't need to change" {
   expect next(game, 1) == :hang(1, names.listed("LEDGE")[0])
 }
 
-type VillageNumber = Int where 0 <= it < 4
+pub type VillageNumber = Int where 0 <= it < 4
+
+// Each move picks a house, and then either a name that the shop offers for it or no sign.
+pub fn muddle(edit game: Game, moves: [(u8, u8)]) {
+  for (house_pick, name_pick) in moves {
+    house = house_pick % game.signs.size
+    choices = game.spare_for(house).choices()
+    expect game.hang(game.signs_with(house, choices.get(name_pick % (choices.size + 1))))
+  }
+}
 
 test "hints win every day at par, whatever muddle the signs are in" (
   number: VillageNumber,
@@ -41,12 +50,7 @@ test "hints win every day at par, whatever muddle the signs are in" (
 ) {
   var game = Game(county.villages[number])
   while not game.is_over() {
-    for (house_pick, name_pick) in moves {
-      house = house_pick % game.signs.size
-      choices = game.spare_for(house).choices()
-      expect game.hang(game.signs_with(house, choices.get(name_pick % (choices.size + 1))))
-    }
-
+    muddle(edit game, moves)
     follow_hints(edit game)
   }
 }

@@ -1,4 +1,6 @@
+import ./county
 import ./game { signs_of }
+import ./hints { VillageNumber, follow_hints, muddle }
 import ./letter_box { letters_of }
 
 fn puzzle(words: Str, spare: Str, appetite: Appetite) -> Puzzle {
@@ -50,7 +52,9 @@ fn wins(day: Puzzle, signs: [Name]) -> Bool {
 }
 
 fn count_renames(day: Puzzle, signs: [Name]) -> Int {
-  [0, 1, 2].count(house => day.morning[house] is some(name) and name != signs[house])
+  List
+    .filled_by(signs.size, house => house)
+    .count(house => day.morning[house] is some(name) and name != signs[house])
 }
 
 const old_names: List<Text> = ["SHEET", "SLEET", "STEEL", "THOSE", "SHELL", "-"]
@@ -73,4 +77,73 @@ test "the search agrees with trying every set of names" (
   expect day.par() == par
   solution = day.solve(par, [none, none, none]) else panic("par has a solution")
   expect wins(day, solution) and count_renames(day, solution) == par
+}
+
+// Whether some of the candidates can join the names that are up, until every house has one.
+fn can_be_completed(day: Puzzle, up: [Name], candidates: [Name]) -> Bool {
+  if up.size == day.morning.size { return true }
+  fitting = candidates.filter(name => wins(day, up + [name]))
+  for at, name in fitting {
+    if can_be_completed(day, up + [name], fitting[at + 1..]) { return true }
+  }
+
+  false
+}
+
+// Tries each choice of the signs to leave up, which has a bit for each house.
+fn slow_can_solve(day: Puzzle, renames: Int, pinned: [Name?]) -> Bool {
+  houses = List.filled_by(pinned.size, house => house)
+  var tried = Set<List<Name?>>()
+  for kept in 0..1 << houses.size {
+    signs = houses.map(house => if pinned[house] is none and (kept >> house) & 1 == 1 {
+      day.morning[house]
+    } else {
+      pinned[house]
+    })
+
+    renamed = houses.count(house => day.morning[house] is some(name) and signs[house] != name)
+    if renamed > renames or tried.has(signs) { continue }
+    tried.add(signs)
+    up = signs.filter_map(sign => sign)
+    if wins(day, up) and can_be_completed(day, up, day.stock.choices()) { return true }
+  }
+
+  false
+}
+
+fn expect_agreement(day: Puzzle, renames: Int, pinned: [Name?]) {
+  solution = day.solve(renames, pinned) else {
+    expect not slow_can_solve(day, renames, pinned)
+    return
+  }
+
+  expect solution.size == pinned.size and wins(day, solution)
+  expect count_renames(day, solution) <= renames
+  for house, pin in pinned { expect pin is none or pin == solution[house] }
+}
+
+test "the search agrees with a plain one on each day of a real village, with and without pins" (
+  number: VillageNumber,
+  moves: [(u8, u8); 3],
+) {
+  set_time_limit(120s)
+  var game = Game(county.villages[number])
+  while not game.is_over() {
+    day = Puzzle.of(game)
+    par = day.par()
+    no_pins: List<Name?> = List.filled(game.signs.size, none)
+    expect day.solve(par, no_pins) is not none and not slow_can_solve(day, par - 1, no_pins)
+    expect_agreement(day, par, no_pins)
+
+    muddle(edit game, moves)
+    pins = List.filled_by(no_pins.size, house => if game.signs[house] == game.morning[house] {
+      none
+    } else {
+      game.signs[house]
+    })
+
+    expect_agreement(day, par, pins)
+    expect_agreement(day, par + 1, pins)
+    follow_hints(edit game)
+  }
 }
