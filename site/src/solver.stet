@@ -14,8 +14,9 @@ pub fn Puzzle.of(game: Game) -> Puzzle {
 
 // Returns the fewest renames that win the day.
 pub fn Puzzle.par(self) -> Int {
-  for renames in 0..=@morning.size {
-    if @solve(renames, List.filled(@morning.size, none)) is not none { return renames }
+  options = Options.of(self)
+  for renames in 0..@morning.size + 1 {
+    if choose(options, @morning, 0, renames) is not none { return renames }
   }
 
   panic("every day of a village can be won")
@@ -24,7 +25,7 @@ pub fn Puzzle.par(self) -> Int {
 // Returns a winning name for each house, with at most this many renames. A house that has a name in
 // `pinned` must take that one.
 pub fn Puzzle.solve(self, renames: Int, pinned: [Name?]) -> List<Name>? {
-  var options = Options { box: @stock, names: @stock.choices(), appetite: @appetite }
+  var options = Options.of(self)
   var open_signs = List<Name?>(), renames_left = renames
   for house, sign in @morning {
     if pinned[house] is some(name) {
@@ -37,12 +38,15 @@ pub fn Puzzle.solve(self, renames: Int, pinned: [Name?]) -> List<Name>? {
   }
 
   if renames_left < 0 { return none }
-  chosen = try choose(options, open_signs.size, open_signs.filter_map(sign => sign), renames_left)
-  fill_gaps(pinned, fill_gaps_around_kept(open_signs, chosen))
+  fill_gaps(pinned, try choose(options, open_signs, 0, renames_left))
 }
 
 // The names that could still be hung, given those that have been chosen so far.
 type Options { box: LetterBox, names: List<Name>, appetite: Appetite }
+
+fn Options.of(puzzle: Puzzle) -> Options {
+  Options { box: puzzle.stock, names: puzzle.stock.choices(), appetite: puzzle.appetite }
+}
 
 // Leaves out the first `skipped` names too.
 fn Options.after(self, chosen: Name, skipped: Int = 0) -> Options {
@@ -53,23 +57,27 @@ fn Options.after(self, chosen: Name, skipped: Int = 0) -> Options {
   Options { box, names, appetite: @appetite }
 }
 
-// Chooses `count` names, which include all but `renames` of the old ones.
-fn choose(options: Options, count: Int, old_names: [Name], renames: Int) -> List<Name>? {
-  name = old_names.first() else return choose_freely(options, count)
-  if options.names.has(name) {
-    if choose(options.after(name), count - 1, old_names[1..], renames) is some(rest) {
+// Returns a name for each of these houses, with at most this many renames, and then `extra` more.
+fn choose(options: Options, old_signs: [Name?], extra: Int, renames: Int) -> List<Name>? {
+  sign = old_signs.first() else return choose_freely(options, extra)
+  if sign is some(name) and options.names.has(name) {
+    if choose(options.after(name), old_signs[1..], extra, renames) is some(rest) {
       return [name] + rest
     }
   }
 
-  if renames == 0 { none } else { choose(options, count, old_names[1..], renames - 1) }
+  // This house's new name is chosen last, once the kept names have ruled out most of the others.
+  cost = if sign is none { 0 } else { 1 }
+  if cost > renames { return none }
+  rest = try choose(options, old_signs[1..], extra + 1, renames - cost)
+  [rest[rest.size - 1]] + rest[..rest.size - 1]
 }
 
 fn choose_freely(options: Options, count: Int) -> List<Name>? {
   if count == 0 { return List<Name>() }
 
   // Order doesn't matter, so each name is only tried with those that come after it.
-  for at in 0..=options.names.size - count {
+  for at in 0..options.names.size - count + 1 {
     name = options.names[at]
     if choose_freely(options.after(name, skipped: at + 1), count - 1) is some(rest) {
       return [name] + rest
@@ -77,17 +85,6 @@ fn choose_freely(options: Options, count: Int) -> List<Name>? {
   }
 
   none
-}
-
-// Gives out the chosen names, so that a house whose own name was chosen keeps it.
-fn fill_gaps_around_kept(signs: [Name?], take chosen: List<Name>) -> List<Name> {
-  var kept = List<Name?>()
-  for sign in signs {
-    at = chosen.find_where(name => sign == name)
-    kept.push(at.map(found => chosen.remove(found)))
-  }
-
-  fill_gaps(kept, chosen)
 }
 
 fn fill_gaps(signs: [Name?], take fillers: List<Name>) -> List<Name> {
