@@ -1,5 +1,5 @@
 import ./game { Game }
-import ./solver { Puzzle }
+import ./solver { whole_week }
 import ./village
 
 // Plays the week with the answer's names, and expects no other way to have taken fewer renames.
@@ -12,9 +12,7 @@ pub fn expect_perfect_score_is_right(plan: Village) {
 
   expect game.renames_so_far() == plan.perfect_score()
 
-  // Any week has to get from the old signs to some that win its last day.
-  whole_week = Puzzle { ..Puzzle.of(game), morning: village.hung(plan.old_signs, game.signs.size) }
-  expect whole_week.par() == plan.perfect_score()
+  expect whole_week(game).par() == plan.perfect_score()
 }
 
 test "each village's perfect score can be reached, and can't be beaten" {

@@ -1,25 +1,78 @@
 // Finds a way to win a day with as few renames as possible, by trying every one.
 import ./game { Game }
 import ./letter_box { LetterBox }
-import ./names { Name }
+import ./names { Letter, Name }
 import ./post
 import ./snails { Appetite }
 
+part proofs/solver
+
 // A day as it stood that morning.
-pub data Puzzle { morning: List<Name?>, stock: LetterBox, appetite: Appetite }
+pub type Puzzle {
+  pub readonly morning: List<Name?>,
+  pub readonly stock: LetterBox,
+  pub readonly appetite: Appetite,
+}
+  claim every letter: Letter { @stock.count(letter) >= 0 }
 
 pub fn Puzzle.of(game: Game) -> Puzzle {
+  claim result.morning == game.morning and result.stock == game.stock
+  claim result.appetite == game.today().appetite
+
   Puzzle { morning: game.morning, stock: game.stock, appetite: game.today().appetite }
+}
+
+// Counts how many of a letter it takes to make these signs.
+pub spec fn needed(signs: [Name], letter: Letter) -> Int { signs.sum(name => name.count(letter)) }
+
+pub spec fn are_all_distinct(signs: [Name], appetite: Appetite) -> Bool {
+  every a, first in signs {
+    every b, second in signs { a == b or not post.are_confusable(first, second, appetite) }
+  }
+}
+
+// The brief's words: each house has a name from the list, the box has the letters for them all, and
+// no bite can confuse two of them.
+pub spec fn Puzzle.is_won_by(self, signs: [Name]) -> Bool {
+  is_listed = every name in signs { names.all.has(name) }
+  has_letters = every letter: Letter { needed(signs, letter) <= @stock.count(letter) }
+  signs.size == @morning.size and is_listed and has_letters and are_all_distinct(signs, @appetite)
+}
+
+// Counts the houses that had a name in the morning, and have another one on these signs.
+pub spec fn renamed(morning: [Name?], signs: [Name]) -> Int {
+  range_list(0, morning.size)
+    .count(house => morning[house] is some(former) and signs.get(house) != former)
 }
 
 // Returns the fewest renames that win the day.
 pub fn Puzzle.par(self) -> Int {
+  // It can be done with this many, and it can't be done with fewer.
+  claim any signs: [Name] { @is_won_by(signs) and renamed(@morning, signs) == result }
+  claim every signs: [Name] { not @is_won_by(signs) or renamed(@morning, signs) >= result }
+
   options = Options.of(self)
   for renames in 0..@morning.size + 1 {
+    invariant every signs: [Name] { not @is_won_by(signs) or renamed(@morning, signs) >= renames }
+
     if choose(options, @morning, 0, renames) is not none { return renames }
   }
 
   panic("every day of a village can be won")
+}
+
+// The search plays by the game's own rules. So no report has fewer renames than par, and the game
+// accepts the signs that reach it.
+pub proof fn agrees_with_game(game: Game, signs: [Name]) {
+  require signs.size == game.signs.size and every name in signs { names.all.has(name) }
+
+  spec day = Puzzle.of(game)
+  claim day.is_won_by(signs)
+    == (game.has_letters_for(signs.map(name => some(name)))
+      and post.is_certain(signs, game.today().appetite))
+  claim if game.signs == signs.map(name => some(name)) {
+    renamed(day.morning, signs) == game.renames_today()
+  }
 }
 
 // Returns a winning name for each house, with at most this many renames. A house that has a name in
@@ -43,13 +96,24 @@ pub fn Puzzle.solve(self, renames: Int, pinned: [Name?]) -> List<Name>? {
 
 // The names that could still be hung, given those that have been chosen so far.
 type Options { box: LetterBox, names: List<Name>, appetite: Appetite }
+  claim every letter: Letter { @box.count(letter) >= 0 }
+  claim every name in @names {
+    every letter: Letter { name.count(letter) <= @box.count(letter) }
+  }
 
 fn Options.of(puzzle: Puzzle) -> Options {
+  claim every signs: [Name] {
+    puzzle.is_won_by(signs) == (signs.size == puzzle.morning.size and result.allows(signs))
+  }
+
   Options { box: puzzle.stock, names: puzzle.stock.choices(), appetite: puzzle.appetite }
 }
 
 // Leaves out the first `skipped` names too.
 fn Options.after(self, chosen: Name, skipped: Int = 0) -> Options {
+  require @names.has(chosen) and 0 <= skipped <= @names.size
+  claim leaves(self, chosen, skipped, result)
+
   box = @box.without(chosen)
   names = @names[skipped..].filter(
     name => box.can_make(name) and not post.are_confusable(name, chosen, @appetite)
@@ -59,31 +123,68 @@ fn Options.after(self, chosen: Name, skipped: Int = 0) -> Options {
 
 // Returns a name for each of these houses, with at most this many renames, and then `extra` more.
 fn choose(options: Options, old_signs: [Name?], extra: Int, renames: Int) -> List<Name>? {
+  require extra >= 0 and renames >= 0
+  claim if result is some(signs) { options.solves(signs, old_signs, extra, renames) }
+  claim if result is none {
+    every signs: [Name] { not options.solves(signs, old_signs, extra, renames) }
+  }
+
   sign = old_signs.first() else return choose_freely(options, extra)
   if sign is some(name) and options.names.has(name) {
-    if choose(options.after(name), old_signs[1..], extra, renames) is some(rest) {
+    remaining = options.after(name)
+    if choose(remaining, old_signs[1..], extra, renames) is some(rest) {
+      proof keeping_solves(options, name, remaining, rest, old_signs, extra, renames)
       return [name] + rest
     }
+
+    proof keeping_fails(options, name, remaining, old_signs, extra, renames)
+  }
+
+  prove every signs: [Name] {
+    not options.solves(signs, old_signs, extra, renames) or sign != signs[0]
   }
 
   // This house's new name is chosen last, once the kept names have ruled out most of the others.
   cost = if sign is none { 0 } else { 1 }
+  prove every signs: [Name] {
+    if options.solves(signs, old_signs, extra, renames) {
+      cost <= renames
+        and options.solves(signs[1..] + [signs[0]], old_signs[1..], extra + 1, renames - cost)
+    }
+  } by {
+    can_wait(options, signs, old_signs, extra, renames)
+  }
+
   if cost > renames { return none }
   rest = try choose(options, old_signs[1..], extra + 1, renames - cost)
+  proof waiting_solves(options, rest, old_signs, extra, renames)
   [rest[rest.size - 1]] + rest[..rest.size - 1]
 }
 
 fn choose_freely(options: Options, count: Int) -> List<Name>? {
+  require count >= 0
+  claim if result is some(signs) { signs.size == count and options.allows(signs) }
+  claim if result is none {
+    every signs: [Name] { signs.size != count or not options.allows(signs) }
+  }
+
   if count == 0 { return List<Name>() }
 
   // Order doesn't matter, so each name is only tried with those that come after it.
   for at in 0..options.names.size - count + 1 {
+    invariant options.has_ruled_out(count, at)
+
     name = options.names[at]
-    if choose_freely(options.after(name, skipped: at + 1), count - 1) is some(rest) {
+    remaining = options.after(name, skipped: at + 1)
+    if choose_freely(remaining, count - 1) is some(rest) {
+      proof adds_in_front(options, name, at + 1, remaining, rest)
       return [name] + rest
     }
+
+    proof rules_out_next(options, count, at, remaining)
   }
 
+  proof too_few_left(options, count, max(options.names.size - count + 1, 0))
   none
 }
 

@@ -2,11 +2,18 @@ import ./county
 import ./game { signs_of }
 import ./hints { VillageNumber, follow_hints, muddle }
 import ./letter_box { letters_of }
+import ./village
 
 fn puzzle(words: Str, spare: Str, appetite: Appetite) -> Puzzle {
   var stock = LetterBox()
   stock.add(letters_of(words.replace(" ", "").replace("-", "") + spare))
   Puzzle { morning: signs_of(words), stock, appetite }
+}
+
+// Any week has to get from the old signs to some that win its last day.
+pub fn whole_week(finished: Game) -> Puzzle {
+  morning = village.hung(finished.village.old_signs, finished.signs.size)
+  Puzzle { ..Puzzle.of(finished), morning }
 }
 
 test "nothing is renamed if the new house can be named as things stand" {
