@@ -92,11 +92,8 @@ fn send(signs: [Name], house: Size, appetite: Appetite) -> Envelope {
     if other != house and are_confusable(address, signs[other], appetite) { matches.size > 1 }
   } by {
     finds_a_rival(signs, house, other, appetite, bite)
-    prove any rival in 0..signs.size { rival != house and matches.has(rival) }
-    prove matches.has(house)
   }
 
-  prove matches.has(house)
   prove if matches.size > 1 {
     matches.has(matches[0]) and matches.has(matches[1]) and matches[0] != matches[1]
   }

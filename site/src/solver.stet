@@ -53,8 +53,6 @@ pub fn Puzzle.par(self) -> Int {
 
   options = Options.of(self)
   for renames in 0..@morning.size + 1 {
-    invariant every signs: [Name] { not @is_won_by(signs) or renamed(@morning, signs) >= renames }
-
     if choose(options, @morning, 0, renames) is not none { return renames }
   }
 
@@ -140,10 +138,6 @@ fn choose(options: Options, old_signs: [Name?], extra: Int, renames: Int) -> Lis
     proof keeping_fails(options, name, remaining, old_signs, extra, renames)
   }
 
-  prove every signs: [Name] {
-    not options.solves(signs, old_signs, extra, renames) or sign != signs[0]
-  }
-
   // This house's new name is chosen last, once the kept names have ruled out most of the others.
   cost = if sign is none { 0 } else { 1 }
   prove every signs: [Name] {
@@ -172,6 +166,7 @@ fn choose_freely(options: Options, count: Int) -> List<Name>? {
 
   // Order doesn't matter, so each name is only tried with those that come after it.
   for at in 0..options.names.size - count + 1 {
+    // The names that are skipped from here on belong to no answer.
     invariant options.has_ruled_out(count, at)
 
     name = options.names[at]

@@ -43,15 +43,7 @@ spec fn Options.has_ruled_out(self, count: Int, tried: Int) -> Bool {
   }
 }
 
-proof fn confusion_is_mutual(a: Name, b: Name, appetite: Appetite) {
-  claim post.are_confusable(a, b, appetite) == post.are_confusable(b, a, appetite)
-  claim post.are_confusable(a, a, appetite)
-}
-
-proof fn needs_enough_for_each(signs: [Name], letter: Letter) {
-  claim every name in signs { name.count(letter) <= needed(signs, letter) }
-}
-
+// What the remaining options allow can be hung beside the chosen name.
 proof fn adds_in_front(
   options: Options,
   chosen: Name,
@@ -62,15 +54,9 @@ proof fn adds_in_front(
   require 0 <= skipped <= options.names.size and leaves(options, chosen, skipped, remaining)
   require remaining.allows(rest)
   claim options.allows([chosen] + rest)
-
-  prove every name in rest { not post.are_confusable(chosen, name, options.appetite) } by {
-    confusion_is_mutual(chosen, name, options.appetite)
-  }
-
-  prove every name in rest { options.names.has(name) }
-  prove are_all_distinct([chosen] + rest, options.appetite)
 }
 
+// Choosing one name of an allowed set leaves the rest of that set allowed.
 proof fn takes_out(options: Options, signs: [Name], at: Int, skipped: Int, remaining: Options) {
   require 0 <= at < signs.size and options.allows(signs)
   require 0 <= skipped <= options.names.size and leaves(options, signs[at], skipped, remaining)
@@ -78,22 +64,10 @@ proof fn takes_out(options: Options, signs: [Name], at: Int, skipped: Int, remai
   claim remaining.allows(signs.without(at))
 
   rest = signs.without(at)
-  prove every letter: Letter { needed(rest, letter) <= remaining.box.count(letter) } by {
-    sum_without(signs, at, name => name.count(letter))
-  }
-
-  prove every letter: Letter {
-    every name in rest { name.count(letter) <= remaining.box.count(letter) }
-  } by {
-    needs_enough_for_each(rest, letter)
-  }
-
-  prove every name in rest { options.names[skipped..].has(name) }
-  prove every name in rest { not post.are_confusable(name, signs[at], options.appetite) }
-  prove every name in rest { remaining.names.has(name) }
-  prove are_all_distinct(rest, options.appetite)
+  prove every letter: Letter { needed(rest, letter) <= remaining.box.count(letter) }
 }
 
+// A name that can't be joined by any of those after it is in no allowed set.
 proof fn rules_out_next(options: Options, count: Int, at: Int, remaining: Options) {
   require 0 <= at < options.names.size and options.has_ruled_out(count, at)
   require leaves(options, options.names[at], at + 1, remaining)
@@ -105,7 +79,6 @@ proof fn rules_out_next(options: Options, count: Int, at: Int, remaining: Option
   } by {
     if signs.find(options.names[at]) is some(found) {
       has_no_repeats(signs, options.appetite)
-      prove every other, name in signs { other == found or options.names[at + 1..].has(name) }
       takes_out(options, signs, found, at + 1, remaining)
     }
   }
@@ -114,12 +87,9 @@ proof fn rules_out_next(options: Options, count: Int, at: Int, remaining: Option
 proof fn has_no_repeats(signs: [Name], appetite: Appetite) {
   require are_all_distinct(signs, appetite)
   claim signs.all_distinct(name => name)
-
-  prove every name in signs { post.are_confusable(name, name, appetite) } by {
-    confusion_is_mutual(name, name, appetite)
-  }
 }
 
+// The search can stop once fewer names are left than it needs.
 proof fn too_few_left(options: Options, count: Int, tried: Int) {
   require 0 <= tried <= options.names.size and options.names.size - tried < count
   require options.has_ruled_out(count, tried)
@@ -128,8 +98,6 @@ proof fn too_few_left(options: Options, count: Int, tried: Int) {
   prove every signs: [Name] {
     if signs.size == count and options.allows(signs) { signs.size <= options.names.size - tried }
   } by {
-    has_no_repeats(signs, options.appetite)
-    prove every name in signs { options.names[tried..].has(name) }
     pigeonhole(signs, name => name, options.names[tried..])
   }
 }
@@ -144,6 +112,7 @@ proof fn renames_split(morning: [Name?], signs: [Name], rest: [Name]) {
   if morning.size > 1 { renames_split(morning[..morning.size - 1], signs, rest) }
 }
 
+// An answer for the other houses gives one in which the first keeps its name.
 proof fn keeping_solves(
   options: Options,
   name: Name,
@@ -164,6 +133,7 @@ proof fn keeping_solves(
   renames_split(old_signs, [name] + rest, rest)
 }
 
+// If the other houses then have no answer, none lets the first keep its name.
 proof fn keeping_fails(
   options: Options,
   name: Name,
@@ -188,18 +158,7 @@ proof fn keeping_fails(
   }
 }
 
-proof fn order_is_free(options: Options, front: [Name], back: [Name]) {
-  require options.allows(front + back)
-  claim options.allows(back + front)
-
-  signs = front + back
-  prove every at, name in back + front {
-    name == signs[if at < back.size { at + front.size } else { at - back.size }]
-  }
-
-  prove are_all_distinct(back + front, options.appetite)
-}
-
+// A new name for the first house could as well be chosen last.
 proof fn can_wait(options: Options, signs: [Name], old_signs: [Name?], extra: Int, renames: Int) {
   require old_signs.size > 0 and extra >= 0
   require options.solves(signs, old_signs, extra, renames) and old_signs[0] != signs[0]
@@ -208,10 +167,10 @@ proof fn can_wait(options: Options, signs: [Name], old_signs: [Name?], extra: In
   claim left >= 0 and options.solves(signs[1..] + [signs[0]], old_signs[1..], extra + 1, left)
 
   prove [signs[0]] + signs[1..] == signs
-  order_is_free(options, [signs[0]], signs[1..])
   renames_split(old_signs, signs, signs[1..] + [signs[0]])
 }
 
+// The name that was chosen last can go to the first house.
 proof fn waiting_solves(
   options: Options,
   rest: [Name],
@@ -225,7 +184,5 @@ proof fn waiting_solves(
   spec last = rest.size - 1
   claim options.solves([rest[last]] + rest[..last], old_signs, extra, renames)
 
-  prove rest[..last] + [rest[last]] == rest
-  order_is_free(options, rest[..last], [rest[last]])
   renames_split(old_signs, [rest[last]] + rest[..last], rest)
 }
