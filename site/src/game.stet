@@ -131,6 +131,8 @@ pub fn Game.renames_today(self) -> Int {
 }
 
 pub fn Game.renames_so_far(self) -> Int {
+  claim result == @reports.map(report => report.renames).sum() + @renames_today()
+
   @reports.sum(report => report.renames) + @renames_today()
 }
 

@@ -21,6 +21,19 @@ pub data SavedDay { signs: List<Text>, par: Int, had_hint: Bool }
 SavedDay is Json
 
 pub fn Progress.save(edit self, game: Game) {
+  // No other village's game or score is touched.
+  claim every other: Text {
+    other == game.village.id
+      or (@games.get(other) == old @games.get(other)
+        and @best_scores.get(other) == old @best_scores.get(other))
+  }
+
+  // A best score is only ever replaced by a finished week that took fewer renames.
+  spec former = old @best_scores.get(game.village.id)
+  spec is_record = game.is_over() and not (former is some(best) and best <= game.renames_so_far())
+  claim @best_scores.get(game.village.id)
+    == if is_record { some(game.renames_so_far()) } else { former }
+
   id = game.village.id
   days = game.reports.map(report => SavedDay {
     signs: report.signs.map(name => name.text()),

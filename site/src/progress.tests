@@ -1,9 +1,10 @@
 import ./game { signs_of }
 import ./village { hamlet }
 
-type House = Int where 0 <= it < 3
+type House = Int where 0 <= it < 4
 type Word = Int where 0 <= it < 7
-type Move = hang(House, Word) | hint | win_with_answer
+type Par = Int where 0 <= it <= 10
+type Move = hang(House, Word) | hint | finish(Par) | win_with_answer(Par)
 
 const words = signs_of("HEDGE LEDGE LODGE OTTER ROBIN APPLE -")
 
@@ -11,11 +12,12 @@ test "any game comes back just as it was saved" (moves: List<Move>) {
   var game = Game(hamlet())
   for move in moves {
     match move {
-      :hang(house, word) => _ = game.hang(game.signs_with(house, words[word]))
+      :hang(house, word) => _ = game.hang(game.signs_with(house % game.signs.size, words[word]))
       :hint => game.note_hint()
-      :win_with_answer => {
+      :finish(par) => _ = game.finish_day(par)
+      :win_with_answer(par) => {
         _ = game.hang(village.hung(hamlet().answer, game.signs.size))
-        _ = game.finish_day(1)
+        _ = game.finish_day(par)
       }
     }
   }
