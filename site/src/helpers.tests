@@ -1,4 +1,30 @@
-import test_tabs { BrowserTab, css }
+import json
+import test_tabs { BrowserTab, css, open_blank_tab }
+import ./game { Game }
+import ./progress { Progress }
+import ./village { Village }
+
+// Every player's games are under this key, so it mustn't change.
+const storage_key = "snails-in-the-mailbox"
+
+// Saves a game as another tab would.
+pub fn store(tab: BrowserTab, game: Game) {
+  var progress = Progress { last_village: game.village.id }
+  progress.save(game)
+  tab.store(:local, storage_key, json.encode(progress))
+}
+
+pub fn stored(tab: BrowserTab, plan: Village) -> Game {
+  text = tab.stored(:local, storage_key) else panic("the page has saved something")
+  json.decode<Progress>(text).resume(plan)
+}
+
+pub fn open_game(game: Game) -> BrowserTab {
+  tab = open_blank_tab()
+  store(tab, game)
+  tab.visit("/")
+  tab
+}
 
 pub fn pick(tab: BrowserTab, resident: Str) { tab.click(css(".entry[data-resident={resident}]")) }
 

@@ -1,5 +1,10 @@
-import test_tabs { css, open_tab }
-import ./helpers { figures, hang, send_mail, signs }
+import test_tabs { BrowserTab, css, open_tab }
+import ./county
+import ./game { Game, signs_of }
+import ./helpers { figures, hang, open_game, send_mail, signs, speech }
+import ./solver { Puzzle }
+import ./village
+import ./wording
 
 with test_tabs
 
@@ -51,19 +56,20 @@ test "a hint points at a name, and costs the gold stamp even after Undo and a re
   tab.click("Hint")
   tab.click("Ask her")
   name = tab.texts(css(".hinted"))[0]
-  expect helpers.speech(tab) == "Between you and me, I’d try {name} for Mr Okoro."
+  expect speech(tab) == "Between you and me, I’d try {name} for Mr Okoro."
   tab.click(css(".hinted"))
-  expect not helpers.speech(tab).contains("Between you and me")
+  expect not speech(tab).contains("Between you and me")
 
   // She only asks once a day.
   tab.click("Hint")
-  expect helpers.speech(tab).ends_with("for Dr Patel.")
+  expect speech(tab).ends_with("for Dr Patel.")
   tab.click("Undo")
   tab.reload()
   hang(tab, "patel", "SALAD")
   hang(tab, "dimmock", "GEESE")
   send_mail(tab)
   expect tab.attribute(css(".outcome .stamp"), "aria-label") == "Red stamp, 1 rename"
+  expect speech(tab).ends_with("We did that one together, so it’s a red stamp.")
 }
 
 test "a hint that's turned down is free, and so is one when the day is already won" {
@@ -74,7 +80,52 @@ test "a hint that's turned down is free, and so is one when the day is already w
   hang(tab, "patel", "SALAD")
   hang(tab, "dimmock", "GEESE")
   tab.click("Hint")
-  expect helpers.speech(tab) == "You don’t need my help, dear. Send the mail!"
+  expect speech(tab) == "You don’t need my help, dear. Send the mail!"
   send_mail(tab)
   expect tab.count(css(".outcome .stamp.gold")) == 1
+}
+
+test "a hint that was asked for yesterday doesn't cost today's stamp" {
+  tab = open_tab("/")
+  tab.click("Hint")
+  var game = Game(county.villages[0])
+  expect game.hang(signs_of("GEESE LEDGE SALAD")) and game.finish_day(1)
+  helpers.store(tab, game)
+  tab.click("Ask her")
+  expect helpers.stored(tab, game.village) == game and speech(tab).starts_with("It’s Tuesday.")
+}
+
+// Finishes a won day on the page and by the rules, and expects the same par and stamp from both.
+fn finish_both(tab: BrowserTab, edit game: Game) {
+  fewest = Puzzle.of(game).par()
+  renames = game.renames_today()
+  helpers.store(tab, game)
+  expect figures(tab)[2] == "{renames} (par {fewest})"
+  expect fewest == 0 or speech(tab).ends_with("done with {wording.counted(fewest, "rename")}.")
+  send_mail(tab)
+  expect tab.count(css(".outcome .stamp.gold")) == Int(renames == fewest)
+  expect speech(tab).contains("couldn’t have been done with fewer") == (renames == fewest)
+  tab.click(css(".desk .toolbar .primary"))
+  expect game.finish_day(fewest)
+  expect helpers.stored(tab, game.village) == game
+}
+
+// The answer renames early, which is over par on some days. The search renames as late as it can.
+test "each day of each village is shown, stamped and saved with its true par" {
+  set_time_limit(240s)
+  number = each(0..4)
+  chosen = county.villages[number]
+  knows_answer = number % 2 == 0
+  var game = Game(chosen)
+  tab = open_game(game)
+  while not game.is_over() {
+    day = Puzzle.of(game)
+    at_par = day.solve(day.par(), List.filled(game.signs.size, none)) else panic("par is reachable")
+    expect game.hang(
+      village.hung(if knows_answer { chosen.answer } else { at_par }, game.signs.size)
+    )
+    finish_both(tab, edit game)
+  }
+
+  expect tab.count(css(".album .stamp.gold")) == game.reports.count(it => it.renames == it.par)
 }

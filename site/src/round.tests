@@ -1,9 +1,7 @@
-import json
 import test_tabs { BrowserTab, css, open_tab, wait }
 import ./county
 import ./game { Game, signs_of }
-import ./helpers { figures, hang, send_mail, signs, speech }
-import ./progress { Progress }
+import ./helpers { figures, hang, open_game, send_mail, signs, speech }
 import ./village
 
 with test_tabs
@@ -38,17 +36,13 @@ test "three houses can collide at once" {
 // Opens Chipping Drizzle on Sunday, when it has ten houses and three snails, with these signs up.
 fn open_largest_village(words: Str) -> BrowserTab {
   plan = county.villages[2]
-  var game = Game(plan), progress = Progress { last_village: plan.id }
+  var game = Game(plan)
   while game.signs.size < 10 {
     expect game.hang(village.hung(plan.answer, game.signs.size)) and game.finish_day(0)
   }
 
   expect game.hang(signs_of(words))
-  progress.save(game)
-  tab = open_tab("/")
-  tab.store(:local, "snails-in-the-mailbox", json.encode(progress))
-  tab.reload()
-  tab
+  open_game(game)
 }
 
 fn trails(tab: BrowserTab, from: Int, to: Int) -> Int {
@@ -88,6 +82,36 @@ test "a trail stays between two houses until one is renamed" {
   expect tab.attribute(css(".trail"), "data-houses") == "0 1"
   hang(tab, "okoro", "GEESE")
   expect tab.count(css(".trail, .puzzled")) == 0
+}
+
+test "a trail isn't drawn on a later day, though the same two signs are up again" {
+  tab = open_tab("/")
+  hang(tab, "patel", "SALAD")
+  send_mail(tab)
+  expect tab.count(css(".trail")) == 1
+  var game = Game(county.villages[0])
+  expect game.hang(signs_of("GEESE LEDGE SALAD")) and game.finish_day(1)
+  expect game.hang(signs_of("HEDGE LEDGE SALAD -"))
+  helpers.store(tab, game)
+  expect signs(tab) == ["HEDGE", "LEDGE", "SALAD", ""] and tab.count(css(".trail")) == 0
+}
+
+test "four snails leave one letter, and that's enough to mix up two names" {
+  plan = county.villages[3]
+  var game = Game(plan)
+  while game.today().appetite < 4 {
+    expect game.hang(village.hung(plan.answer, game.signs.size)) and game.finish_day(0)
+  }
+
+  expect game.hang(signs_of("TAPER ORATE SPORT ETHOS PETAL MOTTO"))
+  tab = open_game(game)
+  expect figures(tab)[..2] == ["4 letters", "all 5 places"]
+  send_mail(tab)
+  expect survivors(tab) == ["R", "T", "T", "S", "T", "T"]
+  expect verdicts(tab) == [
+    "TAPER, to Mrs Dimmock", "ORATE or MOTTO?", "SPORT, to Dr Patel", "ETHOS, to the Vicar",
+    "PETAL or MOTTO?", "ORATE or MOTTO?",
+  ]
 }
 
 test "the mail waits until every house has a sign" {
