@@ -1,4 +1,6 @@
-import test_tabs { BrowserTab, css, open_tab, wait }
+import test_tabs { BrowserTab, css, open_blank_tab, open_tab, wait }
+import time { Date }
+import ./daily
 import ./helpers { figures, hang, pick, send_mail, signs, speech }
 
 with test_tabs
@@ -103,4 +105,16 @@ test "the village of the day lasts until a visit on a later date" {
   expect signs(tab) == changed
   tab.reload()
   expect signs(tab).size == 4 and signs(tab)[0] != old_signs[0] and signs(tab)[0] != changed[0]
+}
+
+// A test begins just after 09:00 UTC on the first of March, 2027.
+test "the village of the day follows the device's own date" {
+  (zone, day) = each(("Pacific/Honolulu", "2027-02-28"), ("Pacific/Auckland", "2027-03-01"))
+  tab = open_blank_tab()
+  tab.set_time_zone(zone)
+  tab.visit("/")
+  tab.click("Little Dampling")
+  tab.click(css(".signpost .badge"))
+  plan = daily.village_for(Date.parse(day) else panic("that's a date"))
+  expect signs(tab) == plan.old_signs.map(name => name.text()) + ["", ""]
 }

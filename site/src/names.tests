@@ -4,6 +4,10 @@ test "the list is in capitals and in order, with no name twice" {
   for at in 1..all.size { expect all[at - 1].text() < all[at].text() }
 }
 
+test "the names are just the words of the list" {
+  expect all.map(name => name.text()) == list.words().list().map(word => word.utf8_lossy())
+}
+
 test "every name is found by its own spelling" {
   for name in all { expect find(name.text()) == name }
 }

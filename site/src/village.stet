@@ -54,7 +54,9 @@ pub fn hung(names: [Name], houses: HouseCount) -> List<Name?> {
 
 fn is_playable(old_signs: [Name], days: [Day], answer: [Name]) -> Bool {
   claim if result {
-    every at in 1..days.size { days[at - 1].houses <= days[at].houses }
+    every at in 1..days.size {
+      days[at - 1].houses <= days[at].houses and days[at - 1].appetite <= days[at].appetite
+    }
   }
 
   // The answer wins every day, with just the letters that have come by then.
