@@ -31,26 +31,42 @@ Where the brief is silent, this page decides:
 
 ## What's proved
 
-These hold for any names, and for one to four snails.
+These hold for any names, any number of houses, and one to four snails. A proof says nothing about a call that panics or never ends, and none covers what a view draws.
 
-- The snails eat exactly their fill, and no other bite of that size leaves fewer letters to tell the house from its nearest neighbor.
-- An envelope lists just the houses that fit its surviving letters. It's delivered if and only if no bite, of that size or smaller, could confuse it with another house, and then it goes to the right one.
-- A day can be finished if and only if every house has a sign and all of its mail is sure to arrive.
-- The signs never use a letter more often than the village owns it. Until the week is over, any signs that the box can spell are accepted.
-- Overnight, no sign changes and the box gains just that day's letters. A day's recorded renames are the houses whose names differ from the morning's.
+**The mail,** for each envelope of the round that the page sends:
+
+- It has its own house's name. The snails eat exactly their fill of it, and no other bite of that size leaves fewer letters to tell the house from its nearest neighbor.
+- It lists just the houses that fit its surviving letters, once each. It's delivered if and only if no bite, of that size or smaller, could confuse it with another house, and then it goes to the right one.
+- The words for a failed delivery, both the verdict and the postmistress's, include every name that it could mean. That they name no others is only tested.
+- The list of mix-ups has just the pairs of houses that some envelope couldn't tell apart, once each. Drawing their trails, and taking them away again, is only tested.
+
+**The days:**
+
+- Until the week is over, a day can be finished if and only if every house has a sign and all of its mail is sure to arrive.
+- Each day has the houses, snails and letters that its village plans. A week starts with the old signs, no sign changes overnight, and new houses are bare.
+- The signs never use a letter more often than the village owns it. Until the week is over, any signs that the box can spell are accepted, and a house's choices are just the listed names that could be hung there.
+- No player is ever stuck, since the village's answer still fits the box and wins the day. This rests on the check of each village, below.
+- The day that's given for when two names will fail is the first on which the snails could confuse them.
+
+**The score:**
+
+- Par is exact. Some names from the list win the day with that many renames, and none win it with fewer. The search and the game agree on what wins and on what's a rename.
+- A day's report has its signs, the number of houses whose names differ from the morning's, the par that it was given and whether there was a hint. Finishing a day leaves the earlier reports as they were, and the next starts with no hint.
+- Matching par without a hint earns a gold stamp, and going over par or taking a hint doesn't. That the page hands in the day's true par, and records each hint, is only tested.
+- A week's score is the sum of its days' renames. A best score is only replaced by a finished week that took fewer, and saving one village's game leaves the others alone.
 
 ## What's checked or only tested
 
-- Whenever a village is made, it's checked to have a winning set of names for each of its days. That the village of the day always passes this check is tested, on generated dates.
+- Whenever a village is made, it's checked to have a winning set of names for each of its days. That the village of the day passes this check is tested, on every date for three years from 2027 and on generated ones. One date's village is pinned, since changing the list or the generator changes them all.
 - Only names.stet can make a name, which the compiler enforces. That it reads the list correctly is tested.
-- Par is found by a full search, which is tested against trying every set of names in villages of three houses. That hints always lead to a win at par, and that each village's perfect score is right, are tested too.
-- The snails' choice between equally bad bites is tested, and so are the first day's box and the list of names that a box offers.
-- Saving is tested. A saved game is played again under the rules when it's loaded, but its pars and best scores are taken on trust.
-- All that the page shows is only tested, including the names under a failed envelope. The animations were checked by eye.
+- Hints use par's search, with the player's own names held in place. That part is tested against a plain search, on each day of the four villages. That hints always lead to a win at par, and that each village's perfect score can't be beaten, are tested too.
+- The snails' choice between equally bad bites is tested against a model that works on plain text, in villages of up to ten houses.
+- That a game comes back as it was saved is tested. It's played again under the rules when it's loaded, but its pars, its hints and the best scores are taken on trust.
+- All that the page shows is only tested, and so is what it passes to the rules. The tests play each of the four villages to its end, and read back a mix-up of six houses. The animations were checked by eye.
 
 ## The code
 
-It's all in site/src, with each file's tests and styles beside it.
+It's all in site/src, with each file's tests and styles beside it. The lemmas behind par are in site/src/proofs.
 
 | Part | Files |
 |-|-|
