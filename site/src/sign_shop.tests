@@ -114,3 +114,12 @@ test "a name can be typed without clicking the field first" {
 
   expect signs(tab) == ["SHELL", "LEDGE", ""]
 }
+
+test "Enter hangs the name that the pointer has picked out of those that were typed for" {
+  tab = open_tab("/")
+  tab.type("Name", "s")
+  tab.hover(css(".name", text: "SEEDS"))
+  expect book(tab)[2] == "SEEDS"
+  tab.press("enter")
+  expect signs(tab)[2] == "SEEDS"
+}
