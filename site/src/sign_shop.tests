@@ -123,3 +123,31 @@ test "Enter hangs the name that the pointer has picked out of those that were ty
   tab.press("enter")
   expect signs(tab)[2] == "SEEDS"
 }
+
+type Gesture = type_s | type_gl | up | down | escape | point | point_away | leave_and_return
+
+fn make(tab: BrowserTab, gesture: Gesture) {
+  match gesture {
+    :type_s => tab.type("Name", "s")
+    :type_gl => tab.type("Name", "gl")
+    :up | :down | :escape => tab.press(gesture.name)
+    :point => tab.hover(css("[role=option]:last-child .name"))
+    :point_away => tab.hover(css("h1"))
+    :leave_and_return => {
+      tab.focus("Hint")
+      tab.focus("Name")
+    }
+  }
+}
+
+test "Enter hangs just what's shown, after any mix of keys and pointing" (gestures: [Gesture; 4]) {
+  tab = open_tab("/")
+  tab.focus("Name")
+  for gesture in gestures { make(tab, gesture) }
+
+  shown = book(tab)[2]
+  expect tab.texts(css(".tried")).join("") == shown
+  expect tab.value("Name").is_empty() or not shown.is_empty()
+  tab.press("enter")
+  expect signs(tab)[2] == shown
+}
