@@ -25,7 +25,9 @@ pub view NamePicker(box: LetterBox) {
   live start = @typed.trim().upper_ascii()
   live offered = @spellable.filter(name => name.text().starts_with(@start))
   live list = combobox.choices(@offered, mode: :always_open, on.pick: hang(value))
-  live trial: Name? = if @is_using_keys and @list.active is some(at) {
+
+  // The name that's highlighted and shown in the address book, and the one that Enter hangs.
+  live trial: Name? = if @hovered is none and @is_using_keys and @list.active is some(at) {
     @offered.get(at)
   } else {
     @hovered
@@ -50,17 +52,17 @@ pub view NamePicker(box: LetterBox) {
 
   fn press(event: KeyEvent) {
     if event.key == "Escape" { return clear() }
-    if @is_using_keys or not @start.is_empty() { _ = @list.press(event) }
+    if event.key == "Enter" {
+      if @trial is some(name) { hang(name) }
+      return
+    }
 
-    if event.key == "ArrowDown" or event.key == "ArrowUp" {
+    has_moved = @is_using_keys and @list.press(event)
+    if has_moved or event.key == "ArrowDown" or event.key == "ArrowUp" {
       event.prevent_default()
+      @hovered = none
       @is_using_keys = true
     }
-  }
-
-  fn hover(name: Name) {
-    @hovered = name
-    @is_using_keys = false
   }
 
   <div class="picker">
@@ -84,6 +86,7 @@ pub view NamePicker(box: LetterBox) {
         @is_using_keys = not value.is_blank()
       }
       on.keydown={press(event)}
+      on.focus={@is_using_keys = not @start.is_empty()}
       on.blur={@is_using_keys = false}
     />
     <div class="names" on.pointerleave={@hovered = none}>
@@ -94,7 +97,7 @@ pub view NamePicker(box: LetterBox) {
             class.tried={name == @trial}
             class.hinted={play.hint == :hang(play.house, name)}
             class.hung={name == play.current.signs[play.house]}
-            on.pointermove={hover(name)}
+            on.pointermove={@hovered = name}
           >
             {name.text()}
           </span>

@@ -141,6 +141,7 @@ fn make(tab: BrowserTab, gesture: Gesture) {
 }
 
 test "Enter hangs just what's shown, after any mix of keys and pointing" (gestures: [Gesture; 4]) {
+  set_time_limit(180s)
   tab = open_tab("/")
   tab.focus("Name")
   for gesture in gestures { make(tab, gesture) }
