@@ -1,5 +1,5 @@
 import test_tabs { BrowserTab, css, open_tab }
-import ./helpers { figures, hang, send_mail, speech }
+import ./helpers { figures, hang, largest_village, open_game, send_mail, speech }
 
 with test_tabs
 
@@ -57,4 +57,14 @@ test "no run of clicks, typing and reloads breaks the page" {
   tab = open_tab("/")
   tab.run_random_steps(150)
   expect tab.count(css(".scene")) == 1
+}
+
+test "the toolbar doesn't cover the house that Tab has reached, on a laptop's screen" {
+  tab = open_game(largest_village())
+  tab.resize(1366, 600)
+  tab.focus(css(".entry[data-resident=dimmock]"))
+  for _ in 0..9 { tab.press("tab") }
+
+  expect tab.is_focused(css(".entry[data-resident=captain]"))
+  expect not tab.bounding_box(css(":focus")).overlaps(tab.bounding_box(css(".toolbar")))
 }

@@ -1,5 +1,6 @@
 import json
 import test_tabs { BrowserTab, css, open_blank_tab }
+import ./county
 import ./game { Game }
 import ./progress { Progress }
 import ./village { Village }
@@ -24,6 +25,17 @@ pub fn open_game(game: Game) -> BrowserTab {
   store(tab, game)
   tab.visit("/")
   tab
+}
+
+// Returns Chipping Drizzle on Sunday morning, when it has ten houses and three snails.
+pub fn largest_village() -> Game {
+  plan = county.villages[2]
+  var game = Game(plan)
+  while game.signs.size < 10 {
+    expect game.hang(village.hung(plan.answer, game.signs.size)) and game.finish_day(0)
+  }
+
+  game
 }
 
 pub fn pick(tab: BrowserTab, resident: Str) { tab.click(css(".entry[data-resident={resident}]")) }

@@ -33,14 +33,8 @@ test "three houses can collide at once" {
   expect tab.count(css(".trail")) == 3
 }
 
-// Opens Chipping Drizzle on Sunday, when it has ten houses and three snails, with these signs up.
 fn open_largest_village(words: Str) -> BrowserTab {
-  plan = county.villages[2]
-  var game = Game(plan)
-  while game.signs.size < 10 {
-    expect game.hang(village.hung(plan.answer, game.signs.size)) and game.finish_day(0)
-  }
-
+  var game = helpers.largest_village()
   expect game.hang(signs_of(words))
   open_game(game)
 }
