@@ -68,3 +68,34 @@ test "the toolbar doesn't cover the house that Tab has reached, on a laptop's sc
   expect tab.is_focused(css(".entry[data-resident=captain]"))
   expect not tab.bounding_box(css(":focus")).overlaps(tab.bounding_box(css(".toolbar")))
 }
+
+fn expect_in_sight(tab: BrowserTab, selector: Str) {
+  box = tab.bounding_box(css(selector))
+  expect box.y >= -1.0 and box.y + box.height <= tab.bounding_box(css(".toolbar")).y + 1.0
+}
+
+fn expect_name_in_sight(tab: BrowserTab) {
+  expect_in_sight(tab, ".tried")
+  (name, list) = (tab.bounding_box(css(".tried")), tab.bounding_box(css(".names")))
+  expect name.y >= list.y - 1.0 and name.y + name.height <= list.y + list.height + 1.0
+}
+
+test "whatever the keyboard reaches in the shop is in sight, in a window of any shape" {
+  set_time_limit(240s)
+  (width, height) = each((360, 640), (683, 330), (1000, 700), (1366, 600))
+  var game = largest_village()
+  expect game.hang(List.filled(10, none))
+  tab = open_game(game)
+  tab.resize(width, height)
+  tab.focus(css(".entry[data-resident=dimmock]"))
+  for _ in 0..10 {
+    tab.press("tab")
+    expect_in_sight(tab, ":focus")
+  }
+
+  // Up goes round to the end of a long list, and typing goes back to its top.
+  for key in ["down", "up", "up", "t", "up", "e", "escape", "c", "up"] {
+    tab.press(key)
+    if key != "escape" { expect_name_in_sight(tab) }
+  }
+}
