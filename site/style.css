@@ -16,6 +16,7 @@
   --airmail: repeating-linear-gradient(135deg, #c2362b 0 8px, #fff 0 14px, #35507a 0 22px, #fff 0 28px);
   --font-heading: "Iowan Old Style", "Palatino Linotype", Palatino, Georgia, "DejaVu Serif", serif;
   --radius: 10px;
+  --toolbar-room: 68px;
 }
 
 html, body, .page { background: var(--paper); color: var(--ink); }
@@ -60,6 +61,10 @@ dialog { background: var(--sheet); color: var(--ink); }
   padding: 10px 0;
   background: var(--sheet);
 }
+
+/* Whatever is scrolled into view has to clear the toolbar, apart from the toolbar's own buttons. */
+html { scroll-padding-bottom: var(--toolbar-room); }
+.toolbar button { scroll-margin-bottom: calc(-1 * var(--toolbar-room)); }
 
 .toolbar .primary { margin-inline-start: auto; min-height: 42px; font-size: 1rem; font-weight: 600; }
 

@@ -39,6 +39,14 @@ pub view NamePicker(box: LetterBox) {
     play.try_out(@trial)
   }
 
+  // The list scrolls by itself for the arrows, but not when typing changes its names.
+  task keep_in_sight {
+    run while @is_using_keys
+    restart on @list.active_id
+
+    @list.reveal_active()
+  }
+
   fn clear() {
     @typed = ""
     @hovered = none
