@@ -99,3 +99,9 @@ test "whatever the keyboard reaches in the shop is in sight, in a window of any 
     if key != "escape" { expect_name_in_sight(tab) }
   }
 }
+
+test "the first screen fits the narrowest phone" {
+  tab = open_tab("/")
+  tab.resize(320, 568)
+  expect not tab.overflows_horizontally(css("html"))
+}
