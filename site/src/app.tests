@@ -1,5 +1,6 @@
 import test_tabs { BrowserTab, css, open_tab }
 import ./helpers { figures, hang, largest_village, open_game, send_mail, speech }
+import ./village
 
 with test_tabs
 
@@ -104,4 +105,29 @@ test "the first screen fits the narrowest phone" {
   tab = open_tab("/")
   tab.resize(320, 568)
   expect not tab.overflows_horizontally(css("html"))
+}
+
+fn expect_fit(tab: BrowserTab) {
+  expect not tab.overflows_horizontally(css("html, .desk, .entry, .figures, .week, dialog"))
+}
+
+// The widths are the narrowest for each of the page's layouts.
+test "every screen of the largest village fits the window" {
+  set_time_limit(240s)
+  var game = largest_village()
+  expect game.hang(village.hung(game.village.answer, 10))
+  tab = open_game(game)
+  tab.resize(each(320, 360, 561, 1041), 700)
+  expect_fit(tab)
+  for button in ["How to play", "Chipping Drizzle"] {
+    tab.click(button)
+    expect_fit(tab)
+    tab.press("escape")
+  }
+
+  send_mail(tab)
+  expect_fit(tab)
+  tab.click("Finish the week")
+  expect tab.is_visible("Next village")
+  expect_fit(tab)
 }
