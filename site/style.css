@@ -82,6 +82,11 @@ html { scroll-padding-bottom: var(--toolbar-room); }
   .toolbar .ghost { flex-direction: column; gap: 2px; height: auto; padding: 4px 8px; font-size: 0.72rem; }
 }
 
+@media (max-width: 359px) {
+  .toolbar .ghost { padding-inline: 4px; }
+  .toolbar .primary { padding-inline: 8px; font-size: 0.875rem; }
+}
+
 /* Letter tiles, which appear in the address book, in the box and on envelopes. */
 
 .tiles { display: inline-flex; gap: 2px; }

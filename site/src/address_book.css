@@ -22,3 +22,7 @@
 .too-alike { --mark: var(--post-red); --mark-ink: #fff; }
 .too-alike .warning-note { color: var(--post-red); }
 .trial :global(.tile) { border-style: dashed; border-color: var(--ink); background: #fff; box-shadow: none; }
+
+@media (max-width: 359px) {
+  .entry { --tile-size: 19px; gap: 4px; }
+}
