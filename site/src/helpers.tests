@@ -9,10 +9,10 @@ import ./village { Village }
 const storage_key = "snails-in-the-mailbox"
 
 // Saves a game as another tab would.
-pub fn store(tab: BrowserTab, game: Game) {
+pub fn store(tab: BrowserTab, game: Game, is_heard: Bool = true) {
   var progress = Progress { last_village: game.village.id }
   progress.save(game)
-  tab.store(:local, storage_key, json.encode(progress))
+  tab.store(:local, storage_key, json.encode(progress), is_heard: is_heard)
 }
 
 pub fn stored(tab: BrowserTab, plan: Village) -> Game {

@@ -35,6 +35,19 @@ test "two tabs play the same game, and neither can undo the other's move" {
   expect second.is_visible("A sign for the Vicar") and second.count(css(".week .stamp")) == 1
 }
 
+fn on_tuesday() -> Game {
+  var game = Game(county.villages[0])
+  expect game.hang(signs_of("GEESE LEDGE SALAD")) and game.finish_day(1)
+  game
+}
+
+test "a tab that hasn't heard of another's day doesn't wipe it out" {
+  tab = open_tab("/")
+  helpers.store(tab, on_tuesday(), is_heard: false)
+  hang(tab, "patel", "GLASS")
+  expect helpers.stored(tab, county.villages[0]) == on_tuesday()
+}
+
 test "a save that can't be read starts a new game" {
   tab = open_tab("/")
   tab.store(:local, "snails-in-the-mailbox", "\{nibbled")
@@ -88,8 +101,7 @@ test "a hint that's turned down is free, and so is one when the day is already w
 test "a hint that was asked for yesterday doesn't cost today's stamp" {
   tab = open_tab("/")
   tab.click("Hint")
-  var game = Game(county.villages[0])
-  expect game.hang(signs_of("GEESE LEDGE SALAD")) and game.finish_day(1)
+  game = on_tuesday()
   helpers.store(tab, game)
   tab.click("Ask her")
   expect helpers.stored(tab, game.village) == game and speech(tab).starts_with("It’s Tuesday.")
