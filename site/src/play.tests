@@ -48,6 +48,45 @@ test "a tab that hasn't heard of another's day doesn't wipe it out" {
   expect helpers.stored(tab, county.villages[0]) == on_tuesday()
 }
 
+type Move = hang_a_name | take_down | undo | reset_day | take_hint | finish_day
+
+fn make(tab: BrowserTab, move: Move) {
+  match move {
+    :hang_a_name => hang(tab, "patel", "LADLE")
+    :take_down => tab.click("Take it down")
+    :undo => tab.click("Undo")
+    :reset_day => tab.click("Reset day")
+    :take_hint => {
+      tab.click("Hint")
+      tab.click("Ask her")
+    }
+    :finish_day => {
+      send_mail(tab)
+      tab.click("On to Tuesday")
+    }
+  }
+}
+
+test "any move in a tab that's behind leaves the saved game alone, and catches the tab up" {
+  tab = open_tab("/")
+  hang(tab, "patel", "SALAD")
+  hang(tab, "dimmock", "GEESE")
+  hang(tab, "okoro", "HEDGE")
+
+  // The other tab has won the day, changed a sign, or only taken a hint.
+  var newer = helpers.stored(tab, county.villages[0])
+  match each(0..3) {
+    0 => newer = on_tuesday()
+    1 => expect newer.hang(signs_of("GEESE - SALAD"))
+    else => newer.note_hint()
+  }
+
+  helpers.store(tab, newer, is_heard: false)
+  make(tab, Move.all[each(0..Move.all.size)])
+  expect helpers.stored(tab, newer.village) == newer
+  expect signs(tab) == newer.signs.map(sign => sign?.text() else "") and tab.is_disabled("Undo")
+}
+
 test "a save that can't be read starts a new game" {
   tab = open_tab("/")
   tab.store(:local, "snails-in-the-mailbox", "\{nibbled")
