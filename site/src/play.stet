@@ -57,7 +57,11 @@ pub live can_undo = @history.can_undo()
 var hinted: Game? = none
 pub live hint: Hint? = if @hinted == @current { hints.next(@current, @par) } else { none }
 
-fn save(game: Game) { @slot.change(it => it.save(game)) }
+// Returns false if another tab has got there first, whose game then takes this one's place.
+fn save(game: Game) -> ignorable Bool {
+  seen = copy @current
+  @slot.change(it => it.save_move(seen, game))
+}
 
 fn clear_desk() {
   @picked = none
@@ -83,9 +87,8 @@ pub fn start_day_again() { change_signs(copy @current.morning) }
 
 fn change_signs(signs: [Name?]) {
   var game = copy @current
-  if signs == game.signs or not game.hang(signs) { return }
-  @history.record(@current.signs)
-  save(game)
+  former = copy game.signs
+  if signs != former and game.hang(signs) and save(game) { @history.record(former) }
 }
 
 pub fn undo_change() {

@@ -53,6 +53,16 @@ pub fn Progress.save(edit self, game: Game) {
   }
 }
 
+// Saves a move from one game to the next, or returns false if that's no longer the saved game.
+pub fn Progress.save_move(edit self, from: Game, to: Game) -> Bool {
+  claim result == ((old self).resume(from.village) == from)
+  claim if not result { identical(self, old self) }
+
+  if @resume(from.village) != from { return false }
+  @save(to)
+  true
+}
+
 // Plays the saved days again under the rules, so a damaged save goes only as far as it's legal.
 pub fn Progress.resume(self, village: Village) -> Game {
   var game = Game(village)
