@@ -38,6 +38,11 @@ pub fn largest_village() -> Game {
   game
 }
 
+pub fn go_to(tab: BrowserTab, title: Str) {
+  tab.click(css(".masthead [aria-haspopup]"))
+  tab.click(css(".signpost b", text: title))
+}
+
 pub fn pick(tab: BrowserTab, resident: Str) { tab.click(css(".entry[data-resident={resident}]")) }
 
 pub fn hang(tab: BrowserTab, resident: Str, name: Str) {

@@ -1,7 +1,7 @@
 import test_tabs { BrowserTab, css, open_tab }
 import ./county
 import ./game { Game, signs_of }
-import ./helpers { figures, hang, open_game, send_mail, signs, speech }
+import ./helpers { figures, go_to, hang, open_game, send_mail, signs, speech }
 import ./solver { Puzzle }
 import ./village
 import ./wording
@@ -33,6 +33,15 @@ test "two tabs play the same game, and neither can undo the other's move" {
   send_mail(second)
   first.click("On to Tuesday")
   expect second.is_visible("A sign for the Vicar") and second.count(css(".week .stamp")) == 1
+}
+
+test "Reset day can still be undone after a look at another village in another tab" {
+  first = open_tab("/")
+  hang(first, "patel", "SALAD")
+  first.click("Reset day")
+  go_to(open_tab("/"), "Chipping Drizzle")
+  first.click("Undo")
+  expect signs(first) == ["HEDGE", "LEDGE", "SALAD"]
 }
 
 fn on_tuesday() -> Game {
