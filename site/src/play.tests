@@ -44,6 +44,32 @@ test "Reset day can still be undone after a look at another village in another t
   expect signs(first) == ["HEDGE", "LEDGE", "SALAD"]
 }
 
+type Detour = stay_here | other_tab_comes_here | other_tab_plays | other_tab_starts_again
+
+test "Undo, the picked house and the hint outlast whatever leaves this game as it is" {
+  (tab, other) = (open_tab("/"), open_tab("/"))
+  go_to(other, "Chipping Drizzle")
+  hang(other, "tibbs", "TENET")
+  hang(tab, "patel", "SALAD")
+  tab.click("Hint")
+  tab.click("Ask her")
+  helpers.pick(tab, "dimmock")
+  before = tab.screen()
+  match Detour.all[each(0..Detour.all.size)] {
+    :stay_here => go_to(tab, "Little Dampling")
+    :other_tab_comes_here => go_to(other, "Little Dampling")
+    :other_tab_plays => other.click("Take it down")
+    :other_tab_starts_again => {
+      other.click("Chipping Drizzle")
+      other.click("Start this week again")
+      other.click("Start again")
+    }
+  }
+
+  expect tab.is_enabled("Undo") and speech(tab).starts_with("Between you and me")
+  expect tab.screen() == before
+}
+
 fn on_tuesday() -> Game {
   var game = Game(county.villages[0])
   expect game.hang(signs_of("GEESE LEDGE SALAD")) and game.finish_day(1)
