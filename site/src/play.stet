@@ -11,8 +11,7 @@ import ./progress { Progress }
 import ./solver { Puzzle }
 import ./village { Village }
 
-// Another tab's moves would be lost if this one could undo past them.
-live slot = storage.slot("snails-in-the-mailbox", Progress {}, on.outside_change: clear_desk())
+live slot = storage.slot("snails-in-the-mailbox", Progress {}, on.outside_change: catch_up())
 pub live saved = @slot.value
 
 // The date is read once, so the village of the day doesn't change under a player at midnight.
@@ -57,13 +56,25 @@ pub live can_undo = @history.can_undo()
 var hinted: Game? = none
 pub live hint: Hint? = if @hinted == @current { hints.next(@current, @par) } else { none }
 
+// The game as this tab last left it.
+var desk_game = copy @current
+
 // Returns false if another tab has got there first, whose game then takes this one's place.
 fn save(game: Game) -> ignorable Bool {
   seen = copy @current
-  @slot.change(it => it.save_move(seen, game))
+  is_saved = @slot.change(it => it.save_move(seen, game))
+  if is_saved { @desk_game = game }
+  is_saved
+}
+
+// Another tab's moves would be lost if this one could undo past them. Those in other villages are
+// in no danger.
+fn catch_up() {
+  if @current != @desk_game { clear_desk() }
 }
 
 fn clear_desk() {
+  @desk_game = @current
   @picked = none
   @trial = none
   @hinted = none
@@ -125,5 +136,5 @@ pub fn start_week_again() {
 pub fn visit(village: Village) {
   @village_id = village.id
   @slot.change(it => it.last_village = copy village.id)
-  clear_desk()
+  catch_up()
 }

@@ -1,3 +1,4 @@
+import json
 import test_tabs { BrowserTab, css, open_tab }
 import ./county
 import ./game { Game, signs_of }
@@ -120,6 +121,22 @@ test "any move in a tab that's behind leaves the saved game alone, and catches t
   make(tab, Move.all[each(0..Move.all.size)])
   expect helpers.stored(tab, newer.village) == newer
   expect signs(tab) == newer.signs.map(sign => sign?.text() else "") and tab.is_disabled("Undo")
+}
+
+test "a move is kept, with Undo, beside one in another village that the tab hasn't heard of" {
+  tab = open_tab("/")
+  hang(tab, "patel", "SALAD")
+  var elsewhere = Game(county.villages[1]), both = Progress {}
+  elsewhere.note_hint()
+  both.save(elsewhere)
+  both.save(helpers.stored(tab, county.villages[0]))
+  tab.store(:local, "snails-in-the-mailbox", json.encode(both), is_heard: false)
+  hang(tab, "dimmock", "GEESE")
+  expect signs(tab) == ["GEESE", "LEDGE", "SALAD"]
+  expect helpers.stored(tab, elsewhere.village) == elsewhere
+  for _ in 0..2 { tab.click("Undo") }
+
+  expect signs(tab) == ["HEDGE", "LEDGE", ""]
 }
 
 test "a save that can't be read starts a new game" {
