@@ -51,6 +51,14 @@ test "an earlier, better week stays the best" {
   expect tab.is_visible("Your best is 1. A perfect week takes 1.")
 }
 
+test "a slip onto Play again doesn't lose the week's stamps" {
+  tab = open_tab("/")
+  play_the_week(tab)
+  tab.click("Play again")
+  tab.press("escape")
+  expect tab.count(css(".album .stamp")) == 5
+}
+
 test "playing again starts from the old signs, and keeps the best score" {
   tab = open_tab("/")
   play_the_week(tab)
