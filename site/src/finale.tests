@@ -2,6 +2,7 @@ import test_tabs { BrowserTab, css, open_blank_tab, open_tab, wait }
 import time { Date }
 import ./daily
 import ./helpers { figures, hang, pick, send_mail, signs, speech }
+import ./village
 
 with test_tabs
 
@@ -125,4 +126,27 @@ test "the village of the day follows the device's own date" {
   tab.click(css(".signpost .badge"))
   plan = daily.village_for(Date.parse(day) else panic("that's a date"))
   expect signs(tab) == plan.old_signs.map(name => name.text()) + ["", ""]
+}
+
+test "no one button loses a day that's been won, on any screen" {
+  set_time_limit(120s)
+  var game = helpers.largest_village()
+  expect game.hang(village.hung(game.village.answer, 10))
+  screen = each("shop", "round", "finale", "map")
+  if screen == "finale" { expect game.finish_day(0) }
+  buttons = if screen == "map" { "dialog footer button" } else { ".desk .toolbar button:enabled" }
+  tab = helpers.open_game(game)
+  var at = 0
+  loop {
+    if screen == "round" { send_mail(tab) }
+    if screen == "map" { tab.click("Chipping Drizzle") }
+    label = tab.texts(css(buttons)).get(at) else break
+    tab.click(css(buttons, text: label))
+    expect helpers.stored(tab, game.village).reports.starts_with(game.reports)
+    helpers.store(tab, game)
+    tab.reload()
+    at += 1
+  }
+
+  expect at >= 2
 }
