@@ -9,16 +9,7 @@ pub view CountyMap(on.close) {
   action start_over() {
     skip if running
 
-    is_sure = await dialog.confirm(
-      "Start {play.current.village.title} again?",
-      detail: "This week’s signs and stamps will go. Your best score stays.",
-      accept: "Start again",
-      is_destructive: true,
-    )
-    if is_sure {
-      play.start_week_again()
-      await on.close()
-    }
+    if await play.start_week_again() { await on.close() }
   }
 
   <dialog.Dialog aria-labelledby="villages-title" on.close={on.close()}>

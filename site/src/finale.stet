@@ -26,7 +26,7 @@ pub view Finale() {
     </p>
   </div>
   <footer class="toolbar">
-    <button class="ghost" on.click={play.start_week_again()}>
+    <button class="ghost" on.click={await play.start_week_again()}>
       <Icon name={icons.rotate_ccw}/>"Play again"
     </button>
     <button class="ghost" on.click={copy_result()}>

@@ -64,6 +64,7 @@ test "playing again starts from the old signs, and keeps the best score" {
   tab = open_tab("/")
   play_the_week(tab)
   tab.click("Play again")
+  tab.click("Start again")
   expect signs(tab) == ["HEDGE", "LEDGE", ""] and tab.count(css(".stamp")) == 0
   tab.click("Little Dampling")
   expect standings(tab)[..2] == ["Best: 2 renames", "Not started"]

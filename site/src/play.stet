@@ -2,6 +2,7 @@
 import storage
 import time
 import extra/undo
+import widgets/dialog
 import ./county
 import ./daily
 import ./game { Game }
@@ -128,9 +129,18 @@ pub fn finish_day() {
   clear_desk()
 }
 
-pub fn start_week_again() {
+// This can't be undone, so it asks first, and returns false if the player says no.
+pub fn start_week_again() -> ignorable Bool {
+  is_sure = await dialog.confirm(
+    "Start {@plan.title} again?",
+    detail: "This week’s signs and stamps will go. Your best score stays.",
+    accept: "Start again",
+    is_destructive: true,
+  )
+  if not is_sure { return false }
   save(Game(@plan))
   clear_desk()
+  true
 }
 
 pub fn visit(village: Village) {
