@@ -117,6 +117,18 @@ test "the village of the day lasts until a visit on a later date" {
   expect signs(tab).size == 4 and signs(tab)[0] != old_signs[0] and signs(tab)[0] != changed[0]
 }
 
+test "a reload after midnight doesn't lose the village of the day that's being played" {
+  tab = open_tab("/")
+  tab.click("Little Dampling")
+  tab.click(css(".signpost .badge"))
+  pick(tab, "okoro")
+  tab.click("Take it down")
+  before = signs(tab)
+  wait(15h)
+  tab.reload()
+  expect signs(tab) == before
+}
+
 // A test begins just after 09:00 UTC on the first of March, 2027.
 test "the village of the day follows the device's own date" {
   (zone, day) = each(("Pacific/Honolulu", "2027-02-28"), ("Pacific/Auckland", "2027-03-01"))
