@@ -1,7 +1,10 @@
+import json
 import test_tabs { BrowserTab, css, open_blank_tab, open_tab, wait }
 import time { Date }
 import ./daily
+import ./game { Game }
 import ./helpers { figures, hang, pick, send_mail, signs, speech }
+import ./progress { Progress }
 import ./village
 
 with test_tabs
@@ -162,4 +165,37 @@ test "no one button loses a day that's been won, on any screen" {
   }
 
   expect at >= 2
+}
+
+// A date can be ahead of the device's too, after a flight to the west.
+test "every week that's under way can be reached from the map, whatever its date" {
+  set_time_limit(120s)
+  days_won = each(0, 1, 4)
+  var progress = Progress {}, games = List<Game>()
+  for date in ["2026-03-01", "2027-02-27", "2027-02-28", "2027-03-01", "2027-03-02"] {
+    var game = Game(daily.village_for(Date.parse(date) else panic("that's a date")))
+    for _ in 0..days_won {
+      expect game.hang(village.hung(game.village.answer, game.signs.size)) and game.finish_day(0)
+    }
+
+    if days_won == 0 { expect game.hang(game.signs_with(1, none)) }
+    progress.save(game)
+    games.push(game)
+  }
+
+  tab = open_blank_tab()
+  tab.store(:local, "snails-in-the-mailbox", json.encode(progress))
+  tab.visit("/")
+  var reached = List<List<Text>>()
+  for at in 5..=9 {
+    tab.click(css(".masthead [aria-haspopup]"))
+    expect tab.count(css(".signpost")) == 4 + games.size
+    tab.click(css(".villages li:nth-child({at}) .signpost"))
+    tab.reload()
+    reached.push(signs(tab))
+  }
+
+  for game in games {
+    expect reached.has(game.signs.map(sign => sign?.text() else ""))
+  }
 }
