@@ -15,7 +15,7 @@ pub view CountyMap(on.close) {
   <dialog.Dialog aria-labelledby="villages-title" on.close={on.close()}>
     <h2 id="villages-title">"Choose a village"</h2>
     <ul class="villages">
-      for plan in play.villages key plan.id {
+      for plan in play.villages + play.saved.left_over(play.today) key plan.id {
         <Signpost
           plan={plan}
           on.choose={
@@ -43,7 +43,9 @@ view Signpost(plan: Village, on.choose) {
     >
       <span>
         <b>{plan.title}</b>
-        if plan.date is not none { <span class="badge">"Today only"</span> }
+        if plan.date is some(date) {
+          <span class="badge">if date == play.today { "Today" } else { "{date}" }</span>
+        }
         <small class="size">"{plan.days.size} days, {@last_day.houses} houses"</small>
       </span>
       <span class="standing">

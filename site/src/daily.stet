@@ -18,6 +18,8 @@ const week = [
   Outline { houses: 8, appetite: 3, spare: 8 },
 ]
 
+pub const day_count = week.size
+
 const first_words: List<Text> = [
   "Upper", "Lower", "Nether", "Old", "Long", "Middle", "East", "West",
 ]

@@ -101,7 +101,7 @@ test "starting a week again asks first" {
   expect signs(tab)[2] == "" and not tab.is_visible("Choose a village")
 }
 
-test "the village of the day lasts until a visit on a later date" {
+test "a visit on a later date brings a new village of the day, beside the one that's under way" {
   tab = open_tab("/")
   tab.click("Little Dampling")
   tab.click(css(".signpost .badge"))
@@ -117,6 +117,9 @@ test "the village of the day lasts until a visit on a later date" {
   wait(24h)
   expect signs(tab) == changed
   tab.reload()
+  tab.click(css(".masthead [aria-haspopup]"))
+  expect tab.texts(css(".signpost .badge")) == ["Today", "2027-03-01"]
+  tab.click(css(".signpost .badge", text: "Today"))
   expect signs(tab).size == 4 and signs(tab)[0] != old_signs[0] and signs(tab)[0] != changed[0]
 }
 
@@ -130,6 +133,26 @@ test "a reload after midnight doesn't lose the village of the day that's being p
   wait(15h)
   tab.reload()
   expect signs(tab) == before
+}
+
+test "an earlier date's village gives way to today's if it's finished or wasn't begun" {
+  var game = Game(daily.village_for(Date.of(2027, 2, 28) else panic("that's a date")))
+  for _ in 0..each(0, 5) {
+    expect game.hang(village.hung(game.village.answer, game.signs.size)) and game.finish_day(0)
+  }
+
+  tab = helpers.open_game(game)
+  expect signs(tab) == ["THEME", "THYME", "", ""]
+  tab.click(css(".masthead [aria-haspopup]"))
+  expect tab.texts(css(".signpost .badge")) == ["Today"]
+  tab.click("Close")
+
+  // Today's was never chosen from the map, but it's the one to come back to.
+  pick(tab, "okoro")
+  tab.click("Take it down")
+  wait(24h)
+  tab.reload()
+  expect signs(tab) == ["THEME", "", "", ""]
 }
 
 // A test begins just after 09:00 UTC on the first of March, 2027.

@@ -61,6 +61,9 @@ pub fn Game.new(take plan: Village) -> Game {
 
 pub fn Game.is_over(self) -> Bool { @reports.size == @village.days.size }
 
+// Whether the player has begun the week, and has yet to finish it.
+pub fn Game.is_under_way(self) -> Bool { not @is_over() and (@day() > 0 or @signs != @morning) }
+
 // Once the week is over, this stays at its last day.
 pub fn Game.day(self) -> Int { min(@reports.size, @village.days.size - 1) }
 

@@ -10,7 +10,7 @@ const storage_key = "snails-in-the-mailbox"
 
 // Saves a game as another tab would.
 pub fn store(tab: BrowserTab, game: Game, is_heard: Bool = true) {
-  var progress = Progress { last_village: game.village.id }
+  var progress = Progress {}
   progress.save(game)
   tab.store(:local, storage_key, json.encode(progress), is_heard: is_heard)
 }

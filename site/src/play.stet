@@ -16,13 +16,14 @@ live slot = storage.slot("snails-in-the-mailbox", Progress {}, on.outside_change
 pub live saved = @slot.value
 
 // The date is read once, so the village of the day doesn't change under a player at midnight.
-var today = time.date(Clock.now() + 1m * Window.utc_offset_minutes())
+pub var today = time.date(Clock.now() + 1m * Window.utc_offset_minutes())
 pub live villages = county.villages + [daily.village_for(@today)]
 
-// Each tab stays in its own village, and opens in the one that was last visited. If that was an
-// earlier village of the day, today's takes its place.
-var village_id = copy @saved.last_village
-live plan = @villages.first_where(it => it.id == @village_id) else @villages[@villages.size - 1]
+// Each tab stays in its own village, and opens in the one that was last visited or played. If that
+// was an earlier village of the day that isn't under way, today's takes its place.
+var plan: Village = @villages.first_where(it => it.id == @saved.last_village)
+  else @saved.unfinished_daily(@saved.last_village)
+  else @villages[@villages.size - 1]
 pub live current = @saved.resume(@plan)
 
 // The puzzle only changes overnight, so the search isn't run again for each move.
@@ -144,7 +145,7 @@ pub fn start_week_again() -> ignorable Bool {
 }
 
 pub fn visit(village: Village) {
-  @village_id = village.id
+  @plan = village
   @slot.change(it => it.last_village = copy village.id)
   catch_up()
 }

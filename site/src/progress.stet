@@ -1,5 +1,7 @@
 // What's kept in the browser between visits.
 import json { Json }
+import time { Date }
+import ./daily
 import ./game { Game }
 import ./names { Name }
 import ./village { Village }
@@ -35,6 +37,7 @@ pub fn Progress.save(edit self, game: Game) {
     == if is_record { some(game.renames_so_far()) } else { former }
 
   id = game.village.id
+  @last_village = id
   days = game.reports.map(report => SavedDay {
     signs: report.signs.map(name => name.text()),
     par: report.par,
@@ -75,6 +78,26 @@ pub fn Progress.resume(self, village: Village) -> Game {
   if saved.had_hint { game.note_hint() }
   _ = game.hang(read_signs(saved.signs))
   game
+}
+
+// Returns the village of the day that has this id, if its week is under way.
+pub fn Progress.unfinished_daily(self, id: Str) -> Village? {
+  date = try Date.parse(id)
+
+  // Finished weeks pile up, and it would be slow to make all their villages again.
+  if (try @games.get(id)).days.size >= daily.day_count { return none }
+  plan = daily.village_for(date)
+  if @resume(plan).is_under_way() { plan } else { none }
+}
+
+// Returns the unfinished villages of every other date, with the latest first.
+pub fn Progress.left_over(self, today: Date) -> List<Village> {
+  @games
+    .keys()
+    .sorted()
+    .reversed()
+    .filter_map(id => @unfinished_daily(id))
+    .filter(plan => plan.date != today)
 }
 
 fn read_signs(signs: [Text]) -> List<Name?> { signs.map(sign => names.find(sign)) }

@@ -135,8 +135,7 @@ pub fn postcard(game: Game) -> Text {
 
 // Says how far the player has got in a village.
 pub fn standing(game: Game, best: Int?) -> Text {
-  is_under_way = not game.is_over() and (game.day() > 0 or game.signs != game.morning)
-  if is_under_way { return "On {village.weekday(game.day())}" }
+  if game.is_under_way() { return "On {village.weekday(game.day())}" }
   if best is some(score) { "Best: {score.with_noun("rename", "renames")}" } else { "Not started" }
 }
 
