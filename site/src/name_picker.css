@@ -10,6 +10,7 @@
   display: grid;
   grid-template-columns: repeat(auto-fill, minmax(78px, 1fr));
   gap: 4px;
+  min-width: 0;
   max-height: none;
   padding: 0;
   overflow: visible;
