@@ -1,4 +1,4 @@
-import test_tabs { BrowserTab, css, open_tab }
+import test_tabs { BrowserTab, css, open_tab, role, wait }
 import ./helpers { figures, hang, largest_village, open_game, send_mail, speech }
 import ./village
 
@@ -130,4 +130,11 @@ test "every screen of the largest village fits the window" {
   tab.click("Finish the week")
   expect tab.is_visible("Next village")
   expect_fit(tab)
+}
+
+test "the keyboard can find out what the calendar's numbers mean" {
+  tab = open_tab("/")
+  tab.press_in("How to play", "tab")
+  wait(1s)
+  expect tab.texts(role(:tooltip)) == ["3 houses, 1 snail"]
 }
