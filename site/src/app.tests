@@ -138,3 +138,19 @@ test "the keyboard can find out what the calendar's numbers mean" {
   wait(1s)
   expect tab.texts(role(:tooltip)) == ["3 houses, 1 snail"]
 }
+
+fn expect_tips_in_reach(tab: BrowserTab) {
+  expect tab.count(css("[data-tip]")) > 0
+  expect tab.count(css("[data-tip]:not(button, [tabindex='0'])")) == 0
+}
+
+test "whatever has a tooltip can take the focus, on every screen" {
+  var game = largest_village()
+  expect game.hang(village.hung(game.village.answer, 10))
+  tab = open_game(game)
+  expect_tips_in_reach(tab)
+  send_mail(tab)
+  expect_tips_in_reach(tab)
+  tab.click("Finish the week")
+  expect_tips_in_reach(tab)
+}
