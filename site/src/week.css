@@ -36,6 +36,7 @@ li[aria-current] { border-color: var(--ink); background: var(--sheet); box-shado
   animation: stick 350ms ease-in;
 }
 
+.stamp:focus-visible { outline: 2px solid var(--ink); outline-offset: 2px; }
 .gold { background: var(--gold); color: var(--ink); rotate: 2deg; }
 
 @keyframes stick {

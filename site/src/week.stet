@@ -22,7 +22,7 @@ pub view Week(game: Game) {
 view Forecast(day: Day) {
   words = "{day.houses} houses, {day.appetite.with_noun("snail", "snails")}"
 
-  <span class="forecast" role="img" aria-label={words} data-tip={words}>
+  <span class="forecast" role="img" aria-label={words} data-tip={words} tabindex="0">
     <span><Icon name={icons.house}/>{day.houses}</span>
     <span><SnailIcon number={day.appetite - 1}/>{day.appetite}</span>
   </span>
@@ -32,7 +32,7 @@ view Forecast(day: Day) {
 pub view Stamp(report: Report) {
   words = "{if report.is_gold() { "Gold" } else { "Red" }} stamp, {report.renames.with_noun("rename", "renames")}"
 
-  <span class="stamp" class.gold={report.is_gold()} role="img" aria-label={words} data-tip={words}>
+  <span class="stamp" class.gold={report.is_gold()} role="img" aria-label={words} data-tip={words} tabindex="0">
     if report.is_gold() { "★" }
     {report.renames}
   </span>
