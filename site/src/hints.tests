@@ -33,6 +33,15 @@ test "a hint puts back a name that didn't need to change" {
   expect next(game, 1) == :hang(1, names.listed("LEDGE")[0])
 }
 
+test "a sign is only taken down for letters that another house is short of" {
+  var game = Game(county.villages[0])
+  expect game.hang(signs_of("SEALS HEDGE LADLE")) and game.finish_day(2)
+
+  // Going back to the morning's names takes ALGAE's and HEDGE's letters, and none of SEDGE's.
+  expect game.hang(signs_of("SEDGE ALGAE HEDGE LEASE"))
+  expect next(game, 0) is :take_down(1 | 2)
+}
+
 pub type VillageNumber = Int where 0 <= it < 4
 
 // Each move picks a house, and then either a name that the shop offers for it or no sign.
