@@ -44,7 +44,9 @@ view Signpost(plan: Village, on.choose) {
       <span>
         <b>{plan.title}</b>
         if plan.date is some(date) {
-          <span class="badge">if date == play.today { "Today" } else { "{date}" }</span>
+          <span class="badge">
+            if date == play.today { "Today" } else { "{date}" }
+          </span>
         }
         <small class="size">"{plan.days.size} days, {@last_day.houses} houses"</small>
       </span>

@@ -24,6 +24,7 @@ pub live villages = county.villages + [daily.village_for(@today)]
 var plan: Village = @villages.first_where(it => it.id == @saved.last_village)
   else @saved.unfinished_daily(@saved.last_village)
   else @villages[@villages.size - 1]
+
 pub live current = @saved.resume(@plan)
 
 // The puzzle only changes overnight, so the search isn't run again for each move.

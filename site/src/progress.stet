@@ -92,8 +92,7 @@ pub fn Progress.unfinished_daily(self, id: Str) -> Village? {
 
 // Returns the unfinished villages of every other date, with the latest first.
 pub fn Progress.left_over(self, today: Date) -> List<Village> {
-  @games
-    .keys()
+  @games.keys()
     .sorted()
     .reversed()
     .filter_map(id => @unfinished_daily(id))

@@ -32,7 +32,14 @@ view Forecast(day: Day) {
 pub view Stamp(report: Report) {
   words = "{if report.is_gold() { "Gold" } else { "Red" }} stamp, {report.renames.with_noun("rename", "renames")}"
 
-  <span class="stamp" class.gold={report.is_gold()} role="img" aria-label={words} data-tip={words} tabindex="0">
+  <span
+    class="stamp"
+    class.gold={report.is_gold()}
+    role="img"
+    aria-label={words}
+    data-tip={words}
+    tabindex="0"
+  >
     if report.is_gold() { "★" }
     {report.renames}
   </span>
