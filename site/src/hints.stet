@@ -1,12 +1,29 @@
 // Works out the player's next move toward a win at par.
 import ./game { Game }
-import ./names { Name }
+import ./letter_box { LetterBox }
+import ./names { Letter, Name }
 import ./solver { Puzzle }
 
 pub type Hint = hang(house: Int, name: Name) | take_down(house: Int) | send
 
-pub fn next(game: Game, par: Int) -> Hint {
-  goal = closest_win(game, par)
+pub fn next(game: Game, par: Int) -> Hint { step_toward(game, closest_win(game, par)) }
+
+fn step_toward(game: Game, goal: [Name]) -> Hint {
+  // The mail is sent just when the goal is up, and a name that's offered can be hung at once.
+  claim (result == :send) == every house, name in goal { game.signs[house] == name }
+  claim if result is :hang(house, name) {
+    name == goal[house]
+      and game.signs[house] != name
+      and game.has_letters_for(game.signs.with_item_at(house, some(name)))
+  }
+
+  // A sign only comes down if it has to go, and has a letter that another house is short of.
+  claim if result is :take_down(house) {
+    game.signs[house] != goal[house] and any other, name in goal {
+      other != house and holds_up(game.signs[house], name, game.spare_for(other))
+    }
+  }
+
   wrong =
     List.filled_by(goal.size, house => house).filter(house => game.signs[house] != goal[house])
   if wrong.is_empty() { return :send }
@@ -18,6 +35,13 @@ pub fn next(game: Game, par: Int) -> Hint {
   :take_down(
     wrong.first_where(house => game.signs[house] is not none) else panic("the box covers the goal")
   )
+}
+
+// Whether the sign has a letter that the box has too few of to make the name.
+spec fn holds_up(sign: Name?, name: Name, box: LetterBox) -> Bool {
+  sign is some(hung) and any letter: Letter {
+    hung.count(letter) > 0 and name.count(letter) > box.count(letter)
+  }
 }
 
 // Keeps as many of the signs that the player has hung today as it can, taking them in order.
