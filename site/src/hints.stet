@@ -31,10 +31,16 @@ fn step_toward(game: Game, goal: [Name]) -> Hint {
     return :hang(house, goal[house])
   }
 
-  // Every name that's wanted needs letters from a sign that has to go.
-  :take_down(
-    wrong.first_where(house => game.signs[house] is not none) else panic("the box covers the goal")
+  // Every name that's wanted needs letters from a sign that has to go, so free one for the first.
+  waiting = wrong[0]
+  (name, box) = (goal[waiting], game.spare_for(waiting))
+  letter = name.letters.first_where(it => name.count(it) > box.count(it))
+    else panic("the box can't make this name")
+  holder = wrong.first_where(
+    house => house != waiting and game.signs[house] is some(sign) and sign.count(letter) > 0
   )
+
+  :take_down(holder else panic("the box covers the goal"))
 }
 
 // Whether the sign has a letter that the box has too few of to make the name.
