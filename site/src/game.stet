@@ -47,6 +47,20 @@ pub type Game {
     report.signs.size == @village.days[day].houses
       and report.appetite == @village.days[day].appetite
   }
+  // No rename goes uncounted: the morning's signs are those that won yesterday, or the old ones.
+  claim every house, sign in @morning {
+    sign
+      == if @reports.last() is some(yesterday) {
+        yesterday.signs.get(house)
+      } else {
+        @village.old_signs.get(house)
+      }
+  }
+  claim @reports.size < @village.days.size or @signs == @morning
+  // Only a new day forgets a hint.
+  claim every method {
+    @had_hint or not old @had_hint or @reports.size > old @reports.size
+  }
 
 pub fn Game.new(take plan: Village) -> Game {
   claim result.village == old plan and result.reports.is_empty() and not result.had_hint
@@ -59,7 +73,11 @@ pub fn Game.new(take plan: Village) -> Game {
   Game { village: plan, stock, morning: signs, signs }
 }
 
-pub fn Game.is_over(self) -> Bool { @reports.size == @village.days.size }
+pub fn Game.is_over(self) -> Bool {
+  claim result == every day in 0..@village.days.size { @reports.get(day) is not none }
+
+  @reports.size == @village.days.size
+}
 
 // Whether the player has begun the week, and has yet to finish it.
 pub fn Game.is_under_way(self) -> Bool { not @is_over() and (@day() > 0 or @signs != @morning) }
@@ -135,6 +153,7 @@ pub fn Game.renames_today(self) -> Int {
 
 pub fn Game.renames_so_far(self) -> Int {
   claim result == @reports.map(report => report.renames).sum() + @renames_today()
+  claim if @is_over() { result == @reports.map(report => report.renames).sum() }
 
   @reports.sum(report => report.renames) + @renames_today()
 }

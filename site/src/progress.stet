@@ -22,19 +22,26 @@ SavedGame is Json
 pub data SavedDay { signs: List<Text>, par: Int, had_hint: Bool }
 SavedDay is Json
 
-pub fn Progress.save(edit self, game: Game) {
-  // No other village's game or score is touched.
-  claim every other: Text {
-    other == game.village.id
-      or (@games.get(other) == old @games.get(other)
-        and @best_scores.get(other) == old @best_scores.get(other))
+// No other village's game or score is touched.
+spec fn keeps_others(before: Progress, after: Progress, id: Text) -> Bool {
+  every other: Text {
+    other == id
+      or (after.games.get(other) == before.games.get(other)
+        and after.best_scores.get(other) == before.best_scores.get(other))
   }
+}
 
-  // A best score is only ever replaced by a finished week that took fewer renames.
-  spec former = old @best_scores.get(game.village.id)
-  spec is_record = game.is_over() and not (former is some(best) and best <= game.renames_so_far())
-  claim @best_scores.get(game.village.id)
+// A best score is only ever replaced by a finished week that took fewer renames.
+spec fn keeps_best(before: Progress, after: Progress, game: Game) -> Bool {
+  former = before.best_scores.get(game.village.id)
+  is_record = game.is_over() and not (former is some(best) and best <= game.renames_so_far())
+  after.best_scores.get(game.village.id)
     == if is_record { some(game.renames_so_far()) } else { former }
+}
+
+pub fn Progress.save(edit self, game: Game) {
+  claim keeps_others(old self, self, game.village.id)
+  claim keeps_best(old self, self, game)
 
   id = game.village.id
   @last_village = id
@@ -60,6 +67,8 @@ pub fn Progress.save(edit self, game: Game) {
 pub fn Progress.save_move(edit self, from: Game, to: Game) -> Bool {
   claim result == ((old self).resume(from.village) == from)
   claim if not result { identical(self, old self) }
+  claim keeps_others(old self, self, to.village.id)
+  claim if result { keeps_best(old self, self, to) }
 
   if @resume(from.village) != from { return false }
   @save(to)
