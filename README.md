@@ -11,6 +11,13 @@ Pick a house, then click or type a name that the letter box can spell. When ever
 
 It's written in Stet, and drawn with HTML and SVG. Stet's pages are experimental, and this one has only been tried in Chromium.
 
+## Questions for the owner
+
+- Should an unfinished village of the day expire? It stays on the map now, so that no game is lost, and the list grows by one for each that's abandoned.
+- Should a save's pars, hints and best scores be checked? They're trusted, so a player who edits their own storage can have gold stamps. Par could be worked out again on loading, but the rest can't be.
+- Should a hint cost the stamp even after the week is started again? It doesn't, so Monday's hint can be used for gold.
+- Should Undo outlast a reload, or a visit to another village? It doesn't, so after either, Reset day can't be taken back.
+
 ## The rules
 
 From the brief, SPEC.md:
@@ -27,11 +34,13 @@ Where the brief is silent, this page decides:
 - A rename is a house that ends the day with a different name than it had that morning. A village starts with a few old signs that collide.
 - Par is the fewest renames that can win the day, from that morning's signs. Matching it without a hint earns a gold stamp. Par doesn't look ahead, so a week of gold stamps may still be short of a perfect week.
 - Letters are only ever added to the box, and a sign that's taken down gives its letters back.
-- The village of the day follows the device's date when the page is opened. An unfinished one can't be opened on a later date.
+- The village of the day follows the device's date when the page is opened. One that's under way stays on the map until its week is finished or started again. A finished one can't be opened on a later date.
+- The page opens in the village that was last visited or played. Starting a week again always asks first.
+- Tabs share their games. A move in a tab that's behind is dropped, and the tab catches up. Another tab only clears Undo by changing the same village's game.
 
 ## What's proved
 
-These hold for any names, any number of houses, and one to four snails. A proof says nothing about a call that panics or never ends, and none covers what a view draws.
+These hold for any names, any number of houses, and one to four snails. A proof says nothing about a call that panics or never ends, and none covers what a view draws. The claims and the code share the short definitions of a bite's holes and of the letters that tell two names apart (`eats`, `holes` and `clues` in snails.stet), which are tested against a model.
 
 **The mail,** for each envelope of the round that the page sends:
 
@@ -51,9 +60,14 @@ These hold for any names, any number of houses, and one to four snails. A proof 
 **The score:**
 
 - Par is exact. Some names from the list win the day with that many renames, and none win it with fewer. The search and the game agree on what wins and on what's a rename.
-- A day's report has its signs, the number of houses whose names differ from the morning's, the par that it was given and whether there was a hint. Finishing a day leaves the earlier reports as they were, and the next starts with no hint.
+- A day's report has its signs, the number of houses whose names differ from the morning's, the par that it was given and whether there was a hint. The morning's signs are those that won the day before, and only a new day forgets a hint. Finishing a day leaves the earlier reports as they were, and the next starts with no hint.
 - Matching par without a hint earns a gold stamp, and going over par or taking a hint doesn't. That the page hands in the day's true par, and records each hint, is only tested.
 - A week's score is the sum of its days' renames. A best score is only replaced by a finished week that took fewer, and saving one village's game leaves the others alone.
+- A move is saved just when it was made in the game that's saved, and otherwise changes nothing. Two tabs that save within a few milliseconds can still lose a move, since a browser has no lock.
+
+**Hints,** given the winning signs that the search has chosen to aim for:
+
+- A name that's suggested is one of those, and the box has its letters. A sign is only to be taken down if it has to go, and has a letter that another house is short of. The postmistress says to send the mail just when those signs are up.
 
 ## What's checked or only tested
 
@@ -61,8 +75,8 @@ These hold for any names, any number of houses, and one to four snails. A proof 
 - Only names.stet can make a name, which the compiler enforces. That it reads the list correctly is tested.
 - Hints use par's search, with the player's own names held in place. That part is tested against a plain search, on each day of the four villages. That hints always lead to a win at par, and that each village's perfect score can't be beaten, are tested too.
 - The snails' choice between equally bad bites is tested against a model that works on plain text, in villages of up to ten houses.
-- That a game comes back as it was saved is tested. It's played again under the rules when it's loaded, but its pars, its hints and the best scores are taken on trust.
-- All that the page shows is only tested, and so is what it passes to the rules. The tests play each of the four villages to its end, and read back a mix-up of six houses. The animations were checked by eye.
+- That a game comes back as it was saved is tested. It's played again under the rules when it's loaded, as far as it's legal, and the next move saves over the rest. Its pars, its hints and the best scores are taken on trust.
+- All that the page shows is only tested, and so is what it passes to the rules. The tests play each of the four villages to its end, and read back a mix-up of six houses. They also check that Enter hangs the name that's shown, that the keyboard's place in the shop stays in sight, that each screen fits from 320 pixels up, and that every week that's under way is on the map. The animations, and the layout with scroll bars, were checked by hand.
 
 ## The code
 
