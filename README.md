@@ -63,7 +63,7 @@ These hold for any names, any number of houses, and one to four snails. A proof 
 - A day's report has its signs, the number of houses whose names differ from the morning's, the par that it was given and whether there was a hint. The morning's signs are those that won the day before, and only a new day forgets a hint. Finishing a day leaves the earlier reports as they were, and the next starts with no hint.
 - Matching par without a hint earns a gold stamp, and going over par or taking a hint doesn't. That the page hands in the day's true par, and records each hint, is only tested.
 - A week's score is the sum of its days' renames. A best score is only replaced by a finished week that took fewer, and saving one village's game leaves the others alone.
-- A move is saved just when it was made in the game that's saved, and otherwise changes nothing. Two tabs that save within a few milliseconds can still lose a move, since a browser has no lock.
+- A move is refused just when it wasn't made in the game that's saved, and then changes nothing. Two tabs that save within a few milliseconds can still lose a move, since a browser has no lock.
 
 **Hints,** given the winning signs that the search has chosen to aim for:
 
