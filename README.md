@@ -11,13 +11,6 @@ Pick a house, then click or type a name that the letter box can spell. When ever
 
 It's written in Stet, and drawn with HTML and SVG. Stet's pages are experimental, and this one has only been tried in Chromium.
 
-## Questions for the owner
-
-- Should an unfinished village of the day expire? It stays on the map now, so that no game is lost, and the list grows by one for each that's abandoned.
-- Should a save's pars, hints and best scores be checked? They're trusted, so a player who edits their own storage can have gold stamps. Par could be worked out again on loading, but the rest can't be.
-- Should a hint cost the stamp even after the week is started again? It doesn't, so Monday's hint can be used for gold.
-- Should Undo outlast a reload, or a visit to another village? It doesn't, so after either, Reset day can't be taken back.
-
 ## The rules
 
 From the brief, SPEC.md:
@@ -27,15 +20,32 @@ From the brief, SPEC.md:
 - An envelope is delivered only when exactly one house matches its surviving letters and their positions.
 - Every failed delivery shows the names that collided.
 
-Where the brief is silent, this page decides:
+From the owner, since:
+
+- The outlook is the fewest renames that the week can still end with: those of the days won, plus the fewest that can win all the rest. Before Monday is won, it's the perfect score. A day's cost is how much winning it raised the outlook.
+- The outlook is exact, so a finished week's costs add up to its score less the perfect score.
+- A round that delivers everything shows the outlook and cost of its signs, within a second. That's free, isn't a hint and gives away no names.
+- The finale shows each day's cost, and offers to go back to the first that cost something.
+- Any day of the calendar can be opened, and looking changes nothing. A won day shows its signs, renames, par, stamp and cost. Any other shows its houses, snails and new letters.
+- A won day can be gone back to, after a question. It becomes today, with its own morning, box and par, and with the signs that won it hanging. Its stamp, the later days and Undo go, and the best score stays.
+- Going back never changes an earlier day, hides a rename, lends a later day's letters or wipes out a hint. A day that had a hint can't earn gold until the week is started again, which forgets its hints.
+- Each offered name is marked as taken, too alike today, failing on a later day or clashing with none, and any of them can be hung. The address book marks every house that's too alike another today. On a phone, the names sit under the picked house.
+- A failed envelope says whose it was, and whose each name is that it could mean.
+- An unfinished village of the day never expires.
+- A save's pars, hints and best scores are trusted.
+- Undo ends at a reload or a change of village.
+
+Where the owner is silent, this page decides:
 
 - Each snail eats one letter, and they choose afresh for each envelope. Of two equally bad bites, they take the one that muddles more houses.
 - A day is won when every house has a sign and every envelope arrives. A failed round costs nothing.
 - A rename is a house that ends the day with a different name than it had that morning. A village starts with a few old signs that collide.
 - Par is the fewest renames that can win the day, from that morning's signs. Matching it without a hint earns a gold stamp. Par doesn't look ahead, so a week of gold stamps may still be short of a perfect week.
 - Letters are only ever added to the box, and a sign that's taken down gives its letters back.
-- The village of the day follows the device's date when the page is opened. One that's under way stays on the map until its week is finished or started again. A finished one can't be opened on a later date.
+- The village of the day follows the device's date when the page is opened. One that's under way stays on the map until its week is finished or started again, even if the player goes back to Monday and resets it. A finished one can't be opened on a later date.
 - The page opens in the village that was last visited or played. Starting a week again always asks first.
+- A round's outlook is shown with its result, once the snails have finished or been skipped.
+- Going back is dropped if another tab changes which days are won while the question is open.
 - Tabs share their games. A move in a tab that's behind is dropped, and the tab catches up. Another tab only clears Undo by changing the same village's game.
 
 ## What's proved
