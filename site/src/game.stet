@@ -23,14 +23,26 @@ pub fn Report.is_gold(self) -> Bool {
   @renames <= @par and not @had_hint
 }
 
+// Counts the houses that had a name before, and have another one after.
+pub spec fn changed(before: [Name], after: [Name]) -> Int {
+  range_list(0, before.size).count(house => after.get(house) != before[house])
+}
+
+// Returns the signs that were up on the morning after these days. New houses are left out.
+pub fn signs_after(plan: Village, reports: [Report]) -> [Name] {
+  if reports.last() is some(yesterday) { yesterday.signs } else { plan.old_signs }
+}
+
 // `morning` has the signs as they were when the day began, and a house that has no sign is none.
+// `hints` says whether a hint was taken, for each day that has been reached since the week was
+// started. After going back, that includes days that are still to come.
 pub type Game {
   pub readonly village: Village,
   pub readonly stock: LetterBox,
   pub readonly morning: List<Name?>,
   pub readonly signs: List<Name?>,
   pub readonly reports: List<Report> = [],
-  pub readonly had_hint: Bool = false,
+  pub readonly hints: List<Bool>,
 }
   // The signs never use a letter more often than the village owns it.
   claim every letter: Letter { hanging(@signs, letter) <= @stock.count(letter) }
@@ -47,6 +59,16 @@ pub type Game {
     report.signs.size == @village.days[day].houses
       and report.appetite == @village.days[day].appetite
   }
+  // It was won with the letters that had come by then, and all of its renames were counted.
+  claim every day, report in @reports {
+    every letter: Letter {
+      hanging(village.hung(report.signs, @village.days[day].houses), letter)
+        <= village.delivered(@village.days[..day + 1], letter)
+    }
+  }
+  claim every day, report in @reports {
+    report.renames == changed(signs_after(@village, @reports[..day]), report.signs)
+  }
   // No rename goes uncounted: the morning's signs are those that won yesterday, or the old ones.
   claim every house, sign in @morning {
     sign
@@ -57,20 +79,28 @@ pub type Game {
       }
   }
   claim @reports.size < @village.days.size or @signs == @morning
-  // Only a new day forgets a hint.
+  // No hint is ever forgotten, and it's on the report of its day, however often that's played.
+  claim min(@reports.size, @village.days.size - 1) < @hints.size <= @village.days.size
   claim every method {
-    @had_hint or not old @had_hint or @reports.size > old @reports.size
+    every day, was_taken in old @hints { day < @hints.size and (@hints[day] or not was_taken) }
+  }
+  claim every day, report in @reports { report.had_hint == @hints[day] }
+
+// A saved week brings its hints with it.
+pub fn Game.new(take plan: Village, hints: [Bool] = []) -> Game {
+  claim result.village == old plan and result.reports.is_empty()
+  claim every day in 0..result.village.days.size {
+    (result.hints.get(day) == true) == (hints.get(day) == true)
   }
 
-pub fn Game.new(take plan: Village) -> Game {
-  claim result.village == old plan and result.reports.is_empty() and not result.had_hint
   claim every house, sign in result.signs { sign == old plan.old_signs.get(house) }
   claim result.morning == result.signs
 
   stock = village.stock(plan.days, 0)
   signs = village.hung(plan.old_signs, plan.days[0].houses)
   if not stock.covers(signs) { panic("a village has the letters for its old signs") }
-  Game { village: plan, stock, morning: signs, signs }
+  reached = if hints.is_empty() { [false] } else { hints[..min(hints.size, plan.days.size)] }
+  Game { village: plan, stock, morning: signs, signs, hints: reached }
 }
 
 pub fn Game.is_over(self) -> Bool {
@@ -80,7 +110,9 @@ pub fn Game.is_over(self) -> Bool {
 }
 
 // Whether the player has begun the week, and has yet to finish it.
-pub fn Game.is_under_way(self) -> Bool { not @is_over() and (@day() > 0 or @signs != @morning) }
+pub fn Game.is_under_way(self) -> Bool {
+  not @is_over() and (@hints.size > 1 or @signs != @morning)
+}
 
 // Once the week is over, this stays at its last day.
 pub fn Game.day(self) -> Int { min(@reports.size, @village.days.size - 1) }
@@ -128,10 +160,14 @@ pub fn Game.hang(edit self, signs: [Name?]) -> Bool {
   true
 }
 
-pub fn Game.note_hint(edit self) {
-  claim identical(self, Game { ..old self, had_hint: true })
+pub fn Game.had_hint(self) -> Bool { not @is_over() and @hints[@day()] }
 
-  @had_hint = true
+// A hint only costs the stamp of the day on which it was given.
+pub fn Game.note_hint(edit self) {
+  claim identical(self, Game { ..old self, hints: @hints })
+  claim @hints == if @is_over() { old @hints } else { (old @hints).with_item_at(@day(), true) }
+
+  if not @is_over() { @hints[@day()] = true }
 }
 
 // Naming a new house is free, and so is a name that was changed and then changed back.
@@ -178,13 +214,13 @@ pub fn Game.report(self, par: Int) -> Report? {
       and report.appetite == @today().appetite
       and report.renames == @renames_today()
       and report.par == par
-      and report.had_hint == @had_hint
+      and report.had_hint == @had_hint()
   }
 
   signs = try @addresses()
   appetite = @today().appetite
   if not post.is_certain(signs, appetite) { return none }
-  Report { signs, appetite, renames: @renames_today(), par, had_hint: @had_hint }
+  Report { signs, appetite, renames: @renames_today(), par, had_hint: @had_hint() }
 }
 
 // Records the day and starts the next, or returns false if the day hasn't been won.
@@ -207,8 +243,8 @@ pub fn Game.finish_day(edit self, par: Int) -> Bool {
 
   claim every house, sign in @signs { house < old @signs.size or sign is none }
 
-  // A hint only costs the stamp of the day on which it was given.
-  claim if result { not @had_hint }
+  // The new day only has a hint if one was taken on it before going back.
+  claim every day, was_taken in @hints { was_taken == (old @hints.get(day) == true) }
 
   // The box gains just the letters that come on the new day.
   claim if result and @village.days.get(@reports.size) is some(tomorrow) {
@@ -228,10 +264,39 @@ pub fn Game.finish_day(edit self, par: Int) -> Bool {
   if @village.days.get(@reports.size) is some(tomorrow) {
     @stock.add(tomorrow.letters)
     @signs.grow_by(tomorrow.houses - @signs.size, none)
+    if @hints.size == @reports.size { @hints.push(false) }
   }
 
   @morning = @signs
-  @had_hint = false
+  true
+}
+
+// Makes a day that was won today again, or returns false if it wasn't won.
+pub fn Game.go_back(edit self, day: Int) -> Bool {
+  claim result == (0 <= day < old @reports.size)
+  claim if not result { identical(self, old self) }
+
+  // The earlier days stay as they were, and so does every hint.
+  claim identical(@village, old @village) and @hints == old @hints
+  claim if result { @reports == old @reports[..day] }
+
+  // The signs that won the day are hanging, and they count as just the renames that they did then.
+  claim if result { @addresses() == old @reports[day].signs }
+  claim if result { @renames_today() == old @reports[day].renames }
+
+  // The box has none of a later day's letters.
+  claim if result {
+    every letter: Letter {
+      @stock.count(letter) == village.delivered(@village.days[..day + 1], letter)
+    }
+  }
+
+  if day < 0 or day >= @reports.size { return false }
+  houses = @village.days[day].houses
+  @signs = village.hung(@reports[day].signs, houses)
+  @reports.truncate(day)
+  @morning = village.hung(signs_after(@village, @reports), houses)
+  @stock = village.stock(@village.days, day)
   true
 }
 

@@ -63,5 +63,45 @@ test "a gold stamp takes the fewest renames and no hint" {
   expect game.report(0)?.is_gold() == false
   game.note_hint()
   expect game.report(1)?.is_gold() == false
-  expect game.finish_day(1) and not game.had_hint
+  expect game.finish_day(1) and not game.had_hint()
+}
+
+fn finished() -> Game {
+  var game = on_tuesday()
+  expect game.hang(signs_of("HEDGE ROBIN OTTER APPLE")) and game.finish_day(1)
+  game
+}
+
+test "going back brings a day's own morning and box, with the signs that won it" {
+  var game = finished()
+  expect game.go_back(1) and not game.is_over()
+  expect game.morning == signs_of("HEDGE LODGE OTTER -")
+  expect game.signs == signs_of("HEDGE ROBIN OTTER APPLE")
+  expect game.reports == on_tuesday().reports and game.renames_so_far() == 2
+
+  expect game.go_back(0)
+  expect game.morning == signs_of("HEDGE LEDGE -") and game.signs == signs_of("HEDGE LODGE OTTER")
+  expect game.stock == Game(hamlet()).stock and game.renames_so_far() == 1
+  expect not game.hang(signs_of("HEDGE APPLE OTTER"))
+}
+
+test "only a day that was won can be gone back to" {
+  var game = on_tuesday()
+  expect not game.go_back(each(-1, 1, 2)) and game == on_tuesday()
+}
+
+test "a hint outlasts going back to its day or past it, and marks no other day" {
+  var game = on_tuesday()
+  game.note_hint()
+  expect game.go_back(0) and not game.had_hint()
+  expect game.finish_day(1) and game.had_hint()
+  expect game.hang(signs_of("HEDGE ROBIN OTTER APPLE")) and game.finish_day(1)
+  expect game.go_back(1) and game.finish_day(1)
+  expect game.reports.map(report => report.is_gold()) == [true, false]
+}
+
+test "a week is still under way after going back to Monday's old signs" {
+  var game = finished()
+  expect game.go_back(0) and game.hang(copy game.morning) and game.is_under_way()
+  expect not Game(hamlet()).is_under_way()
 }

@@ -111,7 +111,7 @@ pub fn undo_change() {
 }
 
 // Hearing that there's nothing left to do doesn't cost the gold stamp.
-pub fn is_hint_free() -> Bool { @current.had_hint or hints.next(@current, @par) == :send }
+pub fn is_hint_free() -> Bool { @current.had_hint() or hints.next(@current, @par) == :send }
 
 pub fn take_hint() {
   var game = copy @current

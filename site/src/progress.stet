@@ -15,8 +15,15 @@ pub data Progress {
 
 Progress is Json
 
-// A house that has no sign is saved as "".
-pub data SavedGame { days: List<SavedDay> = [], signs: List<Text> = [], had_hint: Bool = false }
+// A house that has no sign is saved as "". `hints` is empty in a game that was saved before a
+// player could go back, which only has each `had_hint`.
+pub data SavedGame {
+  days: List<SavedDay> = [],
+  signs: List<Text> = [],
+  had_hint: Bool = false,
+  hints: List<Bool> = [],
+}
+
 SavedGame is Json
 
 pub data SavedDay { signs: List<Text>, par: Int, had_hint: Bool }
@@ -54,7 +61,8 @@ pub fn Progress.save(edit self, game: Game) {
   @games[id] = SavedGame {
     days,
     signs: game.signs.map(sign => sign?.text() else ""),
-    had_hint: game.had_hint,
+    had_hint: game.had_hint(),
+    hints: game.hints,
   }
 
   if game.is_over() {
@@ -77,8 +85,8 @@ pub fn Progress.save_move(edit self, from: Game, to: Game) -> Bool {
 
 // Plays the saved days again under the rules, so a damaged save goes only as far as it's legal.
 pub fn Progress.resume(self, village: Village) -> Game {
-  var game = Game(village)
-  saved = @games.get(village.id) else return game
+  saved = @games.get(village.id) else return Game(village)
+  var game = Game(village, saved.hints)
   for day in saved.days {
     if day.had_hint { game.note_hint() }
     if not (game.hang(read_signs(day.signs)) and game.finish_day(day.par)) { return game }

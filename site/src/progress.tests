@@ -4,7 +4,7 @@ import ./village { hamlet }
 type House = Int where 0 <= it < 4
 type Word = Int where 0 <= it < 7
 type Par = Int where 0 <= it <= 10
-type Move = hang(House, Word) | hint | finish(Par) | win_with_answer(Par)
+type Move = hang(House, Word) | hint | finish(Par) | win_with_answer(Par) | go_back(Bool)
 
 const words = signs_of("HEDGE LEDGE LODGE OTTER ROBIN APPLE -")
 
@@ -14,6 +14,7 @@ test "any game comes back just as it was saved" (moves: List<Move>) {
     match move {
       :hang(house, word) => _ = game.hang(game.signs_with(house % game.signs.size, words[word]))
       :hint => game.note_hint()
+      :go_back(is_tuesday) => _ = game.go_back(Int(is_tuesday))
       :finish(par) => _ = game.finish_day(par)
       :win_with_answer(par) => {
         _ = game.hang(village.hung(hamlet().answer, game.signs.size))
@@ -43,6 +44,17 @@ test "a save can't hang a made-up name, or use letters that aren't there" {
     == signs_of("HEDGE LEDGE -")
   expect resumed(SavedGame { signs: ["JAZZY", "LEDGE", "OTTER"] }).signs
     == signs_of("HEDGE LEDGE -")
+}
+
+test "a game that was saved before players could go back opens, with its hints" {
+  text = `{"last_village": "hamlet", "best_scores": {"hamlet": 2}, "games": {"hamlet": {"days": [{"signs": ["HEDGE", "LODGE", "OTTER"], "par": 1, "had_hint": false}], "signs": ["HEDGE", "ROBIN", "OTTER", ""], "had_hint": true}}}`
+  var game = json.decode<Progress>(text).resume(hamlet())
+  expect game.signs == signs_of("HEDGE ROBIN OTTER -") and game.reports[0].is_gold()
+  expect game.go_back(0) and game.hints == [false, true]
+}
+
+test "a save can't have hints for more days than the week has" {
+  expect resumed(SavedGame { hints: [false, true, true] }).hints == [false, true]
 }
 
 fn finished(monday: Str) -> Game {
