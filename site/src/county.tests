@@ -1,4 +1,5 @@
 import ./game { Game }
+import ./outlook
 import ./solver { whole_week }
 import ./village
 
@@ -13,6 +14,7 @@ pub fn expect_perfect_score_is_right(plan: Village) {
   expect game.renames_so_far() == plan.perfect_score()
 
   expect whole_week(game).par() == plan.perfect_score()
+  expect outlook.after(plan, []) == plan.perfect_score()
 }
 
 test "each village's perfect score can be reached, and can't be beaten" {

@@ -4,6 +4,7 @@ import ./letter_box { LetterBox }
 import ./names { Letter, Name }
 import ./post
 import ./snails { Appetite }
+import ./village { Village }
 
 part proofs/solver
 
@@ -37,6 +38,21 @@ pub spec fn Puzzle.is_won_by(self, signs: [Name]) -> Bool {
   is_listed = every name in signs { names.all.has(name) }
   has_letters = every letter: Letter { needed(signs, letter) <= @stock.count(letter) }
   signs.size == @morning.size and is_listed and has_letters and are_all_distinct(signs, @appetite)
+}
+
+// The same words, for any one day of a village.
+pub spec fn wins(plan: Village, day: Int, signs: [Name]) -> Bool {
+  require 0 <= day < plan.days.size
+
+  is_listed = every name in signs { names.all.has(name) }
+  has_letters = every letter: Letter {
+    needed(signs, letter) <= village.delivered(plan.days[..day + 1], letter)
+  }
+
+  signs.size == plan.days[day].houses
+    and is_listed
+    and has_letters
+    and are_all_distinct(signs, plan.days[day].appetite)
 }
 
 // Counts the houses that had a name in the morning, and have another one on these signs.
@@ -93,11 +109,26 @@ pub fn Puzzle.solve(self, renames: Int, pinned: [Name?]) -> List<Name>? {
 }
 
 // The names that could still be hung, given those that have been chosen so far.
-type Options { box: LetterBox, names: List<Name>, appetite: Appetite }
+pub type Options { box: LetterBox, pub readonly names: List<Name>, appetite: Appetite }
   claim every letter: Letter { @box.count(letter) >= 0 }
   claim every name in @names {
     every letter: Letter { name.count(letter) <= @box.count(letter) }
   }
+
+// Returns the options on one day of a village, before any name has been chosen.
+pub fn Options.on_day(plan: Village, day: Int) -> Options {
+  require 0 <= day < plan.days.size
+  claim every signs: [Name] {
+    wins(plan, day, signs) == (signs.size == plan.days[day].houses and result.allows(signs))
+  }
+
+  box = village.stock(plan.days, day)
+  Options { box, names: box.choices(), appetite: plan.days[day].appetite }
+}
+
+pub fn Options.sorted_by(self, key: fn(Name) -> Int) -> Options {
+  Options { ..self, names: @names.sorted_by(key) }
+}
 
 fn Options.of(puzzle: Puzzle) -> Options {
   claim every signs: [Name] {
@@ -108,7 +139,7 @@ fn Options.of(puzzle: Puzzle) -> Options {
 }
 
 // Leaves out the first `skipped` names too.
-fn Options.after(self, chosen: Name, skipped: Int = 0) -> Options {
+pub fn Options.after(self, chosen: Name, skipped: Int = 0) -> Options {
   require @names.has(chosen) and 0 <= skipped <= @names.size
   claim leaves(self, chosen, skipped, result)
 

@@ -53,6 +53,7 @@ pub fn hung(names: [Name], houses: HouseCount) -> List<Name?> {
 }
 
 fn is_playable(old_signs: [Name], days: [Day], answer: [Name]) -> Bool {
+  claim if result { old_signs.all_distinct(name => name) }
   claim if result {
     every at in 1..days.size {
       days[at - 1].houses <= days[at].houses and days[at - 1].appetite <= days[at].appetite
@@ -72,6 +73,7 @@ fn is_playable(old_signs: [Name], days: [Day], answer: [Name]) -> Bool {
 
   first = days.first() else return false
   if days.size > weekdays.size or old_signs.size > first.houses { return false }
+  if old_signs.any(name => old_signs.count(other => other == name) > 1) { return false }
   if not stock(days, 0).covers(hung(old_signs, first.houses)) { return false }
   for at, day in days {
     if at > 0 and not follows(days[at - 1], day) { return false }

@@ -39,3 +39,9 @@ test "a village never shrinks, and has at least one day" {
 test "the old signs are made from the first day's letters" {
   expect not is_playable(names.listed("HEDGE WEDGE"), hamlet().days, hamlet().answer)
 }
+
+test "no two old signs are the same" {
+  var days = copy hamlet().days
+  days[0].letters += letters_of("H")
+  expect plays_with(days) and not is_playable(names.listed("HEDGE HEDGE"), days, hamlet().answer)
+}

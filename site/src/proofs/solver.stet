@@ -2,7 +2,7 @@
 part of solver
 
 // Whether all of these names could be hung together, beside those that have been chosen so far.
-spec fn Options.allows(self, signs: [Name]) -> Bool {
+pub spec fn Options.allows(self, signs: [Name]) -> Bool {
   is_offered = every name in signs { @names.has(name) }
   has_letters = every letter: Letter { needed(signs, letter) <= @box.count(letter) }
   is_offered and has_letters and are_all_distinct(signs, @appetite)

@@ -1,0 +1,156 @@
+import time { Date }
+import ./county
+import ./daily
+import ./game { Game, signs_of }
+import ./hints { VillageNumber, follow_hints, muddle }
+import ./post
+import ./solver { Puzzle }
+
+// Wins a day with each row of names, at its true par.
+pub fn played(plan: Village, days: [Str]) -> Game {
+  var game = Game(plan)
+  for words in days {
+    expect game.hang(signs_of(words)) and game.finish_day(Puzzle.of(game).par())
+  }
+
+  game
+}
+
+// Five gold stamps in Little Dampling, for two renames more than a perfect week.
+pub fn golden_week(days_won: Int = 5) -> Game {
+  week = [
+    "HEDGE EAGLE SEEDS", "HEDGE EAGLE SEEDS GLADE", "HEDGE EAGLE SEEDS GLADE EASEL",
+    "HEDGE EAGLE SEEDS GLADE EASEL LARGE", "HEDGE ALDER SEEDS GLADE EASEL SALSA",
+  ]
+
+  played(county.villages[0], week[..days_won])
+}
+
+fn outlook_of(game: Game) -> Int { after(game.village, game.reports) }
+
+test "Mondays that all earn gold can leave different outlooks" {
+  (monday, outlook) =
+    each(("HEDGE EAGLE SEEDS", 1), ("HEDGE ALGAE SEEDS", 2), ("HEDGE LADLE LEASE", 3))
+  game = played(county.villages[0], [monday])
+  expect game.reports[0].renames == 1 and game.reports[0].is_gold()
+  expect outlook_of(game) == outlook and cost(game.village, game.reports, 0) == outlook - 1
+}
+
+test "the other villages have the outlooks that the owner worked out" {
+  [_, slithering, drizzle, munching] = county.villages else panic("there are four villages")
+  expect county.villages.map(plan => after(plan, [])) == [1, 2, 3, 2]
+  expect outlook_of(played(drizzle, ["CRANE AGATE GRATE EAGER TENET"])) == 5
+  expect outlook_of(played(munching, ["TARTS SHARE SPORT"])) == 3
+  days = ["ASTER SPARE START ERASE", "ASTER SPARE PRESS ERASE SPRAT"]
+  expect outlook_of(played(slithering, days[..1])) == 3
+  expect outlook_of(played(slithering, days)) == 4
+}
+
+test "a day's cost falls on the day of the choice, and not on the day of the rename" {
+  game = golden_week()
+  expect game.reports.map(report => report.renames) == [1, 0, 0, 0, 2]
+  expect costs(game.village, game.reports) == [0, 0, 1, 1, 0]
+}
+
+fn daily_village(date: Str) -> Village {
+  daily.village_for(Date.parse(date) else panic("that's a date"))
+}
+
+// Returns every set of names that wins a day, each in alphabetical order.
+fn winning_sets(plan: Village, day: Int) -> Rows {
+  box = village.stock(plan.days, day)
+  choices = box.choices()
+  var sets: Rows = [[]]
+  for _ in 0..plan.days[day].houses {
+    var longer = Rows()
+    for set in sets {
+      for name in choices {
+        if set.last() is some(last) and last.text() >= name.text() { continue }
+        signs = set + [name]
+        if post.is_certain(signs, plan.days[day].appetite)
+            and box.covers(signs.map(it => some(it))) {
+          longer.push(signs)
+        }
+      }
+    }
+
+    sets = longer
+  }
+
+  sets
+}
+
+// A set of names, and the fewest renames that finish the week once they've won their day.
+data Standing { signs: List<Name>, renames_left: Int }
+
+fn slow_fewest(morning: [Name], ways: [Standing]) -> Int {
+  totals = ways.map(way => morning.count(name => not way.signs.has(name)) + way.renames_left)
+  totals.min() else panic("every day can be won")
+}
+
+// These villages have few enough ways to win each day to try them all, from Friday back to Monday.
+// In each, some mornings take two or three more renames than Friday's names alone call for.
+test "the search agrees with trying every way to play on, from every morning of a small village" {
+  set_time_limit(120s)
+  plan = daily_village(each("2027-08-02", "2027-09-12", "2028-01-22", "2028-05-25", "2029-07-29"))
+  var ways = winning_sets(plan, 4).map(signs => Standing { signs, renames_left: 0 })
+  for day in reverse 1..5 {
+    ways = winning_sets(plan, day - 1)
+      .map(signs => Standing { signs, renames_left: slow_fewest(signs, ways) })
+    for way in ways {
+      expect fewest_renames(plan, day, way.signs) == way.renames_left
+    }
+  }
+
+  expect after(plan, []) == slow_fewest(plan.old_signs, ways)
+}
+
+// Plays the rest of the week with the search's own names, leaving each that stays on its house.
+fn play_on(edit game: Game) {
+  (plan, first_day) = (copy game.village, game.reports.size)
+  from = game.morning.filter_map(sign => sign)
+  days = List.filled_by(plan.days.size - first_day, at => DayAhead.of(plan, first_day + at))
+  renames = fewest_renames(plan, first_day, from)
+  for row in cross(Stretch { from, days, to: none, renames }) else panic("it found these before") {
+    var fresh = row.filter(name => not game.morning.has(name))
+    signs = game.morning.map(sign => if sign is some(name) and row.has(name) {
+      sign
+    } else {
+      fresh.pop()
+    })
+
+    expect game.hang(signs) and game.finish_day(0)
+  }
+}
+
+fn expect_exact(plan: Village, moves: [(u8, u8)], days_won: Int) {
+  var game = Game(plan)
+  while not game.is_over() and game.reports.size < days_won {
+    // A muddle that wins the day stands, even if it's over par.
+    muddle(edit game, moves)
+    if not game.finish_day(0) { follow_hints(edit game) }
+  }
+
+  promised = outlook_of(game)
+  play_on(edit game)
+  expect game.is_over() and game.renames_so_far() == promised
+
+  each_cost = costs(plan, game.reports)
+  expect each_cost.all(it => it >= 0) and each_cost.sum() == promised - plan.perfect_score()
+}
+
+type DaysWon = Int where 0 <= it <= 7
+
+test "after any start, the game can be played on to end with just the outlook" (
+  number: VillageNumber,
+  moves: [(u8, u8); 4],
+  days_won: DaysWon,
+) {
+  set_time_limit(240s)
+  expect_exact(county.villages[number], moves, days_won)
+}
+
+test "so can the village of any date" (date: Date, moves: [(u8, u8); 4], days_won: DaysWon) {
+  set_time_limit(240s)
+  expect_exact(daily.village_for(date), moves, days_won)
+}
