@@ -92,7 +92,9 @@ view Outdoors() {
         <DeliveryMarks/>
       </Scene>
     </div>
-    if not play.current.is_over() { <Figures game={play.current} par={play.par}/> }
+    if not play.current.is_over() {
+      <Figures game={play.current} par={play.par} outlook={play.week_outlook}/>
+    }
     <Postmistress mood={@remark.0} words={@remark.1}/>
   </div>
 }

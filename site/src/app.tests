@@ -21,11 +21,11 @@ test "the first morning says what's wrong, and what the week holds" {
 test "the figures count renames, but not a new house's first name" {
   tab = open_tab("/")
   hang(tab, "patel", "SALAD")
-  expect figures(tab) == ["1 letter", "2+ places", "0 (par 1)", "0"]
+  expect figures(tab) == ["1 letter", "2+ places", "0 (par 1)", "0", "1"]
   hang(tab, "dimmock", "GEESE")
-  expect figures(tab) == ["1 letter", "2+ places", "1 (par 1)", "1"]
+  expect figures(tab) == ["1 letter", "2+ places", "1 (par 1)", "1", "1"]
   hang(tab, "dimmock", "HEDGE")
-  expect figures(tab) == ["1 letter", "2+ places", "0 (par 1)", "0"]
+  expect figures(tab) == ["1 letter", "2+ places", "0 (par 1)", "0", "1"]
 }
 
 test "the help opens, marks its examples' shared letters, and closes" {

@@ -23,7 +23,7 @@ fn play_the_week(tab: BrowserTab) {
   hang(tab, "ned", "SHARD")
   expect tab.texts(css(".warning-note")) == ["", "", "", "Fails Fri", "", ""]
   finish_day(tab, "On to Friday")
-  expect figures(tab) == ["3 letters", "4+ places", "0 (par 1)", "1"]
+  expect figures(tab) == ["3 letters", "4+ places", "0 (par 1)", "1", "2"]
   hang(tab, "ned", "LASER")
   finish_day(tab, "Finish the week")
 }

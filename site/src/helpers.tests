@@ -54,6 +54,10 @@ pub fn signs(tab: BrowserTab) -> List<Text> { tab.texts(css(".scene .sign")) }
 
 pub fn figures(tab: BrowserTab) -> List<Text> { tab.texts(css(".figures dd")) }
 
+pub fn outlook_shown(tab: BrowserTab) -> Text { figures(tab)[4] }
+
+pub fn prospects(tab: BrowserTab) -> Text { tab.texts(css(".prospects")).join("") }
+
 pub fn speech(tab: BrowserTab) -> Text { tab.texts(css(".speech")).join("") }
 
 pub fn send_mail(tab: BrowserTab) {

@@ -8,6 +8,7 @@ import ./daily
 import ./game { Game }
 import ./hints { Hint }
 import ./names { Name }
+import ./outlook
 import ./progress { Progress }
 import ./solver { Puzzle }
 import ./village { Village }
@@ -21,7 +22,7 @@ pub live villages = county.villages + [daily.village_for(@today)]
 
 // Each tab stays in its own village, and opens in the one that was last visited or played. If that
 // was an earlier village of the day that isn't under way, today's takes its place.
-var plan: Village = @villages.first_where(it => it.id == @saved.last_village)
+pub var plan: Village = @villages.first_where(it => it.id == @saved.last_village)
   else @saved.unfinished_daily(@saved.last_village)
   else @villages[@villages.size - 1]
 
@@ -30,6 +31,10 @@ pub live current = @saved.resume(@plan)
 // The puzzle only changes overnight, so the search isn't run again for each move.
 live puzzle = Puzzle.of(@current)
 pub live par = @puzzle.par()
+
+// The same goes for the outlook, which doesn't look at today's signs.
+pub live days_won = @current.reports
+pub live week_outlook = outlook.after(@plan, @days_won)
 
 // How the day would be recorded, or none if it hasn't been won yet.
 pub live report = @current.report(@par)

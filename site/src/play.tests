@@ -18,7 +18,7 @@ test "a reload keeps the day, the signs and the renames" {
   hang(tab, "okoro", "HEDGE")
   tab.reload()
   expect signs(tab) == ["GEESE", "HEDGE", "SALAD", ""]
-  expect figures(tab)[2..] == ["1 (par 0)", "2"]
+  expect figures(tab)[2..4] == ["1 (par 0)", "2"]
   expect tab.texts(css(".week .stamp")) == ["★1"]
 }
 

@@ -43,7 +43,8 @@ svg {
   rotate: 45deg;
 }
 
-.figures { display: grid; grid-template-columns: repeat(4, auto); gap: 8px 0; margin: 0; text-align: center; }
+.figures { display: grid; grid-template-columns: repeat(5, auto); gap: 8px 0; margin: 0; text-align: center; }
+.figures div { display: grid; align-content: space-between; padding-inline: 2px; }
 .figures div + div { border-left: 1px solid var(--rule); }
 dt { color: var(--soft-ink); font-size: 0.78rem; font-weight: 400; }
 dd { margin: 0; font: 700 1.1rem/1.4 var(--font-heading); }

@@ -45,7 +45,7 @@ view Portrait(mood: Mood) {
   </svg>
 }
 
-pub view Figures(game: Game, par: Int) {
+pub view Figures(game: Game, par: Int, outlook: Int) {
   appetite = game.today().appetite
 
   <dl class="figures">
@@ -63,5 +63,6 @@ pub view Figures(game: Game, par: Int) {
       </dd>
     </div>
     <div><dt>"Renames this week"</dt><dd>{game.renames_so_far()}</dd></div>
+    <div><dt>"Outlook"</dt><dd>{outlook}</dd></div>
   </dl>
 }

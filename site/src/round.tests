@@ -1,7 +1,8 @@
 import test_tabs { BrowserTab, css, open_tab, wait }
 import ./county
 import ./game { Game, signs_of }
-import ./helpers { figures, hang, open_game, send_mail, signs, speech }
+import ./helpers { figures, hang, open_game, outlook_shown, prospects, send_mail, signs, speech }
+import ./outlook { golden_week }
 import ./village
 
 with test_tabs
@@ -127,7 +128,7 @@ test "a round plays out by itself, and a good one leads to the next day" {
   tab.click("On to Tuesday")
   expect signs(tab) == ["GEESE", "LEDGE", "SALAD", ""]
   expect tab.is_visible("A sign for the Vicar") and tab.is_disabled("Undo")
-  expect figures(tab) == ["1 letter", "2+ places", "0 (par 0)", "1"]
+  expect figures(tab) == ["1 letter", "2+ places", "0 (par 0)", "1", "2"]
   expect tab.texts(css(".week .stamp")) == ["★1"]
   expect speech(tab)
     == "It’s Tuesday. Say hello to the Vicar. The sign painter has left us one A, one E, one L and two S’s. It can be done without renaming anyone."
@@ -165,4 +166,53 @@ test "an old round doesn't come back when the same signs are hung again" {
   tab.click("Start again")
   hang(tab, "patel", "SALAD")
   expect tab.is_visible("A sign for Dr Patel")
+}
+
+test "a winning round shows its signs' outlook and cost, and the figures wait for the next day" {
+  (okoro, patel, words) = each(
+    (
+      "EAGLE",
+      "SEEDS",
+      "Outlook 1, cost 0. No other signs would leave the week with fewer renames.",
+    ),
+    (
+      "ALGAE",
+      "SEEDS",
+      "Outlook 2, cost 1. With these signs the week takes at least two renames. Others could save one.",
+    ),
+    (
+      "LADLE",
+      "LEASE",
+      "Outlook 3, cost 2. With these signs the week takes at least three renames. Others could save two.",
+    ),
+  )
+  tab = open_tab("/")
+  expect outlook_shown(tab) == "1"
+  hang(tab, "okoro", okoro)
+  hang(tab, "patel", patel)
+  send_mail(tab)
+  expect prospects(tab) == words and outlook_shown(tab) == "1"
+  tab.click("Keep working")
+  expect prospects(tab) == "" and outlook_shown(tab) == "1"
+
+  // Looking was free.
+  send_mail(tab)
+  tab.click("On to Tuesday")
+  expect tab.texts(css(".week .stamp")) == ["★1"]
+    and words.starts_with("Outlook {outlook_shown(tab)},")
+}
+
+test "a later day's cost is counted from that morning's outlook, and not from the perfect score" {
+  var game = golden_week(3)
+  expect game.hang(signs_of("HEDGE EAGLE SEEDS GLADE EASEL LARGE"))
+  tab = open_game(game)
+  send_mail(tab)
+  expect outlook_shown(tab) == "2" and prospects(tab).starts_with("Outlook 3, cost 1.")
+}
+
+test "a round that loses mail has no outlook" {
+  tab = open_tab("/")
+  hang(tab, "patel", "SALAD")
+  send_mail(tab)
+  expect tab.is_visible("Back to the signs") and prospects(tab) == ""
 }

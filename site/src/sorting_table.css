@@ -53,6 +53,10 @@ li:nth-child(even) .envelope { rotate: 1.2deg; }
 .verdict :global(svg) { flex: none; }
 .lost .verdict { background: var(--post-red); color: #fff; font-weight: 700; }
 
+.choices { flex-wrap: wrap; }
+.prospects { width: 100%; margin: 0 0 6px; padding: 6px 10px; border-radius: 8px; background: #e6f4df; font-size: 0.875rem; line-height: 1.35; }
+.costly { background: #fbe9b4; }
+
 /* A snail crosses each envelope, and the holes open as it passes. */
 .playing .place { --bitten: calc(var(--delay) + 350ms + var(--place) * 190ms); }
 .playing .envelope { animation: deal 250ms var(--delay) backwards; }

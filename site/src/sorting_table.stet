@@ -1,6 +1,8 @@
 // The envelopes of a round, with their holes and what became of each.
 import icons { Icon }
+import ./game { Report }
 import ./names
+import ./outlook
 import ./play
 import ./post { Envelope }
 import ./residents
@@ -65,7 +67,7 @@ view Choices() {
   live first_lost = round.envelopes.find_where(envelope => not envelope.is_delivered())
   live tomorrow = play.current.day() + 1
 
-  <footer class="toolbar">
+  <footer class="toolbar choices">
     if round.is_playing {
       <button class="ghost" autofocus on.click={round.skip()}>
         <Icon name={icons.fast_forward}/>"Skip"
@@ -74,9 +76,10 @@ view Choices() {
       <button class="primary" autofocus on.click={round.return_to(house)}>
         "Back to the signs"
       </button>
-    } else {
+    } else if play.report is some(report) {
+      <Prospects report={report}/>
       <button class="ghost" on.click={round.return_to(play.house)}>"Keep working"</button>
-      <button class="primary" autofocus on.click={play.finish_day()}>
+      <button class="primary" aria-describedby="prospects" autofocus on.click={play.finish_day()}>
         if @tomorrow < play.current.village.days.size {
           "On to {village.weekday(@tomorrow)}"
         } else {
@@ -86,4 +89,15 @@ view Choices() {
       </button>
     }
   </footer>
+}
+
+// What moving on with these signs would do to the week.
+view Prospects(report: Report) {
+  live new_outlook = outlook.after(play.plan, play.days_won + [report])
+  live cost = @new_outlook - play.week_outlook
+
+  <p id="prospects" class="prospects" class.costly={@cost > 0}>
+    <b>"Outlook {@new_outlook}, cost {@cost}. "</b>
+    {wording.prospects(@new_outlook, @cost)}
+  </p>
 }
