@@ -3,6 +3,7 @@ import widgets/dialog
 import widgets/toasts
 import widgets/tooltips
 import ./county_map { CountyMap }
+import ./day_page { DayPage }
 import ./delivery_marks { DeliveryMarks }
 import ./finale { Finale }
 import ./help { Help }
@@ -16,6 +17,9 @@ import ./snail { SnailIcon }
 import ./sorting_table { SortingTable }
 import ./week { Week }
 import ./wording
+
+// The day of the calendar that the player is looking at.
+var opened: Int? = none
 
 view Page() {
   live morning = (play.current.village.id, play.current.reports.size)
@@ -53,6 +57,7 @@ view Page() {
         }
       </section>
     </main>
+    if @opened is some(day) { <DayPage day={day} on.close={@opened = none}/> }
     <dialog.ConfirmDialog/>
     <tooltips.Tooltips/>
     <toasts.ToastList/>
@@ -82,7 +87,7 @@ view Outdoors() {
   live remark = current_remark()
 
   <div class="outdoors">
-    <Week game={play.current}/>
+    <Week game={play.current} on.open={@opened = value}/>
     <div class="frame">
       <Scene
         game={play.current}

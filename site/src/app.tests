@@ -125,6 +125,12 @@ test "every screen of the largest village fits the window" {
     tab.press("escape")
   }
 
+  for day in ["Saturday", "Sunday"] {
+    helpers.open_day(tab, day)
+    expect_fit(tab)
+    tab.press("escape")
+  }
+
   send_mail(tab)
   expect_fit(tab)
   tab.click("Finish the week")
@@ -149,6 +155,9 @@ test "whatever has a tooltip can take the focus, on every screen" {
   expect game.hang(village.hung(game.village.answer, 10))
   tab = open_game(game)
   expect_tips_in_reach(tab)
+  helpers.open_day(tab, "Monday")
+  expect_tips_in_reach(tab)
+  tab.press("escape")
   send_mail(tab)
   expect_tips_in_reach(tab)
   tab.click("Finish the week")

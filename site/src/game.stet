@@ -194,6 +194,27 @@ pub fn Game.renames_so_far(self) -> Int {
   @reports.sum(report => report.renames) + @renames_today()
 }
 
+pub data Rename { house: Int, from: Name, to: Name }
+
+// Lists the renames of a day that's been won.
+pub fn Game.renames_on(self, day: Int) -> List<Rename> {
+  require 0 <= day < @reports.size
+  claim result.size == @reports[day].renames
+  claim every rename in result {
+    rename.from == signs_after(@village, @reports[..day])[rename.house]
+      and rename.to == @reports[day].signs[rename.house]
+      and rename.from != rename.to
+  }
+
+  (before, after) = (signs_after(@village, @reports[..day]), @reports[day].signs)
+  var renames = List<Rename>()
+  for house, from in before {
+    if after[house] != from { renames.push(Rename { house, from, to: after[house] }) }
+  }
+
+  renames
+}
+
 // Returns every house's name, or none while a house has no sign.
 pub fn Game.addresses(self) -> List<Name>? {
   claim (result is none) == @signs.has(none)

@@ -43,6 +43,8 @@ pub fn go_to(tab: BrowserTab, title: Str) {
   tab.click(css(".signpost b", text: title))
 }
 
+pub fn open_day(tab: BrowserTab, day: Str) { tab.click(css(".week [aria-label^={day}]")) }
+
 pub fn pick(tab: BrowserTab, resident: Str) { tab.click(css(".entry[data-resident={resident}]")) }
 
 pub fn hang(tab: BrowserTab, resident: Str, name: Str) {

@@ -1,8 +1,9 @@
 .week { display: flex; gap: 4px; margin: 0; padding: 0; list-style: none; }
 
-li {
+li { display: grid; flex: 1; }
+
+.day {
   display: grid;
-  flex: 1;
   grid-template-rows: auto 1fr;
   place-items: center;
   min-height: 52px;
@@ -11,14 +12,16 @@ li {
   border-radius: 8px;
   color: var(--soft-ink);
   font-size: 0.8rem;
+  cursor: pointer;
 }
 
-li[aria-current] { border-color: var(--ink); background: var(--sheet); box-shadow: inset 0 0 0 1px var(--ink); color: var(--ink); }
+.day:hover { border-color: var(--wood); background: var(--sheet); }
+li[aria-current] .day { border-color: var(--ink); background: var(--sheet); box-shadow: inset 0 0 0 1px var(--ink); color: var(--ink); }
 .forecast { display: flex; flex-wrap: wrap; gap: 0 8px; justify-content: center; }
 .forecast span { display: inline-flex; gap: 3px; align-items: center; }
 
 @media (max-width: 560px) {
-  li { font-size: 0.72rem; }
+  .day { font-size: 0.72rem; }
   .forecast { gap: 0 4px; }
 }
 

@@ -1,11 +1,11 @@
 // The sentences that depend on how the game stands.
-import ./game { Game, Report }
+import ./game { Game, Rename, Report }
 import ./hints { Hint }
 import ./letter_box { LetterBox }
 import ./names { Letter }
 import ./post { Envelope }
 import ./residents { Resident }
-import ./village
+import ./village { Day }
 
 // Joins words as in "A, B and C".
 pub fn in_a_list(words: [Text], last_join: Str = "and") -> Text {
@@ -129,6 +129,19 @@ pub fn farewell(game: Game) -> Text {
   } else {
     "A whole week, and I never had to guess! You could save some renames by choosing Monday’s names with the hungriest day in mind."
   }
+}
+
+pub fn stamp(report: Report) -> Text {
+  color = if report.is_gold() { "Gold" } else { "Red" }
+  "{color} stamp, {report.renames.with_noun("rename", "renames")}"
+}
+
+pub fn forecast(day: Day) -> Text {
+  "{day.houses} houses, {day.appetite.with_noun("snail", "snails")}"
+}
+
+pub fn rename(change: Rename) -> Text {
+  "{residents.of(change.house).label()}, from {change.from.text()} to {change.to.text()}"
 }
 
 // A result to share, which spoils nothing.
