@@ -12,6 +12,12 @@ import ./week { Stamp }
 import ./wording
 
 pub view DayPage(day: Int, on.close) {
+  action go_back() {
+    skip if running
+
+    if await play.go_back(day) { await on.close() }
+  }
+
   <dialog.Dialog class="day-page" aria-labelledby="day-title" on.close={on.close()}>
     <h2 id="day-title" tabindex="-1" autofocus>{village.weekday(day)}</h2>
     if play.days_won.get(day) is some(report) {
@@ -19,7 +25,14 @@ pub view DayPage(day: Int, on.close) {
     } else {
       <ComingDay day={play.plan.days[day]}/>
     }
-    <footer><button on.click={on.close()}>"Close"</button></footer>
+    <footer>
+      if day < play.days_won.size {
+        <button class="ghost" on.click={go_back()}>
+          <Icon name={icons.history}/>"Go back to {village.weekday(day)}"
+        </button>
+      }
+      <button on.click={on.close()}>"Close"</button>
+    </footer>
   </dialog.Dialog>
 }
 

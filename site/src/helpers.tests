@@ -20,6 +20,11 @@ pub fn stored(tab: BrowserTab, plan: Village) -> Game {
   json.decode<Progress>(text).resume(plan)
 }
 
+pub fn best_score(tab: BrowserTab, id: Str) -> Int? {
+  text = tab.stored(:local, storage_key) else panic("the page has saved something")
+  json.decode<Progress>(text).best_scores.get(id)
+}
+
 pub fn open_game(game: Game) -> BrowserTab {
   tab = open_blank_tab()
   store(tab, game)
@@ -44,6 +49,12 @@ pub fn go_to(tab: BrowserTab, title: Str) {
 }
 
 pub fn open_day(tab: BrowserTab, day: Str) { tab.click(css(".week [aria-label^={day}]")) }
+
+pub fn go_back_to(tab: BrowserTab, day: Str) {
+  open_day(tab, day)
+  tab.click(css("dialog button", text: "Go back to {day}"))
+  tab.click("Go back")
+}
 
 pub fn pick(tab: BrowserTab, resident: Str) { tab.click(css(".entry[data-resident={resident}]")) }
 

@@ -11,7 +11,7 @@ import ./names { Name }
 import ./outlook
 import ./progress { Progress }
 import ./solver { Puzzle }
-import ./village { Village }
+import ./village { Village, weekday }
 
 live slot = storage.slot("snails-in-the-mailbox", Progress {}, on.outside_change: catch_up())
 pub live saved = @slot.value
@@ -148,6 +148,24 @@ pub fn start_week_again() -> ignorable Bool {
   save(Game(@plan))
   clear_desk()
   true
+}
+
+// This can't be undone either, so it asks first, and returns false if the player stays.
+pub fn go_back(day: Int) -> ignorable Bool {
+  asked_about = copy @current
+  is_sure = await dialog.confirm(
+    "Go back to {weekday(day)}?",
+    detail: "Its stamp and any later days will go, and so will Undo. Earlier days and your best score stay.",
+    accept: "Go back",
+    is_destructive: true,
+  )
+
+  // Another tab may have won or taken back a day while the question was open.
+  var game = copy @current
+  if not (is_sure and game.is_same_day(asked_about) and game.go_back(day)) { return false }
+  has_gone_back = save(game)
+  clear_desk()
+  has_gone_back
 }
 
 pub fn visit(village: Village) {
