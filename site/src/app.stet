@@ -49,7 +49,7 @@ view Page() {
       <Outdoors/>
       <section id="desk" class="desk" tabindex="-1">
         if play.current.is_over() {
-          <Finale/>
+          <Finale on.open={@opened = value}/>
         } else if round.is_open {
           <SortingTable/>
         } else {
@@ -105,7 +105,7 @@ view Outdoors() {
 }
 
 fn current_remark() -> (Mood, Text) {
-  if play.current.is_over() { return (:delighted, wording.farewell(play.current)) }
+  if play.current.is_over() { return (:delighted, wording.farewell(play.first_costly_day)) }
   if not round.is_open {
     return (
       :calm,

@@ -6,7 +6,7 @@ import ./village
 import ./week { Stamp }
 import ./wording
 
-pub view Finale() {
+pub view Finale(on.open: Int) {
   live game = play.current
   live score = @game.renames_so_far()
   live best = play.saved.best_scores.get(@game.village.id) else @score
@@ -17,13 +17,24 @@ pub view Finale() {
     <h2>"{@game.village.title} gets its mail"</h2>
     <ol class="album">
       for day, report in @game.reports key day {
-        <li><span><Stamp report={report}/></span>{village.weekday(day)[..3]}</li>
+        <li>
+          <button class="plain" aria-haspopup="dialog" on.click={on.open(day)}>
+            <span class="mount"><Stamp report={report} has_tip={false}/></span>
+            {village.weekday(day)[..3]}
+            <span class="cost" class.costly={play.costs[day] > 0}>"cost {play.costs[day]}"</span>
+          </button>
+        </li>
       }
     </ol>
     <p class="score"><b>{@score}</b>" {if @score == 1 { "rename" } else { "renames" }} all week"</p>
     <p class="records">
       "Your best is {@best}. A perfect week takes {@game.village.perfect_score()}."
     </p>
+    if play.first_costly_day is some(day) {
+      <button class="second-try" on.click={await play.go_back(day)}>
+        <Icon name={icons.history}/>"Go back to {village.weekday(day)}"
+      </button>
+    }
   </div>
   <footer class="toolbar">
     <button class="ghost" on.click={await play.start_week_again()}>

@@ -4,6 +4,7 @@ import time { Date }
 import ./daily
 import ./game { Game }
 import ./helpers { figures, hang, pick, send_mail, signs, speech }
+import ./outlook { golden_week, played }
 import ./progress { Progress }
 import ./village
 
@@ -46,6 +47,36 @@ test "a finished week shows its stamps and its score, which can be copied" {
 
   tab.click("Next village")
   expect signs(tab) == ["STARE", "SPARE", "START", ""]
+}
+
+test "the finale shows each day's cost, and offers the first day that had one" {
+  tab = helpers.open_game(golden_week())
+  expect tab.count(css(".album .stamp.gold")) == 5
+  expect tab.texts(css(".score")) == ["3 renames all week"]
+  expect tab.texts(css(".cost")) == ["cost 0", "cost 0", "cost 1", "cost 1", "cost 0"]
+  expect speech(tab).contains("Wednesday was the first day that cost you something.")
+
+  tab.click("Go back to Wednesday")
+  tab.click("Cancel")
+  expect helpers.stored(tab, golden_week().village) == golden_week()
+  tab.click("Go back to Wednesday")
+  tab.click("Go back")
+  expect speech(tab).starts_with("It’s Wednesday.") and tab.count(css(".week .stamp")) == 2
+}
+
+test "only a week with the perfect score is called perfect, and offers no day to go back to" {
+  (sixth, is_perfect) = each(("LASER", true), ("SHARD", false))
+  five = "SEEDS LEDGE GLADE SALAD EAGLE"
+  days = [five[..17], five[..23], five, "{five} {sixth}", "{five} LASER"]
+  tab = helpers.open_game(played(golden_week().village, days))
+  expect speech(tab).starts_with("A perfect week!") == is_perfect
+  expect tab.texts(css(".second-try")) == if is_perfect { [] } else { ["Go back to Thursday"] }
+}
+
+test "a stamp of the finale opens its day" {
+  tab = helpers.open_game(golden_week())
+  tab.click(css(".album li:last-child button"))
+  expect tab.texts(css("#day-title")) == ["Friday"] and tab.count(css(".renames li")) == 2
 }
 
 test "an earlier, better week stays the best" {

@@ -36,6 +36,10 @@ pub live par = @puzzle.par()
 pub live days_won = @current.reports
 pub live week_outlook = outlook.after(@plan, @days_won)
 
+// What each day of a finished week cost.
+pub live costs = if @current.is_over() { outlook.costs(@plan, @days_won) } else { [] }
+pub live first_costly_day = @costs.find_where(cost => cost > 0)
+
 // How the day would be recorded, or none if it hasn't been won yet.
 pub live report = @current.report(@par)
 

@@ -119,15 +119,18 @@ pub fn praise(report: Report) -> Text {
 
 // Says what the outlook and cost of a winning round mean.
 pub fn prospects(outlook: Int, cost: Int) -> Text {
-  if cost == 0 { return "No other signs would leave the week with fewer renames." }
+  if cost == 0 {
+    return "No other signs would leave the week with fewer renames."
+  }
+
   "With these signs the week takes at least {counted(outlook, "rename")}. Others could save {numbers.get(cost) else "{cost}"}."
 }
 
-pub fn farewell(game: Game) -> Text {
-  if game.renames_so_far() <= game.village.perfect_score() {
-    "A perfect week! Nobody could have done it with fewer renames. The snails are thinking of moving away."
+pub fn farewell(first_costly_day: Int?) -> Text {
+  if first_costly_day is some(day) {
+    "A whole week, and I never had to guess! {village.weekday(day)} was the first day that cost you something. Other signs then could have saved renames."
   } else {
-    "A whole week, and I never had to guess! You could save some renames by choosing Monday’s names with the hungriest day in mind."
+    "A perfect week! Nobody could have done it with fewer renames. The snails are thinking of moving away."
   }
 }
 

@@ -17,11 +17,6 @@ fn finished(plan: Village, monday: Str) -> Game {
   game
 }
 
-test "only a week with the perfect score is called perfect" {
-  expect farewell(finished(hamlet(), "HEDGE ROBIN OTTER")).starts_with("A perfect week!")
-  expect farewell(finished(hamlet(), "HEDGE LODGE OTTER")).starts_with("A whole week")
-}
-
 test "the postmistress says why a stamp is red" {
   reports = finished(hamlet(), "HEDGE LODGE OTTER").reports
   expect praise(reports[0]).ends_with("That’s a gold stamp!")
