@@ -18,9 +18,9 @@
 .roof { height: 14px; clip-path: polygon(50% 0, 100% 50%, 85% 50%, 85% 100%, 15% 100%, 15% 50%, 0 50%); }
 .who { font-size: 0.82rem; line-height: 1.1; white-space: nowrap; }
 .who small { display: block; color: var(--soft-ink); font-size: 0.68rem; }
-.warning-note { color: #8a6100; font-size: 0.7rem; font-weight: 600; white-space: nowrap; }
-.too-alike { --mark: var(--post-red); --mark-ink: #fff; }
-.too-alike .warning-note { color: var(--post-red); }
+.warning-note { display: grid; line-height: 1.15; color: #8a6100; font-size: 0.7rem; font-weight: 600; white-space: nowrap; }
+.like-picked { --mark: var(--post-red); --mark-ink: #fff; }
+.today { color: var(--post-red); }
 .trial :global(.tile) { border-style: dashed; border-color: var(--ink); background: #fff; box-shadow: none; }
 
 @media (max-width: 359px) {

@@ -1,4 +1,5 @@
 // Every house's name, lined up so that shared letters show.
+import ./clashes
 import ./names { Name }
 import ./play
 import ./residents
@@ -21,12 +22,13 @@ view Entry(house: Int, sign: Name?) {
 
   live shared = if @compared is some((a, b)) { a.shared_places(b) } else { [] }
   live confused_on = if @compared is some((a, b)) { play.current.day_confused(a, b) } else { none }
-  live is_too_alike = @confused_on == play.current.day()
+  live is_too_alike = sign is some(name)
+    and clashes.is_muddled(play.shown_signs, house, name, play.current.today().appetite)
 
   <li>
     <button
       class="plain entry"
-      class.too-alike={@is_too_alike}
+      class.like-picked={@confused_on == play.current.day()}
       class.trial={@is_picked and sign != play.current.signs[house]}
       aria-pressed={@is_picked}
       data-resident={@resident.name}
@@ -41,10 +43,9 @@ view Entry(house: Int, sign: Name?) {
       </span>
       <Tiles name={sign} marked={@shared}/>
       <span class="warning-note">
-        if @is_too_alike {
-          "Too alike"
-        } else if @confused_on is some(day) {
-          "Fails {village.weekday(day)[..3]}"
+        if @is_too_alike { <span class="today">"Too alike"</span> }
+        if @confused_on is some(day) and day > play.current.day() {
+          <span>"Fails {village.weekday(day)[..3]}"</span>
         }
       </span>
     </button>

@@ -21,23 +21,19 @@
 
 .names :global([role="option"]) { display: block; min-height: 0; padding: 0; background: none; cursor: pointer; }
 
-.name {
-  display: block;
-  padding: 5px 0;
-  border: 1px solid var(--rule);
-  border-radius: 6px;
-  background: #fff;
-  font: 700 0.875rem/1.35 var(--font-heading);
-  letter-spacing: 0.04em;
-  text-align: center;
-}
+.offer { display: grid; padding: 3px 0; border: 1px solid var(--rule); border-radius: 6px; background: #fff; text-align: center; }
+.name { font: 700 0.875rem/1.3 var(--font-heading); letter-spacing: 0.04em; }
+.clash { color: var(--moss); font-size: 0.68rem; font-weight: 600; line-height: 1.25; white-space: nowrap; }
+.clash.bad { color: var(--post-red); }
+.clash.later { color: #8a6100; }
 
-.name.tried { border-color: var(--ink); background: #fbe9b4; color: var(--ink); }
-.name.hinted { border-color: var(--ink); background: var(--gold); }
-.name.hung { border-color: var(--wood); background: var(--wood); color: #fff; }
+.offer.tried { border-color: var(--ink); background: #fbe9b4; color: var(--ink); }
+.offer.hinted { border-color: var(--ink); background: var(--gold); }
+.offer.hung { border-color: var(--wood); background: var(--wood); color: #fff; }
+.offer:is(.hinted, .hung) .clash { color: inherit; }
 
 @media (max-width: 560px) {
   .picker { min-height: 0; }
   .names { flex: none; max-height: 176px; }
-  .name { padding: 9px 0; }
+  .offer { padding: 5px 0; }
 }

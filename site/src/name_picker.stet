@@ -1,9 +1,11 @@
 // The names that the box can spell, to click or to type.
 import browser
 import widgets/combobox
+import ./clashes { Clash }
 import ./letter_box { LetterBox }
 import ./names { Name }
 import ./play
+import ./village
 import ./wording
 
 // Lets a name be typed from anywhere. The focus has to move at once, so that the field gets this
@@ -101,13 +103,14 @@ pub view NamePicker(box: LetterBox) {
       <combobox.Listbox list={@list} popup_label="Names that the box can spell">
         view row(name) {
           <span
-            class="name"
+            class="offer"
             class.tried={name == @trial}
             class.hinted={play.hint == :hang(play.house, name)}
             class.hung={name == play.current.signs[play.house]}
             on.pointermove={@hovered = name}
           >
-            {name.text()}
+            <span class="name">{name.text()}</span>
+            <ClashNote clash={clashes.of(play.current, play.house, name)}/>
           </span>
         }
       </combobox.Listbox>
@@ -116,4 +119,13 @@ pub view NamePicker(box: LetterBox) {
       </p>
     </div>
   </div>
+}
+
+view ClashNote(clash: Clash) {
+  match clash {
+    :taken => <small class="clash bad">"✕ Taken"</small>
+    :too_alike => <small class="clash bad">"✕ Too alike"</small>
+    :fails(day) => <small class="clash later">"Fails {village.weekday(day)[..3]}"</small>
+    :clear => <small class="clash">"✓ No clash"</small>
+  }
 }

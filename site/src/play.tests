@@ -159,7 +159,7 @@ test "a hint points at a name, and costs the gold stamp even after Undo and a re
   tab = open_tab("/")
   tab.click("Hint")
   tab.click("Ask her")
-  name = tab.texts(css(".hinted"))[0]
+  name = tab.texts(css(".hinted .name"))[0]
   expect speech(tab) == "Between you and me, I’d try {name} for Mr Okoro."
   tab.click(css(".hinted"))
   expect not speech(tab).contains("Between you and me")

@@ -19,5 +19,9 @@ pub table Resident | title: Str | x: Int | y: Int | style: Style | wall: Literal
 
 pub fn of(house: Int) -> Resident { Resident.all[house] }
 
+pub fn Resident.possessive(self) -> Text {
+  if self == :twins { "{@title}’" } else { "{@title}’s" }
+}
+
 // Returns the title as it's written at the start of a line.
 pub fn Resident.label(self) -> Text { @title[..1].upper_ascii() + @title[1..] }

@@ -9,6 +9,10 @@ with test_tabs
 
 fn verdicts(tab: BrowserTab) -> List<Text> { tab.texts(css(".verdict")) }
 
+fn lost(owners: [Str], candidates: Str) -> List<Text> {
+  owners.map(owner => "For {owner}. Is it {candidates}?")
+}
+
 fn survivors(tab: BrowserTab) -> List<Text> {
   tab.texts(css(".envelope")).map(letters => letters.replace(" ", ""))
 }
@@ -19,18 +23,21 @@ test "a failed delivery shows its holes and the names that collided" {
   send_mail(tab)
   expect survivors(tab) == ["EDGE", "EDGE", "ALAD"]
   expect tab.count(css(".envelope[aria-label='?EDGE']")) == 2
-  expect verdicts(tab) == ["HEDGE or LEDGE?", "HEDGE or LEDGE?", "SALAD, to Dr Patel"]
+  both = "Mrs Dimmock’s HEDGE or Mr Okoro’s LEDGE"
+  expect verdicts(tab) == lost(["Mrs Dimmock", "Mr Okoro"], both) + ["SALAD, to Dr Patel"]
   expect tab.texts(css(".outcome")) == ["1 of 3 delivered"]
-  expect speech(tab).starts_with("“?EDGE” could be HEDGE or LEDGE.")
+  expect speech(tab).starts_with("“?EDGE” was for Mrs Dimmock, but it could be {both}.")
   expect (tab.count(css(".puzzled")), tab.count(css(".arrived"))) == (2, 1)
   expect not tab.is_visible("On to Tuesday")
 }
 
-test "three houses can collide at once" {
+test "three houses can collide at once, even with the same name" {
+  name = each("SEDGE", "LEDGE")
   tab = open_tab("/")
-  hang(tab, "patel", "SEDGE")
+  hang(tab, "patel", name)
   send_mail(tab)
-  expect verdicts(tab) == List.filled(3, "HEDGE, LEDGE or SEDGE?")
+  all_three = "Mrs Dimmock’s HEDGE, Mr Okoro’s LEDGE or Dr Patel’s {name}"
+  expect verdicts(tab) == lost(["Mrs Dimmock", "Mr Okoro", "Dr Patel"], all_three)
   expect tab.count(css(".trail")) == 3
 }
 
@@ -47,12 +54,14 @@ fn trails(tab: BrowserTab, from: Int, to: Int) -> Int {
 test "when six houses collide, each envelope names all six, and a trail joins every two" {
   tab = open_largest_village("TONER RACER ENTER EAGER OTTER ETHER CHART RANGE COCOA NOTCH")
   send_mail(tab)
-  all_six = "TONER, RACER, ENTER, EAGER, OTTER or ETHER"
+  all_six = "Mrs Dimmock’s TONER, Mr Okoro’s RACER, Dr Patel’s ENTER, the Vicar’s EAGER, Miss Tibbs’s OTTER or Old Ned’s ETHER"
   expect survivors(tab)[..6] == List.filled(6, "ER")
   expect verdicts(tab)
-    == List.filled(6, "{all_six}?")
-      + ["CHART, to Granny Wu", "RACER or RANGE?", "COCOA, to the Twins", "NOTCH, to the Captain"]
-  expect speech(tab).starts_with("“???ER” could be {all_six}. I won’t guess!")
+    == lost(["Mrs Dimmock", "Mr Okoro", "Dr Patel", "the Vicar", "Miss Tibbs", "Old Ned"], all_six)
+      + ["CHART, to Granny Wu", "For Ms Novak. Is it Mr Okoro’s RACER or Ms Novak’s RANGE?"]
+      + ["COCOA, to the Twins", "NOTCH, to the Captain"]
+  expect speech(tab)
+    .starts_with("“???ER” was for Mrs Dimmock, but it could be {all_six}. I won’t guess!")
   expect tab.texts(css(".outcome")) == ["3 of 10 delivered"]
   for to in 0..6 {
     for from in 0..to { expect trails(tab, from, to) == 1 }
@@ -104,8 +113,12 @@ test "four snails leave one letter, and that's enough to mix up two names" {
   send_mail(tab)
   expect survivors(tab) == ["R", "T", "T", "S", "T", "T"]
   expect verdicts(tab) == [
-    "TAPER, to Mrs Dimmock", "ORATE or MOTTO?", "SPORT, to Dr Patel", "ETHOS, to the Vicar",
-    "PETAL or MOTTO?", "ORATE or MOTTO?",
+    "TAPER, to Mrs Dimmock",
+    "For Mr Okoro. Is it Mr Okoro’s ORATE or Old Ned’s MOTTO?",
+    "SPORT, to Dr Patel",
+    "ETHOS, to the Vicar",
+    "For Miss Tibbs. Is it Miss Tibbs’s PETAL or Old Ned’s MOTTO?",
+    "For Old Ned. Is it Mr Okoro’s ORATE or Old Ned’s MOTTO?",
   ]
 }
 

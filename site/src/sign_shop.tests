@@ -1,11 +1,12 @@
 import test_tabs { BrowserTab, css, open_tab }
-import ./helpers { hang, pick, signs }
+import ./helpers { hang, open_game, pick, signs }
+import ./outlook { golden_week }
 
 with test_tabs
 
 fn tray(tab: BrowserTab) -> Text { tab.texts(css(".tray .tile:not(.gap)")).join("") }
 
-fn offered(tab: BrowserTab) -> List<Text> { tab.texts(css("[role=option]")) }
+fn offered(tab: BrowserTab) -> List<Text> { tab.texts(css("[role=option] .name")) }
 
 fn book(tab: BrowserTab) -> List<Text> {
   tab.texts(css(".entry .tiles")).map(tiles => tiles.replace(" ", ""))
@@ -82,14 +83,53 @@ test "a name that's only been looked at is forgotten" {
 test "the book marks shared letters, and says when they'll be trouble" {
   tab = open_tab("/")
   hang(tab, "patel", "SEDGE")
-  expect warnings(tab) == ["Too alike", "Too alike", ""]
+  expect warnings(tab) == ["Too alike", "Too alike", "Too alike"]
 
   // LADLE is three letters from HEDGE and two from LEDGE.
   hang(tab, "patel", "LADLE")
   expect tab.texts(css(".book .marked")) == ["D", "E", "L", "D", "E"]
-  expect warnings(tab) == ["Fails Fri", "Fails Wed", ""]
+  expect warnings(tab) == ["Too alike Fails Fri", "Too alike Fails Wed", ""]
   hang(tab, "patel", "SALAD")
+  expect warnings(tab) == ["Too alike", "Too alike", ""]
+  hang(tab, "dimmock", "GEESE")
+  pick(tab, "patel")
   expect warnings(tab) == ["", "", ""]
+}
+
+test "the book marks every house that's too alike another, whichever is picked" {
+  tab = open_tab("/")
+  expect tab.is_visible("A sign for Dr Patel") and warnings(tab) == ["Too alike", "Too alike", ""]
+  hang(tab, "patel", "SALAD")
+  pick(tab, each("dimmock", "okoro", "patel"))
+  expect warnings(tab) == ["Too alike", "Too alike", ""]
+}
+
+fn marked(tab: BrowserTab, note: Str) -> Text {
+  notes = tab.texts(css("[role=option] .clash"))
+  offers = offered(tab)
+  offers.filter(name => offers.find(name) is some(at) and notes[at] == note).join(" ")
+}
+
+test "each offered name says in words how it clashes, and can be hung all the same" {
+  tab = open_tab("/")
+  hang(tab, "okoro", "EAGLE")
+  pick(tab, "patel")
+  expect marked(tab, "✕ Taken") == "EAGLE" and marked(tab, "✕ Too alike") == "LEDGE SEDGE"
+  expect marked(tab, "Fails Wed") == "LADLE" and marked(tab, "Fails Fri") == "EASEL GEESE LEASE"
+  expect marked(tab, "✓ No clash") == "DALES GALES GLADE GLASS SEALS SEEDS"
+  for name in ["EAGLE", "SEDGE", "LADLE"] {
+    hang(tab, "patel", name)
+    expect signs(tab)[2] == name
+  }
+
+  // A house's own sign isn't a clash.
+  hang(tab, "patel", "SEEDS")
+  expect marked(tab, "✓ No clash") == "DALES GALES GLADE GLASS SEALS SEEDS"
+}
+
+test "a name that was to fail on Wednesday is too alike once Wednesday comes" {
+  tab = open_game(golden_week(2))
+  expect marked(tab, "✕ Too alike").contains("LADLE") and marked(tab, "Fails Wed") == ""
 }
 
 test "Undo takes back one change, and can take back Reset day" {
@@ -147,7 +187,7 @@ test "Enter hangs just what's shown, after any mix of keys and pointing" (gestur
   for gesture in gestures { make(tab, gesture) }
 
   shown = book(tab)[2]
-  expect tab.texts(css(".tried")).join("") == shown
+  expect tab.texts(css(".tried .name")).join("") == shown
   expect tab.value("Name").is_empty() or not shown.is_empty()
   tab.press("enter")
   expect signs(tab)[2] == shown

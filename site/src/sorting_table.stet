@@ -58,7 +58,10 @@ view Verdict(envelope: Envelope) {
       "{envelope.address.text()}, to {residents.of(envelope.house).title}"
     } else {
       <Icon name={icons.x}/>
-      "{wording.candidates(envelope, round.envelopes)}?"
+      <span>
+        <b>"For {residents.of(envelope.house).title}. "</b>
+        "Is it {wording.candidates(envelope, round.envelopes)}?"
+      </span>
     }
   </p>
 }

@@ -2,7 +2,7 @@
 import ./game { Game, Rename, Report }
 import ./hints { Hint }
 import ./letter_box { LetterBox }
-import ./names { Letter }
+import ./names { Letter, Name }
 import ./post { Envelope }
 import ./residents { Resident }
 import ./village { Day }
@@ -93,18 +93,30 @@ fn challenge(par: Int) -> Text {
   }
 }
 
-// Lists the names that an envelope could mean, as in "HEDGE or LEDGE".
+// Writes a house's name as in "Mrs Dimmock’s HEDGE".
+fn with_resident(house: Int, name: Name) -> Text {
+  claim result.contains(residents.of(house).title) and result.contains(name.text())
+
+  "{residents.of(house).possessive()} {name.text()}"
+}
+
+// Lists the names that an envelope could mean, each with its resident.
 pub fn candidates(envelope: Envelope, round: [Envelope]) -> Text {
   // However many collided, none is left out.
-  claim every house in envelope.matches { result.contains(round[house].address.text()) }
+  claim every house in envelope.matches {
+    result.contains(with_resident(house, round[house].address))
+  }
 
-  in_a_list(envelope.matches.map(house => round[house].address.text()), last_join: "or")
+  in_a_list(
+    envelope.matches.map(house => with_resident(house, round[house].address)),
+    last_join: "or",
+  )
 }
 
 pub fn lament(lost: Envelope, round: [Envelope], appetite: Int) -> Text {
-  claim every house in lost.matches { result.contains(round[house].address.text()) }
+  claim every house in lost.matches { result.contains(with_resident(house, round[house].address)) }
 
-  "“{lost.remains()}” could be {candidates(lost, round)}. I won’t guess! Today, any two names have to differ in at least {counted(appetite + 1, "place")}."
+  "“{lost.remains()}” was for {residents.of(lost.house).title}, but it could be {candidates(lost, round)}. I won’t guess! Today, any two names have to differ in at least {counted(appetite + 1, "place")}."
 }
 
 pub fn praise(report: Report) -> Text {

@@ -34,5 +34,5 @@ test "a failed delivery names every house that it could mean, and no other" {
   signs = names.listed("STARE SPARE SPORE OTTER STORE STORK START SLATE SHORE SHARE")
   round = post.send_round(signs, 4)
   expect lament(round[0], round, 4)
-    == "“S????” could be STARE, SPARE, SPORE, STORE, STORK, START, SLATE, SHORE or SHARE. I won’t guess! Today, any two names have to differ in at least five places."
+    == "“S????” was for Mrs Dimmock, but it could be Mrs Dimmock’s STARE, Mr Okoro’s SPARE, Dr Patel’s SPORE, Miss Tibbs’s STORE, Old Ned’s STORK, Granny Wu’s START, Ms Novak’s SLATE, the Twins’ SHORE or the Captain’s SHARE. I won’t guess! Today, any two names have to differ in at least five places."
 }
