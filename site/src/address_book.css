@@ -23,6 +23,10 @@
 .today { color: var(--post-red); }
 .trial :global(.tile) { border-style: dashed; border-color: var(--ink); background: #fff; box-shadow: none; }
 
+@media (max-width: 560px) {
+  .book { display: contents; }
+}
+
 @media (max-width: 359px) {
   .entry { --tile-size: 19px; gap: 4px; }
 }

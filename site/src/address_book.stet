@@ -25,14 +25,26 @@ view Entry(house: Int, sign: Name?) {
   live is_too_alike = sign is some(name)
     and clashes.is_muddled(play.shown_signs, house, name, play.current.today().appetite)
 
-  <li>
+  // On a phone the names move to this house, which may take it or them off the screen.
+  action pick() {
+    restart if running
+
+    play.pick(house)
+    if not Window.matches_media("(max-width: 560px)") { return }
+    await next_draw()
+    Window.scroll_into_view("picker")
+    Window.scroll_into_view("picked")
+  }
+
+  <li style.order={if house <= play.house { -1 } else { 1 }}>
     <button
+      id={if @is_picked { "picked" } else { none }}
       class="plain entry"
       class.like-picked={@confused_on == play.current.day()}
       class.trial={@is_picked and sign != play.current.signs[house]}
       aria-pressed={@is_picked}
       data-resident={@resident.name}
-      on.click={play.pick(house)}
+      on.click={pick()}
     >
       <span class="roof" style.background-color={@resident.roof}></span>
       <span class="who">

@@ -101,6 +101,24 @@ test "whatever the keyboard reaches in the shop is in sight, in a window of any 
   }
 }
 
+test "on a phone, the names are just under whichever house is picked, and both are in sight" {
+  set_time_limit(120s)
+  tab = open_game(largest_village())
+  tab.resize(360, 640)
+  for (resident, next) in [
+    ("dimmock", "okoro"), ("twins", "captain"), ("tibbs", "ned"), ("ned", "wu"),
+  ] {
+    helpers.pick(tab, resident)
+    wait(100ms)
+    entry = tab.bounding_box(css(".entry[data-resident={resident}]"))
+    picker = tab.bounding_box(css(".picker"))
+    expect 0.0 <= picker.y - (entry.y + entry.height) <= 12.0
+    expect tab.bounding_box(css(".entry[data-resident={next}]")).y >= picker.y + picker.height
+    expect_in_sight(tab, ".entry[data-resident={resident}]")
+    expect_in_sight(tab, ".picker")
+  }
+}
+
 test "the first screen fits the narrowest phone" {
   tab = open_tab("/")
   tab.resize(320, 568)

@@ -33,7 +33,7 @@
 .offer:is(.hinted, .hung) .clash { color: inherit; }
 
 @media (max-width: 560px) {
-  .picker { min-height: 0; }
+  .picker { min-height: 0; margin: 4px 0 8px; }
   .names { flex: none; max-height: 176px; }
   .offer { padding: 5px 0; }
 }

@@ -75,7 +75,7 @@ pub view NamePicker(box: LetterBox) {
     }
   }
 
-  <div class="picker">
+  <div id="picker" class="picker">
     <input
       id="name"
       role="combobox"

@@ -35,5 +35,9 @@
 
 @media (max-width: 560px) {
   .tray { --tile-size: 22px; gap: 3px; min-height: 56px; }
-  .bench { grid-template-columns: 1fr; }
+
+  /* The houses and the names share one column, in which the names follow the house that's picked. */
+  .bench { grid-template-columns: 1fr; gap: 2px; align-content: start; }
+  .houses { display: contents; }
+  .key { order: 2; }
 }

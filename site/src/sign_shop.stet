@@ -25,7 +25,7 @@ pub view SignShop() {
   </header>
   <Tray box={@box} sign={play.shown_signs[play.house]}/>
   <div class="bench">
-    <div>
+    <div class="houses">
       <AddressBook/>
       <p class="key">
         "Pick any house to work on its sign. Colored letters are those that it shares with another, in the same place."
