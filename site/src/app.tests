@@ -32,6 +32,7 @@ test "the help opens, marks its examples' shared letters, and closes" {
   tab = open_tab("/")
   tab.click("How to play")
   expect tab.texts(css("figure .marked")).join("") == "EDGEEDGEDGEDGE"
+  expect tab.is_visible("The outlook") and tab.is_visible("Going back.")
   tab.press("escape")
   expect not tab.is_visible("Got it")
 }

@@ -26,7 +26,18 @@ pub view Help(on.close) {
         <b>"Par "</b>
         "is the fewest renames that can win the day. Match it without a hint for a gold stamp."
       </li>
-      <li><b>"Look ahead. "</b>"The calendar shows when more snails are coming."</li>
+      <li>
+        <b>"The outlook "</b>
+        "is the fewest renames that the whole week can still end with. A day’s cost is how much winning it raised the outlook, and even a gold day can have one. A round that delivers everything shows both, for free, before you move on."
+      </li>
+      <li>
+        <b>"Look ahead. "</b>
+        "The calendar shows when more snails are coming. Open a day to see the letters that it brings, or how you won it."
+      </li>
+      <li>
+        <b>"Going back. "</b>
+        "Open a day that you’ve won to play it again. Its stamp and all later days go, but your best score stays. A day that had a hint can’t earn gold until you start the week again."
+      </li>
     </ul>
     <details>
       <summary>"All {names.all.size.with_commas()} names"</summary>
