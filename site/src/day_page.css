@@ -1,6 +1,6 @@
 .day-page { --behind: var(--sheet); width: min(28rem, 100% - 1.5rem); max-width: none; }
 h2 { outline: none; }
-h3 { margin-bottom: -6px; font-size: 0.95rem; }
+h3 { margin-bottom: 6px; font-size: 0.95rem; }
 ul { margin: 0; padding: 0; list-style: none; }
 
 .facts { display: flex; gap: 0; margin: 0; text-align: center; }
@@ -9,6 +9,6 @@ ul { margin: 0; padding: 0; list-style: none; }
 dt { color: var(--soft-ink); font-size: 0.78rem; font-weight: 400; }
 dd { display: flex; gap: 6px; align-items: center; justify-content: center; min-height: 40px; margin: 0; font: 700 1.1rem var(--font-heading); }
 
-.won-signs { display: grid; grid-template-columns: repeat(auto-fill, minmax(120px, 1fr)); gap: 8px; }
-.won-signs li { --tile-size: 22px; display: grid; color: var(--soft-ink); font-size: 0.78rem; }
+.won-signs { display: grid; grid-template-columns: repeat(auto-fill, minmax(112px, 1fr)); gap: 8px; }
+.won-signs li { --tile-size: 20px; display: grid; color: var(--soft-ink); font-size: 0.78rem; }
 .arrivals { --tile-size: 28px; display: flex; flex-wrap: wrap; gap: 4px; }

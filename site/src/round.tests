@@ -9,8 +9,9 @@ with test_tabs
 
 fn verdicts(tab: BrowserTab) -> List<Text> { tab.texts(css(".verdict")) }
 
+// A verdict asks after each of the names that the postmistress lists as "A, B or C".
 fn lost(owners: [Str], candidates: Str) -> List<Text> {
-  owners.map(owner => "For {owner}. Is it {candidates}?")
+  owners.map(owner => "For {owner} {candidates.replace(",", "?").replace(" or ", "? ")}?")
 }
 
 fn survivors(tab: BrowserTab) -> List<Text> {
@@ -58,7 +59,7 @@ test "when six houses collide, each envelope names all six, and a trail joins ev
   expect survivors(tab)[..6] == List.filled(6, "ER")
   expect verdicts(tab)
     == lost(["Mrs Dimmock", "Mr Okoro", "Dr Patel", "the Vicar", "Miss Tibbs", "Old Ned"], all_six)
-      + ["CHART, to Granny Wu", "For Ms Novak. Is it Mr Okoro’s RACER or Ms Novak’s RANGE?"]
+      + ["CHART, to Granny Wu", "For Ms Novak Mr Okoro’s RACER? Ms Novak’s RANGE?"]
       + ["COCOA, to the Twins", "NOTCH, to the Captain"]
   expect speech(tab)
     .starts_with("“???ER” was for Mrs Dimmock, but it could be {all_six}. I won’t guess!")
@@ -114,11 +115,11 @@ test "four snails leave one letter, and that's enough to mix up two names" {
   expect survivors(tab) == ["R", "T", "T", "S", "T", "T"]
   expect verdicts(tab) == [
     "TAPER, to Mrs Dimmock",
-    "For Mr Okoro. Is it Mr Okoro’s ORATE or Old Ned’s MOTTO?",
+    "For Mr Okoro Mr Okoro’s ORATE? Old Ned’s MOTTO?",
     "SPORT, to Dr Patel",
     "ETHOS, to the Vicar",
-    "For Miss Tibbs. Is it Miss Tibbs’s PETAL or Old Ned’s MOTTO?",
-    "For Old Ned. Is it Mr Okoro’s ORATE or Old Ned’s MOTTO?",
+    "For Miss Tibbs Miss Tibbs’s PETAL? Old Ned’s MOTTO?",
+    "For Old Ned Mr Okoro’s ORATE? Old Ned’s MOTTO?",
   ]
 }
 

@@ -49,10 +49,10 @@ li:nth-child(even) .envelope { rotate: 1.2deg; }
 }
 
 .diner { position: absolute; bottom: 0.4em; left: 0; font-size: 1.1em; line-height: 1; opacity: 0; }
-.verdict { display: flex; gap: 4px; justify-content: center; margin: 7px 0 0; padding: 2px 4px; border-radius: 6px; color: #e6f4df; font-size: 0.72rem; line-height: 1.35; }
+.verdict { display: flex; gap: 4px; justify-content: center; margin: 7px 0 0; padding: 2px; border-radius: 6px; color: #e6f4df; font-size: 0.72rem; line-height: 1.35; }
 .verdict :global(svg) { flex: none; }
 .lost .verdict { background: var(--post-red); color: #fff; }
-.verdict b { display: block; }
+.doubts { display: grid; }
 
 .choices { flex-wrap: wrap; }
 .prospects { width: 100%; margin: 0 0 6px; padding: 6px 10px; border-radius: 8px; background: #e6f4df; font-size: 0.875rem; line-height: 1.35; }

@@ -58,9 +58,11 @@ view Verdict(envelope: Envelope) {
       "{envelope.address.text()}, to {residents.of(envelope.house).title}"
     } else {
       <Icon name={icons.x}/>
-      <span>
-        <b>"For {residents.of(envelope.house).title}. "</b>
-        "Is it {wording.candidates(envelope, round.envelopes)}?"
+      <span class="doubts">
+        <b>"For {residents.of(envelope.house).title}"</b>
+        for at, candidate in wording.candidates(envelope, round.envelopes) key at {
+          <span>"{candidate}?"</span>
+        }
       </span>
     }
   </p>

@@ -101,22 +101,18 @@ fn with_resident(house: Int, name: Name) -> Text {
 }
 
 // Lists the names that an envelope could mean, each with its resident.
-pub fn candidates(envelope: Envelope, round: [Envelope]) -> Text {
+pub fn candidates(envelope: Envelope, round: [Envelope]) -> List<Text> {
   // However many collided, none is left out.
-  claim every house in envelope.matches {
-    result.contains(with_resident(house, round[house].address))
-  }
+  claim every house in envelope.matches { result.has(with_resident(house, round[house].address)) }
 
-  in_a_list(
-    envelope.matches.map(house => with_resident(house, round[house].address)),
-    last_join: "or",
-  )
+  envelope.matches.map(house => with_resident(house, round[house].address))
 }
 
 pub fn lament(lost: Envelope, round: [Envelope], appetite: Int) -> Text {
   claim every house in lost.matches { result.contains(with_resident(house, round[house].address)) }
 
-  "“{lost.remains()}” was for {residents.of(lost.house).title}, but it could be {candidates(lost, round)}. I won’t guess! Today, any two names have to differ in at least {counted(appetite + 1, "place")}."
+  choices = in_a_list(candidates(lost, round), last_join: "or")
+  "“{lost.remains()}” was for {residents.of(lost.house).title}, but it could be {choices}. I won’t guess! Today, any two names have to differ in at least {counted(appetite + 1, "place")}."
 }
 
 pub fn praise(report: Report) -> Text {
