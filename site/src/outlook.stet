@@ -89,6 +89,14 @@ fn cross(stretch: Stretch) -> Rows? {
     if day.room <= days[tightest].room { tightest = at }
   }
 
+  // If any other day is out of reach by itself, there's no need to try each way of winning this
+  // one.
+  for at in 0..days.size {
+    if at != tightest and cross(Stretch { ..stretch, days: days[at..at + 1] }) is none {
+      return none
+    }
+  }
+
   // A new house's first name is put up for free.
   allowance = stretch.renames + days[tightest].houses - stretch.from.size
   options = days[tightest].options.sorted_by(name => stretch.price(name))

@@ -154,3 +154,15 @@ test "so can the village of any date" (date: Date, moves: [(u8, u8); 4], days_wo
   set_time_limit(240s)
   expect_exact(daily.village_for(date), moves, days_won)
 }
+
+// A search for slow mornings, over 2,000 dates, found these.
+test "the hardest mornings that are known have their outlook" {
+  set_time_limit(60s)
+  (plan, day, morning, renames) = each(
+    (daily_village("2027-10-22"), 1, "OCHRE STOUT HUTCH SHOOT", 2),
+    (daily_village("2027-09-13"), 2, "CLEAT STYLE SHEET CYCLE CHASE", 4),
+    (county.villages[2], 3, "TEACH ARENA TENET RACER GRATE GREET CONCH", 5),
+  )
+
+  expect fewest_renames(plan, day, names.listed(morning)) == renames
+}
