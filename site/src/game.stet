@@ -201,14 +201,16 @@ pub fn Game.renames_on(self, day: Int) -> List<Rename> {
   require 0 <= day < @reports.size
   claim result.size == @reports[day].renames
   claim every rename in result {
-    rename.from == signs_after(@village, @reports[..day])[rename.house]
-      and rename.to == @reports[day].signs[rename.house]
+    rename.from == signs_after(@village, @reports[..day]).get(rename.house)
+      and rename.to == @reports[day].signs.get(rename.house)
       and rename.from != rename.to
   }
 
   (before, after) = (signs_after(@village, @reports[..day]), @reports[day].signs)
   var renames = List<Rename>()
   for house, from in before {
+    invariant renames.size == range_list(0, house).count(seen => after.get(seen) != before[seen])
+
     if after[house] != from { renames.push(Rename { house, from, to: after[house] }) }
   }
 
@@ -224,6 +226,20 @@ pub fn Game.addresses(self) -> List<Name>? {
 
   if @signs.has(none) { return none }
   @signs.map(sign => sign else panic("every house has a sign"))
+}
+
+// Today's renames are the changes from the signs that won yesterday, or from the old ones.
+proof fn counts_changes(game: Game, signs: [Name]) {
+  require game.signs.size == signs.size and every house, name in signs { game.signs[house] == name }
+
+  spec before = signs_after(game.village, game.reports)
+  claim game.renames_today() == changed(before, signs)
+
+  spec last = game.village.days.size - 1
+  spec won = game.reports.size
+  prove won == 0 or game.village.days[won - 1].houses <= game.village.days[min(won, last)].houses
+  prove before.size <= signs.size
+  range_list_join(0, before.size, signs.size)
 }
 
 // Returns what would be recorded if the day ended now, or none if it hasn't been won.
@@ -281,6 +297,7 @@ pub fn Game.finish_day(edit self, par: Int) -> Bool {
 
   if @is_over() { return false }
   report = @report(par) else return false
+  proof counts_changes(self, report.signs)
   @reports.push(report)
   if @village.days.get(@reports.size) is some(tomorrow) {
     @stock.add(tomorrow.letters)
@@ -313,11 +330,13 @@ pub fn Game.go_back(edit self, day: Int) -> Bool {
   }
 
   if day < 0 or day >= @reports.size { return false }
+  spec won_with = @reports[day].signs
   houses = @village.days[day].houses
   @signs = village.hung(@reports[day].signs, houses)
   @reports.truncate(day)
   @morning = village.hung(signs_after(@village, @reports), houses)
   @stock = village.stock(@village.days, day)
+  proof counts_changes(self, won_with)
   true
 }
 

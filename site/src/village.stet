@@ -53,7 +53,10 @@ pub fn hung(names: [Name], houses: HouseCount) -> List<Name?> {
 }
 
 fn is_playable(old_signs: [Name], days: [Day], answer: [Name]) -> Bool {
-  claim if result { old_signs.all_distinct(name => name) }
+  claim if result {
+    days.size > 0 and old_signs.size <= days[0].houses and old_signs.all_distinct(name => name)
+  }
+
   claim if result {
     every at in 1..days.size {
       days[at - 1].houses <= days[at].houses and days[at - 1].appetite <= days[at].appetite
