@@ -38,10 +38,9 @@ pub fn of(game: Game, house: Int, name: Name) -> Clash {
       }
   }
 
-  claim (result == :clear)
-    == every day in game.day()..days.size {
-      not is_muddled(game.signs, house, name, days[day].appetite)
-    }
+  claim (result == :clear) == every day in game.day()..days.size {
+    not is_muddled(game.signs, house, name, days[day].appetite)
+  }
 
   if game.signs_with(house, none).has(name) { return :taken }
   for day in game.day()..game.village.days.size {

@@ -229,7 +229,7 @@ pub fn Game.addresses(self) -> List<Name>? {
 }
 
 // Today's renames are the changes from the signs that won yesterday, or from the old ones.
-proof fn counts_changes(game: Game, signs: [Name]) {
+pub proof fn counts_changes(game: Game, signs: [Name]) {
   require game.signs.size == signs.size and every house, name in signs { game.signs[house] == name }
 
   spec before = signs_after(game.village, game.reports)

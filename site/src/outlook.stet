@@ -2,10 +2,13 @@
 //
 // A name that stays up may as well stay on its house, so the search only asks which names are up on
 // each day. A rename is then a name that's up on one day and gone on the next.
-import ./game { Report, changed, signs_after }
+import ./game { Game, Report, changed, counts_changes, signs_after }
 import ./names { Name }
+import ./post
 import ./solver { Options, wins }
-import ./village { Village }
+import ./village { HouseCount, Village }
+
+part proofs/outlook
 
 // The signs that are up at the end of each of a run of days.
 type Rows = List<List<Name>>
@@ -20,14 +23,61 @@ pub spec fn wins_the_rest(plan: Village, first_day: Int, rows: [List<Name>]) -> 
 
 // Counts the renames that it takes to put up each row of signs in turn.
 pub spec fn renames_along(before: [Name], rows: [List<Name>]) -> Int {
+  claim result >= 0
+
   next = rows.first() else return 0
   changed(before, next) + renames_along(next, rows[1..])
 }
 
+spec fn is_fairly_over(game: Game) -> Bool {
+  game.is_over() and every report in game.reports {
+    every name in report.signs { names.all.has(name) }
+  }
+}
+
 // Returns the outlook once these days have been won.
 pub fn after(plan: Village, reports: [Report]) -> Int {
+  require reports.size <= plan.days.size
+  require every day, report in reports { report.signs.size == plan.days[day].houses }
+
+  // Some way of playing on ends the week with this many renames, and none ends it with fewer.
+  spec used = reports.sum(report => report.renames)
+  claim any rows: [List<Name>] {
+    wins_the_rest(plan, reports.size, rows)
+      and used + renames_along(signs_after(plan, reports), rows) == result
+  }
+
+  claim every rows: [List<Name>] {
+    not wins_the_rest(plan, reports.size, rows)
+      or used + renames_along(signs_after(plan, reports), rows) >= result
+  }
+
+  // No real game that begins with these days ever beats it, and a finished week's is its score.
+  claim every ending: Game {
+    if ending.village == plan and ending.reports.starts_with(reports) and is_fairly_over(ending) {
+      ending.reports.sum(report => report.renames) >= result
+    }
+  } by {
+    was_played_on(ending, reports.size)
+  }
+
+  claim if reports.size == plan.days.size { result == used }
+
   so_far = reports.sum(report => report.renames)
   so_far + fewest_renames(plan, reports.size, signs_after(plan, reports))
+}
+
+// The ways of playing on are the game's own. It accepts the signs that win its day, and counts
+// their renames in the same way.
+pub proof fn can_be_followed(game: Game, signs: [Name]) {
+  require not game.is_over() and wins(game.village, game.reports.size, signs)
+  claim signs.size == game.signs.size and post.is_certain(signs, game.today().appetite)
+  claim game.has_letters_for(signs.map(name => some(name)))
+  claim if game.addresses() == signs {
+    game.renames_today() == changed(signs_after(game.village, game.reports), signs)
+  } by {
+    counts_changes(game, signs)
+  }
 }
 
 // Returns how much winning this day raised the outlook.
@@ -37,24 +87,55 @@ pub fn cost(plan: Village, reports: [Report], day: Int) -> Int {
 
 // Returns the cost of each day that's been won.
 pub fn costs(plan: Village, reports: [Report]) -> List<Int> {
+  claim result.size == reports.size
+  claim every day, raised in result { raised == cost(plan, reports, day) }
+  claim result.sum() == after(plan, reports) - after(plan, reports[..0])
+
   outlooks = List.filled_by(reports.size + 1, won => after(plan, reports[..won]))
   List.filled_by(reports.size, day => outlooks[day + 1] - outlooks[day])
 }
 
 fn fewest_renames(plan: Village, first_day: Int, morning: [Name]) -> Int {
+  proved require 0 <= first_day <= plan.days.size and are_different(morning)
+  proved require first_day == plan.days.size or morning.size <= plan.days[first_day].houses
+  claim any rows: [List<Name>] {
+    wins_the_rest(plan, first_day, rows) and renames_along(morning, rows) == result
+  }
+
+  claim every rows: [List<Name>] {
+    not wins_the_rest(plan, first_day, rows) or renames_along(morning, rows) >= result
+  }
+
   days = List.filled_by(plan.days.size - first_day, at => DayAhead.of(plan, first_day + at))
   for renames in 0..morning.size + 1 {
-    if cross(Stretch { from: morning, days, to: none, renames }) is not none { return renames }
+    invariant every rows: [List<Name>] {
+      not wins_the_rest(plan, first_day, rows) or renames_along(morning, rows) >= renames
+    }
+
+    if cross(Stretch { from: morning, days, to: none, renames }) is some(found) {
+      proof can_be_played(plan, first_day, morning, found)
+      return renames
+    }
+
+    prove every rows: [List<Name>] {
+      if wins_the_rest(plan, first_day, rows) { renames_along(morning, rows) > renames }
+    } by {
+      losses_are_renames(morning, rows)
+      prove win_each(days, rows)
+    }
   }
 
   panic("the village's answer wins the week, with one rename for each house")
 }
 
 // `room` is a guess at how many ways there are to win the day. It only steers the search.
-data DayAhead { houses: Int, options: Options, room: F64 }
+data DayAhead { houses: HouseCount, options: Options, room: F64 }
 
 // The guess goes by how many names are left to choose from, as the answer's are hung one by one.
 fn DayAhead.of(plan: Village, day: Int) -> DayAhead {
+  require 0 <= day < plan.days.size
+  claim every signs: [Name] { result.is_won_by(signs) == wins(plan, day, signs) }
+
   houses = plan.days[day].houses
   options = Options.on_day(plan, day)
   var left = copy options, room = 1.0
@@ -79,6 +160,12 @@ fn Stretch.price(self, name: Name) -> Int { Int(not @from.has(name)) + Int(is_go
 
 // Settles the day that has the least room first, which splits the stretch in two.
 fn cross(stretch: Stretch) -> Rows? {
+  proved require are_different(stretch.from)
+  claim if result is some(rows) { stretch.is_crossed_by(rows) }
+  claim if result is none {
+    every rows: [List<Name>] { not stretch.is_crossed_by(rows) }
+  }
+
   days = stretch.days
   if days.is_empty() {
     return if gone(stretch.from, stretch.to) <= stretch.renames { Rows() } else { none }
@@ -93,6 +180,7 @@ fn cross(stretch: Stretch) -> Rows? {
   // one.
   for at in 0..days.size {
     if at != tightest and cross(Stretch { ..stretch, days: days[at..at + 1] }) is none {
+      proof needs_each_day(stretch, at)
       return none
     }
   }
@@ -100,35 +188,80 @@ fn cross(stretch: Stretch) -> Rows? {
   // A new house's first name is put up for free.
   allowance = stretch.renames + days[tightest].houses - stretch.from.size
   options = days[tightest].options.sorted_by(name => stretch.price(name))
+  proof is_within_allowance(stretch, tightest, options, allowance)
   fill(stretch, tightest, [], options, allowance)
 }
 
 // Tries each way of adding to one day's chosen names, for prices that come to no more than the
 // allowance. The options have the cheapest first.
 fn fill(stretch: Stretch, day: Int, chosen: [Name], options: Options, allowance: Int) -> Rows? {
-  wanted = stretch.days[day].houses - chosen.size
-  if wanted == 0 { return cross_by(stretch, day, chosen) }
-
-  // Order doesn't matter, so each name is only tried with those that come after it.
-  for at in 0..options.names.size - wanted + 1 {
-    if options.names[at..at + wanted].sum(name => stretch.price(name)) > allowance { return none }
-    name = options.names[at]
-    remaining = options.after(name, skipped: at + 1)
-    rows = fill(stretch, day, chosen + [name], remaining, allowance - stretch.price(name))
-    if rows is not none { return rows }
+  proved require are_different(stretch.from) and 0 <= day < stretch.days.size
+  proved require chosen.size <= stretch.days[day].houses
+    and stretch.is_cheapest_first(options.names)
+  proved require stretch.days[day].is_completed_by(chosen, options)
+  claim if result is some(rows) { stretch.is_crossed_by(rows) }
+  claim if result is none {
+    every rows: [List<Name>] {
+      every rest: [Name] {
+        not stretch.is_open_to(rows, day, chosen, rest, options, allowance)
+      }
+    }
   }
 
+  wanted = stretch.days[day].houses - chosen.size
+  if wanted == 0 {
+    prove options.allows([]) and chosen + [] == chosen
+    return cross_by(stretch, day, chosen)
+  }
+
+  // Order doesn't matter, so each name is only tried with those that come after it.
+  var at = 0
+  while at + wanted <= options.names.size
+      and options.names[at..at + wanted].sum(name => stretch.price(name)) <= allowance {
+    invariant 0 <= at <= options.names.size
+    invariant stretch.has_ruled_out(day, chosen, options, allowance, at)
+
+    name = options.names[at]
+    remaining = options.after(name, skipped: at + 1)
+    proof stays_cheapest_first(stretch, options.names, at + 1, remaining.names)
+    proof stays_allowed(stretch.days[day], chosen, options, name, at + 1, remaining)
+    rows = fill(stretch, day, chosen + [name], remaining, allowance - stretch.price(name))
+    if rows is not none { return rows }
+    proof rules_out_next(stretch, day, chosen, options, allowance, at, remaining)
+    at += 1
+  }
+
+  proof nothing_is_left(stretch, day, chosen, options, allowance, at)
   none
 }
 
 // With one day's names settled, the days before it take as few renames as they can, and those after
 // it get the rest.
 fn cross_by(stretch: Stretch, day: Int, signs: [Name]) -> Rows? {
+  proved require are_different(stretch.from) and 0 <= day < stretch.days.size
+  proved require stretch.days[day].is_won_by(signs)
+  claim if result is some(rows) { stretch.is_crossed_by(rows) }
+  claim if result is none {
+    every rows: [List<Name>] { not stretch.is_crossed_with(rows, day, signs) }
+  }
+
+  (days_before, days_after) = (stretch.days[..day], stretch.days[day + 1..])
+  prove every rows: [List<Name>] {
+    if stretch.is_crossed_with(rows, day, signs) { stretch.is_split_at(rows, day, signs) }
+  } by {
+    splits(stretch, rows, day, signs)
+  }
+
   for used in gone(stretch.from, signs)..stretch.renames - gone(signs, stretch.to) + 1 {
-    before = Stretch { ..stretch, days: stretch.days[..day], to: signs, renames: used }
-    if cross(before) is some(earlier) {
-      (days, renames) = (stretch.days[day + 1..], stretch.renames - used)
-      later = try cross(Stretch { ..stretch, from: signs, days, renames })
+    invariant every rows: [List<Name>] {
+      not stretch.is_crossed_with(rows, day, signs)
+        or losses(stretch.from, rows[..day], signs) >= used
+    }
+
+    if cross(Stretch { ..stretch, days: days_before, to: signs, renames: used }) is some(earlier) {
+      renames = stretch.renames - used
+      later = try cross(Stretch { ..stretch, from: signs, days: days_after, renames })
+      proof joins(stretch, earlier, signs, later)
       return earlier + [signs] + later
     }
   }

@@ -127,6 +127,9 @@ pub fn Options.on_day(plan: Village, day: Int) -> Options {
 }
 
 pub fn Options.sorted_by(self, key: fn(Name) -> Int) -> Options {
+  claim every signs: [Name] { result.allows(signs) == @allows(signs) }
+  claim result.names == @names.sorted_by(key)
+
   Options { ..self, names: @names.sorted_by(key) }
 }
 
@@ -142,6 +145,7 @@ fn Options.of(puzzle: Puzzle) -> Options {
 pub fn Options.after(self, chosen: Name, skipped: Int = 0) -> Options {
   require @names.has(chosen) and 0 <= skipped <= @names.size
   claim leaves(self, chosen, skipped, result)
+  claim result.names == @names[skipped..].filter(name => result.names.has(name))
 
   box = @box.without(chosen)
   names = @names[skipped..].filter(

@@ -14,7 +14,7 @@ spec fn Options.solves(self, signs: [Name], old_signs: [Name?], extra: Int, rena
 }
 
 // Whether `remaining` is what's left of the options once a name has been chosen.
-spec fn leaves(options: Options, chosen: Name, skipped: Int, remaining: Options) -> Bool {
+pub spec fn leaves(options: Options, chosen: Name, skipped: Int, remaining: Options) -> Bool {
   require 0 <= skipped <= options.names.size
 
   has_paid = every letter: Letter {
@@ -44,7 +44,7 @@ spec fn Options.has_ruled_out(self, count: Int, tried: Int) -> Bool {
 }
 
 // What the remaining options allow can be hung beside the chosen name.
-proof fn adds_in_front(
+pub proof fn adds_in_front(
   options: Options,
   chosen: Name,
   skipped: Int,
@@ -57,7 +57,7 @@ proof fn adds_in_front(
 }
 
 // Choosing one name of an allowed set leaves the rest of that set allowed.
-proof fn takes_out(options: Options, signs: [Name], at: Int, skipped: Int, remaining: Options) {
+pub proof fn takes_out(options: Options, signs: [Name], at: Int, skipped: Int, remaining: Options) {
   require 0 <= at < signs.size and options.allows(signs)
   require 0 <= skipped <= options.names.size and leaves(options, signs[at], skipped, remaining)
   require every other, name in signs { other == at or options.names[skipped..].has(name) }
@@ -84,7 +84,7 @@ proof fn rules_out_next(options: Options, count: Int, at: Int, remaining: Option
   }
 }
 
-proof fn has_no_repeats(signs: [Name], appetite: Appetite) {
+pub proof fn has_no_repeats(signs: [Name], appetite: Appetite) {
   require are_all_distinct(signs, appetite)
   claim signs.all_distinct(name => name)
 }
