@@ -121,7 +121,6 @@ fn fewest_renames(plan: Village, first_day: Int, morning: [Name]) -> Int {
       if wins_the_rest(plan, first_day, rows) { renames_along(morning, rows) > renames }
     } by {
       losses_are_renames(morning, rows)
-      prove win_each(days, rows)
     }
   }
 
@@ -218,12 +217,12 @@ fn fill(stretch: Stretch, day: Int, chosen: [Name], options: Options, allowance:
   var at = 0
   while at + wanted <= options.names.size
       and options.names[at..at + wanted].sum(name => stretch.price(name)) <= allowance {
+    // The names that are skipped from here on belong to no answer.
     invariant 0 <= at <= options.names.size
     invariant stretch.has_ruled_out(day, chosen, options, allowance, at)
 
     name = options.names[at]
     remaining = options.after(name, skipped: at + 1)
-    proof stays_cheapest_first(stretch, options.names, at + 1, remaining.names)
     proof stays_allowed(stretch.days[day], chosen, options, name, at + 1, remaining)
     rows = fill(stretch, day, chosen + [name], remaining, allowance - stretch.price(name))
     if rows is not none { return rows }

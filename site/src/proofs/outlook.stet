@@ -140,6 +140,8 @@ proof fn passes_through(from: [Name], rows: [List<Name>], day: Int, to: [Name]?)
   claim lost(from, rows[day]) + lost(rows[day], to) <= losses(from, rows, to)
 
   losses_split(from, rows, day, rows[day], to)
+
+  // Neither half can do better than going straight there.
   has_no_shortcut(from, rows[..day], rows[day])
   has_no_shortcut(rows[day], rows[day + 1..], to)
 }
@@ -149,6 +151,8 @@ proof fn splits(stretch: Stretch, rows: [List<Name>], day: Int, signs: [Name]) {
   claim stretch.is_split_at(rows, day, signs)
 
   losses_split(stretch.from, rows, day, signs, stretch.to)
+
+  // Each half loses at least the names that its ends don't share.
   has_no_shortcut(stretch.from, rows[..day], signs)
   has_no_shortcut(signs, rows[day + 1..], stretch.to)
 }
@@ -222,15 +226,7 @@ proof fn stays_allowed(
     }
   } by {
     solver.adds_in_front(options, name, skipped, remaining, rest)
-    prove day.is_won_by(chosen + ([name] + rest))
-    prove identical(chosen + ([name] + rest), chosen + [name] + rest)
   }
-}
-
-proof fn stays_cheapest_first(stretch: Stretch, offered: [Name], skipped: Int, left: [Name]) {
-  require 0 <= skipped <= offered.size and stretch.is_cheapest_first(offered)
-  require left == offered[skipped..].filter(name => left.has(name))
-  claim stretch.is_cheapest_first(left)
 }
 
 // No names cost less than the same number from the front of the list.
@@ -243,7 +239,6 @@ proof fn front_is_cheapest(stretch: Stretch, offered: [Name], signs: [Name]) {
 
   if signs.size > 0 {
     at = signs.find(offered[0]) else 0
-    distinct_without(signs, at, name => name)
     front_is_cheapest(stretch, offered[1..], signs.without(at))
   }
 }
@@ -277,7 +272,6 @@ proof fn rules_out_next(
     if rest.find(name) is some(found) {
       prove are_different(rest)
       solver.takes_out(options, rest, found, at + 1, remaining)
-      prove is_permutation(chosen + rest, chosen + [name] + rest.without(found))
       prove stretch.is_open_to(rows, day, chosen + [name], rest.without(found), remaining, left)
     }
   }
@@ -321,10 +315,7 @@ proof fn changes_split(before: [Name], signs: [Name]) {
 proof fn losses_are_renames(from: [Name], rows: [List<Name>]) {
   claim losses(from, rows, none) <= renames_along(from, rows)
 
-  if rows.size > 0 {
-    losses_are_renames(rows[0], rows[1..])
-    prove lost(from, rows[0]) <= changed(from, rows[0])
-  }
+  if rows.size > 0 { losses_are_renames(rows[0], rows[1..]) }
 }
 
 // Puts the names in order, so that each one that stays up stays on its house.
