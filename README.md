@@ -2,7 +2,7 @@
 
 A word puzzle for the browser. Name a village's houses so differently that the mail still arrives after snails have eaten holes in every address.
 
-Pick a house, then click or type a name that the letter box can spell. When every house has a sign, send the mail and watch the snails do their worst. Each new day brings more houses or hungrier snails, and your score is the number of houses that you had to rename. There are four villages, and a new one for each date. Games are saved in the browser.
+Pick a house, then click or type a name that the letter box can spell. When every house has a sign, send the mail and watch the snails do their worst. Each new day brings more houses or hungrier snails, and your score is the number of houses that you had to rename. The outlook says how low that can still be, and you can go back to a day that raised it. There are four villages, and a new one for each date. Games are saved in the browser.
 
     stet run --watch    # serves it at http://127.0.0.1:8080
     stet test           # some of the page tests need Chromium
@@ -56,7 +56,7 @@ These hold for any names, any number of houses, and one to four snails. A proof 
 
 - It has its own house's name. The snails eat exactly their fill of it, and no other bite of that size leaves fewer letters to tell the house from its nearest neighbor.
 - It lists just the houses that fit its surviving letters, once each. It's delivered if and only if no bite, of that size or smaller, could confuse it with another house, and then it goes to the right one.
-- The words for a failed delivery, both the verdict and the postmistress's, include every name that it could mean. That they name no others is only tested.
+- The words for a failed delivery, both the verdict and the postmistress's, include every name that it could mean, each with its resident. That they name no others, and say whose envelope it was, is only tested.
 - The list of mix-ups has just the pairs of houses that some envelope couldn't tell apart, once each. Drawing their trails, and taking them away again, is only tested.
 
 **The days:**
@@ -66,14 +66,27 @@ These hold for any names, any number of houses, and one to four snails. A proof 
 - The signs never use a letter more often than the village owns it. Until the week is over, any signs that the box can spell are accepted, and a house's choices are just the listed names that could be hung there.
 - No player is ever stuck, since the village's answer still fits the box and wins the day. This rests on the check of each village, below.
 - The day that's given for when two names will fail is the first on which the snails could confuse them.
+- An offered name is taken just when another house has it. Otherwise it's too alike, fails on a later day or has no clash, by the first day on which the snails could confuse it with another house's sign. The address book's "Too alike" uses the same test.
 
 **The score:**
 
 - Par is exact. Some names from the list win the day with that many renames, and none win it with fewer. The search and the game agree on what wins and on what's a rename.
-- A day's report has its signs, the number of houses whose names differ from the morning's, the par that it was given and whether there was a hint. The morning's signs are those that won the day before, and only a new day forgets a hint. Finishing a day leaves the earlier reports as they were, and the next starts with no hint.
+- A day's report has its signs, the number of houses whose names differ from the morning's, the par that it was given and whether there was a hint. The morning's signs are those that won the day before. Finishing a day leaves the earlier reports as they were. The renames that are listed for a won day are real ones, and as many as it counted.
+- No move forgets a hint or puts it on another day, and a day's report always has it. That hints outlast a reload, and go when the week is started again, is only tested.
 - Matching par without a hint earns a gold stamp, and going over par or taking a hint doesn't. That the page hands in the day's true par, and records each hint, is only tested.
 - A week's score is the sum of its days' renames. A best score is only replaced by a finished week that took fewer, and saving one village's game leaves the others alone.
 - A move is refused just when it wasn't made in the game that's saved, and then changes nothing. Two tabs that save within a few milliseconds can still lose a move, since a browser has no lock.
+
+**The outlook:**
+
+- It's exact. Some names from the list win all the remaining days and end the week with that many renames, and none end it with fewer. The game accepts such names on each day, and counts their renames in the same way. No finished game beats the outlook of any of its mornings.
+- A day's cost is the outlook after it less the one before, and a finished week's costs add up to its score less its first outlook. That the first outlook is the perfect score that's shown is only tested.
+
+**Going back:**
+
+- It's accepted for just the days that were won. The earlier days' reports and all the hints stay as they were.
+- The signs that won the day are hanging, and count as the same number of renames as they did then. The box has just the letters that had come by that day.
+- That it asks first, clears Undo, and is saved and shared is only tested.
 
 **Hints,** given the winning signs that the search has chosen to aim for:
 
@@ -84,20 +97,22 @@ These hold for any names, any number of houses, and one to four snails. A proof 
 - Whenever a village is made, it's checked to have a winning set of names for each of its days. That the village of the day passes this check is tested, on every date for three years from 2027 and on generated ones. One date's village is pinned, since changing the list or the generator changes them all.
 - Only names.stet can make a name, which the compiler enforces. That it reads the list correctly is tested.
 - Hints use par's search, with the player's own names held in place. That part is tested against a plain search, on each day of the four villages. That hints always lead to a win at par, and that each village's perfect score can't be beaten, are tested too.
+- The outlook is also tested against trying every way to play on, from every morning of five small villages, and by playing its names to the end of the week.
+- How long the outlook takes is only measured. The slowest round that was found, in a search of the four villages and 2,000 dates, took 0.14 s in Chromium, and its finale 0.33 s. No phone has been timed.
 - The snails' choice between equally bad bites is tested against a model that works on plain text, in villages of up to ten houses.
-- That a game comes back as it was saved is tested. It's played again under the rules when it's loaded, as far as it's legal, and the next move saves over the rest. Its pars, its hints and the best scores are taken on trust.
-- All that the page shows is only tested, and so is what it passes to the rules. The tests play each of the four villages to its end, and read back a mix-up of six houses. They also check that Enter hangs the name that's shown, that the keyboard's place in the shop stays in sight, that each screen fits from 320 pixels up, and that every week that's under way is on the map. The animations, and the layout with scroll bars, were checked by hand.
+- That a game comes back as it was saved is tested, and so is a save from before players could go back. It's played again under the rules when it's loaded, as far as it's legal, and the next move saves over the rest. Its pars, its hints and the best scores are taken on trust.
+- All that the page shows is only tested, and so is what it passes to the rules. The tests play each of the four villages to its end, and read back a mix-up of six houses. They also check that Enter hangs the name that's shown, that the keyboard's place in the shop stays in sight, that each screen fits from 320 pixels up, that a phone has the names under the picked house, that looking at a day changes nothing, and that every week that's under way is on the map. The animations, and the layout with scroll bars, were checked by hand.
 
 ## The code
 
-It's all in site/src, with each file's tests and styles beside it. The lemmas behind par are in site/src/proofs.
+It's all in site/src, with each file's tests and styles beside it. The lemmas behind par and the outlook are in site/src/proofs.
 
 | Part | Files |
 |-|-|
-| The rules, with no vars or views | names, letter_box, snails, post, village, game |
-| Puzzles and their answers | county, daily, solver, hints |
+| The rules, with no vars or views | names, letter_box, snails, post, village, game, clashes |
+| Puzzles and their answers | county, daily, solver, hints, outlook |
 | State | play, round, progress |
 | The picture | scene, landscape, cottage, snail, delivery_marks, residents |
-| The rest of the page | app, sign_shop, address_book, name_picker, tiles, sorting_table, postmistress, wording, week, finale, county_map, help |
+| The rest of the page | app, sign_shop, address_book, name_picker, tiles, sorting_table, postmistress, wording, week, day_page, finale, county_map, help |
 
-The page uses Stet's look, icons, dialogs, toasts, tooltips, combobox and undo history. It leaves out extra/data_table, since the address book is a list of buttons with nothing to sort or filter, and widgets/shortcuts, since any letter key starts a name and there are no commands to list.
+The page uses Stet's look, icons, dialogs, toasts, tooltips, combobox and undo history. It leaves out extra/data_table, since the address book and a won day's signs are short lists with nothing to sort or filter, and widgets/shortcuts, since any letter key starts a name and there are no commands to list.
