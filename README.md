@@ -11,6 +11,13 @@ Pick a house, then click or type a name that the letter box can spell. When ever
 
 It's written in Stet, and drawn with HTML and SVG. Stet's pages are experimental, and this one has only been tried in Chromium.
 
+## A question for the owner
+
+**May a hint go over par, if that's better for the week?** Hints have always led to a win at par, and the ticket that made them look ahead doesn't mention par. So "the winning signs that she could steer toward" are taken to be those at par. That shows in two ways:
+
+- If a player renames a house sooner than they need to, she has them go back to par, even where the early rename costs nothing.
+- On a morning when every win at par has a cost, she steers toward the least, and the round still says that other signs could save something.
+
 ## The rules
 
 From the brief, SPEC.md:
@@ -31,6 +38,10 @@ From the owner, since:
 - Going back never changes an earlier day, hides a rename, lends a later day's letters or wipes out a hint. A day that had a hint can't earn gold until the week is started again, which forgets its hints.
 - Each offered name is marked as taken, too alike today, failing on a later day or clashing with none, and any of them can be hung. The address book marks every house that's too alike another today. On a phone, the names sit under the picked house.
 - A failed envelope says whose it was, and whose each name is that it could mean.
+- Hints look ahead. Of the signs that win the day at par, the postmistress steers toward some that cost least, and never toward any that cost more.
+- Taking the houses in order, she keeps each name that the player has hung today, unless that would cost more or go over par. The same game always gets the same hint, within a second.
+- She says to send the mail only when the signs that are up are ones that she'd steer toward, and hearing that is free. Any other hint asks first, and makes the day's stamp red.
+- Following her hints always wins the day, whatever muddle the signs are in. They never go round in circles.
 - An unfinished village of the day never expires.
 - A save's pars, hints and best scores are trusted.
 - Undo ends at a reload or a change of village.
