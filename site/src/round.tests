@@ -192,12 +192,12 @@ test "a winning round shows its signs' outlook and cost, and the figures wait fo
     (
       "ALGAE",
       "SEEDS",
-      "Outlook 2, cost 1. With these signs the week takes at least two renames. Others could save one.",
+      "Outlook 2, cost 1. With these signs the week takes at least two renames. Other signs could save one over the whole week.",
     ),
     (
       "LADLE",
       "LEASE",
-      "Outlook 3, cost 2. With these signs the week takes at least three renames. Others could save two.",
+      "Outlook 3, cost 2. With these signs the week takes at least three renames. Other signs could save two over the whole week.",
     ),
   )
   tab = open_tab("/")
@@ -214,6 +214,16 @@ test "a winning round shows its signs' outlook and cost, and the figures wait fo
   tab.click("On to Tuesday")
   expect tab.texts(css(".week .stamp")) == ["★1"]
     and words.starts_with("Outlook {outlook_shown(tab)},")
+}
+
+test "on a gold day that has a cost, the praise is for today and the saving is for the week" {
+  tab = open_tab("/")
+  hang(tab, "okoro", "LADLE")
+  hang(tab, "patel", "LEASE")
+  send_mail(tab)
+  expect speech(tab)
+    == "Every envelope delivered, and it couldn’t have been done with fewer renames today. That’s a gold stamp!"
+  expect prospects(tab).ends_with("Other signs could save two over the whole week.")
 }
 
 test "a later day's cost is counted from that morning's outlook, and not from the perfect score" {

@@ -117,7 +117,7 @@ pub fn lament(lost: Envelope, round: [Envelope], appetite: Int) -> Text {
 
 pub fn praise(report: Report) -> Text {
   if report.is_gold() {
-    "Every envelope delivered, and it couldn’t have been done with fewer renames. That’s a gold stamp!"
+    "Every envelope delivered, and it couldn’t have been done with fewer renames today. That’s a gold stamp!"
   } else if report.renames > report.par {
     "Every envelope delivered! That took {counted(report.renames, "rename")}, though. {challenge(report.par)}"
   } else {
@@ -131,7 +131,7 @@ pub fn prospects(outlook: Int, cost: Int) -> Text {
     return "No other signs would leave the week with fewer renames."
   }
 
-  "With these signs the week takes at least {counted(outlook, "rename")}. Others could save {numbers.get(cost) else "{cost}"}."
+  "With these signs the week takes at least {counted(outlook, "rename")}. Other signs could save {numbers.get(cost) else "{cost}"} over the whole week."
 }
 
 pub fn farewell(first_costly_day: Int?) -> Text {
