@@ -1,4 +1,5 @@
 import test_tabs { BrowserTab, css, open_tab, role, wait }
+import ./county
 import ./helpers { figures, hang, largest_village, open_game, send_mail, speech }
 import ./village
 
@@ -124,6 +125,25 @@ test "the first screen fits the narrowest phone" {
   tab = open_tab("/")
   tab.resize(320, 568)
   expect not tab.overflows_horizontally(css("html"))
+}
+
+// Great Munching's Friday has the longest figure, "all 5 places".
+test "on a phone, each figure is on one line, and its words keep clear of the lines between them" {
+  set_time_limit(120s)
+  tab = open_game(helpers.on_day(county.villages[3], 4))
+  tab.resize(each(320, 360, 560), 700)
+  expect figures(tab)[1] == "all 5 places"
+  for number in 1..=5 {
+    figure = ".figures div:nth-child({number})"
+    cell = tab.bounding_box(css(figure))
+    for part in ["dt", "dd"] {
+      words = tab.bounding_box(css("{figure} {part}"))
+      expect words.x - cell.x >= 7.5 and cell.x + cell.width - (words.x + words.width) >= 7.5
+      expect not tab.overflows_horizontally(css("{figure} {part}"))
+    }
+
+    expect tab.bounding_box(css("{figure} dd")).height < 30.0
+  }
 }
 
 fn expect_fit(tab: BrowserTab) {

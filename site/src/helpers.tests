@@ -33,10 +33,12 @@ pub fn open_game(game: Game) -> BrowserTab {
 }
 
 // Returns Chipping Drizzle on Sunday morning, when it has ten houses and three snails.
-pub fn largest_village() -> Game {
-  plan = county.villages[2]
+pub fn largest_village() -> Game { on_day(county.villages[2], 6) }
+
+// Wins the days before this one with the village's answer.
+pub fn on_day(plan: Village, day: Int) -> Game {
   var game = Game(plan)
-  while game.signs.size < 10 {
+  for _ in 0..day {
     expect game.hang(village.hung(plan.answer, game.signs.size)) and game.finish_day(0)
   }
 

@@ -55,6 +55,13 @@ dd small { color: var(--soft-ink); font-size: 0.85rem; font-weight: 400; }
   .postmistress { gap: 12px; }
   svg { width: 56px; }
   .speech { padding: 8px 12px; font-size: 0.875rem; }
-  dt { font-size: 0.66rem; }
-  dd, dd small { font-size: 0.78rem; }
+
+  /* Five don't fit side by side, so the snails have one row and the renames another. */
+  .figures { grid-template-columns: 4fr 4fr 5fr 5fr 4fr 4fr; }
+  .figures div { grid-column: span 2; padding-inline: 8px; }
+  .figures div:nth-child(-n + 2) { grid-column: span 3; }
+  .figures div:nth-child(3) { border-left: 0; }
+  dt { font-size: 0.7rem; }
+  dd { font-size: 0.9rem; }
+  dd small { font-size: 0.78rem; }
 }
