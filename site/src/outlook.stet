@@ -127,8 +127,33 @@ fn fewest_renames(plan: Village, first_day: Int, morning: [Name]) -> Int {
   panic("the village's answer wins the week, with one rename for each house")
 }
 
-// `room` is a guess at how many ways there are to win the day. It only steers the search.
-data DayAhead { houses: HouseCount, options: Options, room: F64 }
+// The days that are still to be won, made ready for many searches. The first is today.
+pub type DaysLeft { days: List<DayAhead> }
+
+pub fn DaysLeft.of(plan: Village, today: Int) -> DaysLeft {
+  require 0 <= today < plan.days.size
+
+  DaysLeft { days: List.filled_by(plan.days.size - today, at => DayAhead.of(plan, today + at)) }
+}
+
+// Returns signs that win today, and after which the week takes at most this many more renames. A
+// house that has a name in `pinned` must take that one.
+pub fn DaysLeft.complete(self, pinned: [Name?], renames: Int) -> List<Name>? {
+  from = pinned.filter_map(pin => pin)
+  var today = copy @days[0]
+  for name in from { today = try today.pin(name) }
+
+  rows = try cross(Stretch { from, days: [today] + @days[1..], to: none, renames })
+  fill_gaps(pinned, rows[0].filter(name => not from.has(name)))
+}
+
+fn fill_gaps(signs: [Name?], take fillers: List<Name>) -> List<Name> {
+  signs.map(sign => sign else fillers.remove(0))
+}
+
+// The `pinned` names have to be up, and the options are for the other houses. `room` is a guess at
+// how many ways there are to win the day. It only steers the search.
+data DayAhead { houses: HouseCount, pinned: List<Name> = [], options: Options, room: F64 }
 
 // The guess goes by how many names are left to choose from, as the answer's are hung one by one.
 fn DayAhead.of(plan: Village, day: Int) -> DayAhead {
@@ -144,6 +169,13 @@ fn DayAhead.of(plan: Village, day: Int) -> DayAhead {
   }
 
   DayAhead { houses, options, room }
+}
+
+// Returns none if the name can't be up beside those that are pinned already. The room is left as it
+// was, since settling a pinned day ahead of a tighter one made the slowest searches slower.
+fn DayAhead.pin(take self, name: Name) -> DayAhead? {
+  if @pinned.size >= @houses or not @options.names.has(name) { return none }
+  DayAhead { ..self, pinned: @pinned + [name], options: @options.after(name) }
 }
 
 // Days to be won with at most this many renames. `from` has the names that are up before them, and
@@ -185,10 +217,14 @@ fn cross(stretch: Stretch) -> Rows? {
   }
 
   // A new house's first name is put up for free.
-  allowance = stretch.renames + days[tightest].houses - stretch.from.size
+  pinned = days[tightest].pinned
+  allowance = stretch.renames
+    + days[tightest].houses
+    - stretch.from.size
+    - pinned.sum(name => stretch.price(name))
   options = days[tightest].options.sorted_by(name => stretch.price(name))
   proof is_within_allowance(stretch, tightest, options, allowance)
-  fill(stretch, tightest, [], options, allowance)
+  fill(stretch, tightest, pinned, options, allowance)
 }
 
 // Tries each way of adding to one day's chosen names, for prices that come to no more than the
