@@ -111,6 +111,20 @@ test "a hint costs its own day's gold stamp, until the week is started again" {
   expect stamps(tab) == ["★1", "★0", "★0"]
 }
 
+test "a day that's gone back to for its cost gets a hint, and the same one after a reload" {
+  tab = open_game(golden_week(3))
+  go_back_to(tab, "Wednesday")
+  tab.click("Hint")
+  tab.click("Ask her")
+  advice = helpers.speech(tab)
+  expect ["DALES", "GALES", "SALAD", "SALSA"].any(
+    name => advice.ends_with("try {name} for Miss Tibbs.")
+  )
+  tab.reload()
+  tab.click("Hint")
+  expect helpers.speech(tab) == advice
+}
+
 test "going back is dropped if another tab wins a day first, whether or not this one hears" {
   tab = open_game(golden_week(2))
   open_day(tab, "Monday")

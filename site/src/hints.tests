@@ -1,5 +1,7 @@
 import ./county
 import ./game { signs_of }
+import ./outlook { golden_week, played }
+import ./solver { Puzzle }
 import ./village { hamlet }
 
 // Does what the hints say until the day is won, and expects that to take no more than par.
@@ -40,6 +42,48 @@ test "a sign is only taken down for letters that another house is short of" {
   // Going back to the morning's names takes ALGAE's and HEDGE's letters, and none of SEDGE's.
   expect game.hang(signs_of("SEDGE ALGAE HEDGE LEASE"))
   expect next(game, 0) is :take_down(1 | 2)
+}
+
+fn follow_to_the_end(edit game: Game) {
+  while not game.is_over() { follow_hints(edit game) }
+}
+
+test "following hints alone makes a perfect week" {
+  (number, score) = each((0, 1), (1, 2), (2, 3), (3, 2))
+  var game = Game(county.villages[number])
+  follow_to_the_end(edit game)
+  expect game.renames_so_far() == score
+  expect outlook.costs(game.village, game.reports).all(cost => cost == 0)
+}
+
+test "after a costly Monday, following hints costs nothing more" {
+  var game = played(county.villages[0], ["HEDGE LADLE LEASE"])
+  follow_to_the_end(edit game)
+  expect game.renames_so_far() == 3 and outlook.costs(game.village, game.reports) == [2, 0, 0, 0, 0]
+}
+
+fn hint_for(take game: Game, words: Str) -> Hint {
+  expect game.hang(signs_of(words))
+  next(game, Puzzle.of(game).par())
+}
+
+fn offers(hint: Hint, house: Int, words: Str) -> Bool {
+  names.listed(words).any(name => hint == :hang(house, name))
+}
+
+test "a hint picks the name that costs least" {
+  expect offers(hint_for(Game(county.villages[0]), "ALGAE LEDGE -"), 2, "SEEDS")
+}
+
+test "of two names that only cost something together, the earlier house keeps its own" {
+  monday = Game(county.villages[0])
+  expect offers(hint_for(monday, "HEDGE EAGLE EASEL"), 2, "DALES GALES GLADE SEALS SEEDS")
+  expect hint_for(monday, "HEDGE EASEL GLADE") == :send
+}
+
+test "a day that's gone back to for its cost gets a hint" {
+  var game = golden_week(3)
+  expect game.go_back(2) and offers(next(game, 0), 4, "DALES GALES SALAD SALSA")
 }
 
 pub type VillageNumber = Int where 0 <= it < 4

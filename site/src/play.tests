@@ -176,17 +176,42 @@ test "a hint points at a name, and costs the gold stamp even after Undo and a re
   expect speech(tab).ends_with("We did that one together, so it’s a red stamp.")
 }
 
-test "a hint that's turned down is free, and so is one when the day is already won" {
+test "a hint that's turned down is free, and so is one when the signs can't be bettered" {
   tab = open_tab("/")
   tab.click("Hint")
   tab.click("Cancel")
   expect tab.count(css(".hinted")) == 0
-  hang(tab, "patel", "SALAD")
-  hang(tab, "dimmock", "GEESE")
+  hang(tab, "okoro", "EAGLE")
+  hang(tab, "patel", "SEEDS")
   tab.click("Hint")
   expect speech(tab) == "You don’t need my help, dear. Send the mail!"
   send_mail(tab)
   expect tab.count(css(".outcome .stamp.gold")) == 1
+}
+
+test "signs that win with a cost get a hint like any other" {
+  tab = open_tab("/")
+  hang(tab, "okoro", "LADLE")
+  hang(tab, "patel", "LEASE")
+  tab.click("Hint")
+  tab.click("Cancel")
+  send_mail(tab)
+  expect tab.count(css(".outcome .stamp.gold")) == 1
+  expect helpers.prospects(tab).starts_with("Outlook 3, cost 2.")
+
+  tab.click("Keep working")
+  tab.click("Hint")
+  tab.click("Ask her")
+  for _ in 0..2 {
+    tab.click(css(".hinted"))
+    tab.click("Hint")
+  }
+
+  expect speech(tab).ends_with("Send the mail!")
+  expect not signs(tab).has("LADLE") and not signs(tab).has("LEASE")
+  send_mail(tab)
+  expect tab.attribute(css(".outcome .stamp"), "aria-label") == "Red stamp, 1 rename"
+  expect helpers.prospects(tab).starts_with("Outlook 1, cost 0.")
 }
 
 test "a hint that was asked for yesterday doesn't cost today's stamp" {
