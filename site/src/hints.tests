@@ -21,6 +21,19 @@ pub fn follow_hints(edit game: Game) {
   panic("the hints went round in circles")
 }
 
+// Runs the hints' search with no care for the later days.
+pub fn win_with(game: Game, renames: Int, pinned: [Name?]) -> List<Name>? {
+  days = DaysLeft.of(game.village, game.day())
+  Aim { days, morning: game.morning, par: renames, later: pinned.size }.meet(pinned, 0, renames)
+}
+
+test "a pinned name stays where it is, and counts as a rename" {
+  game = Game(hamlet())
+  expect win_with(game, 1, signs_of("ROBIN - OTTER")) == names.listed("ROBIN LEDGE OTTER")
+  expect win_with(game, 0, signs_of("ROBIN - OTTER")) is none
+  expect win_with(game, 2, signs_of("HEDGE LEDGE -")) is none
+}
+
 test "a hint builds on the player's own good names" {
   var game = Game(hamlet())
   expect game.hang(signs_of("ROBIN LEDGE -"))

@@ -248,7 +248,7 @@ test "each day of each village is shown, stamped and saved with its true par" {
   tab = open_game(game)
   while not game.is_over() {
     day = Puzzle.of(game)
-    at_par = day.solve(day.par(), List.filled(game.signs.size, none)) else panic("par is reachable")
+    at_par = solver.solve(day, day.par()) else panic("par is reachable")
     expect game.hang(
       village.hung(if knows_answer { chosen.answer } else { at_par }, game.signs.size)
     )

@@ -89,25 +89,6 @@ pub proof fn agrees_with_game(game: Game, signs: [Name]) {
   }
 }
 
-// Returns a winning name for each house, with at most this many renames. A house that has a name in
-// `pinned` must take that one.
-pub fn Puzzle.solve(self, renames: Int, pinned: [Name?]) -> List<Name>? {
-  var options = Options.of(self)
-  var open_signs = List<Name?>(), renames_left = renames
-  for house, sign in @morning {
-    if pinned[house] is some(name) {
-      if not options.names.has(name) { return none }
-      options = options.after(name)
-      if sign is not none and sign != name { renames_left -= 1 }
-    } else {
-      open_signs.push(sign)
-    }
-  }
-
-  if renames_left < 0 { return none }
-  fill_gaps(pinned, try choose(options, open_signs, 0, renames_left))
-}
-
 // The names that could still be hung, given those that have been chosen so far.
 pub type Options { box: LetterBox, pub readonly names: List<Name>, appetite: Appetite }
   claim every letter: Letter { @box.count(letter) >= 0 }
@@ -216,8 +197,4 @@ fn choose_freely(options: Options, count: Int) -> List<Name>? {
 
   proof too_few_left(options, count, max(options.names.size - count + 1, 0))
   none
-}
-
-fn fill_gaps(signs: [Name?], take fillers: List<Name>) -> List<Name> {
-  signs.map(sign => sign else fillers.remove(0))
 }

@@ -10,6 +10,11 @@ fn puzzle(words: Str, spare: Str, appetite: Appetite) -> Puzzle {
   Puzzle { morning: signs_of(words), stock, appetite }
 }
 
+// Returns the winning signs that par's search finds, with at most this many renames.
+pub fn solve(day: Puzzle, renames: Int) -> List<Name>? {
+  choose(Options.of(day), day.morning, 0, renames)
+}
+
 // Any week has to get from the old signs to some that win its last day.
 pub fn whole_week(finished: Game) -> Puzzle {
   morning = village.hung(finished.village.old_signs, finished.signs.size)
@@ -23,20 +28,13 @@ test "nothing is renamed if the new house can be named as things stand" {
 test "one rename can mend two mix-ups" {
   day = puzzle("SPARE STARE STORK", "INOB", 2)
   expect day.par() == 1
-  solution = day.solve(1, [none, none, none]) else panic("it has a solution")
+  solution = solve(day, 1) else panic("it has a solution")
   expect [solution[0], solution[2]] == names.listed("SPARE STORK")
 }
 
 test "a good name has to go if a new house needs its letters" {
   // The spare letters spell nothing until JAZZY gets the A from VAULT.
   expect puzzle("VAULT -", "JZZYDE", 1).par() == 1
-}
-
-test "a pinned name stays where it is, and counts as a rename" {
-  day = puzzle("HEDGE LEDGE -", "ROBINOTTER", 1)
-  expect day.solve(1, signs_of("ROBIN - OTTER")) == names.listed("ROBIN LEDGE OTTER")
-  expect day.solve(0, signs_of("ROBIN - OTTER")) is none
-  expect day.solve(2, signs_of("HEDGE LEDGE -")) is none
 }
 
 // Tries every three names that the box can spell.
@@ -77,12 +75,12 @@ test "the search agrees with trying every set of names" (
 ) {
   day = puzzle(picks.map(pick => old_names[pick]).join(" "), spares[spare], appetite)
   par = slow_par(day) else {
-    expect day.solve(3, [none, none, none]) is none
+    expect solve(day, 3) is none
     return
   }
 
   expect day.par() == par
-  solution = day.solve(par, [none, none, none]) else panic("par has a solution")
+  solution = solve(day, par) else panic("par has a solution")
   expect wins(day, solution) and count_renames(day, solution) == par
 }
 
@@ -118,8 +116,9 @@ fn slow_can_solve(day: Puzzle, renames: Int, pinned: [Name?]) -> Bool {
   false
 }
 
-fn expect_agreement(day: Puzzle, renames: Int, pinned: [Name?]) {
-  solution = day.solve(renames, pinned) else {
+fn expect_agreement(game: Game, renames: Int, pinned: [Name?]) {
+  day = Puzzle.of(game)
+  solution = hints.win_with(game, renames, pinned) else {
     expect not slow_can_solve(day, renames, pinned)
     return
   }
@@ -129,7 +128,7 @@ fn expect_agreement(day: Puzzle, renames: Int, pinned: [Name?]) {
   for house, pin in pinned { expect pin is none or pin == solution[house] }
 }
 
-test "the search agrees with a plain one on each day of a real village, with and without pins" (
+test "the searches agree with a plain one on each day of a real village, with and without pins" (
   number: VillageNumber,
   moves: [(u8, u8); 3],
 ) {
@@ -139,8 +138,8 @@ test "the search agrees with a plain one on each day of a real village, with and
     day = Puzzle.of(game)
     par = day.par()
     no_pins: List<Name?> = List.filled(game.signs.size, none)
-    expect day.solve(par, no_pins) is not none and not slow_can_solve(day, par - 1, no_pins)
-    expect_agreement(day, par, no_pins)
+    expect solve(day, par) is not none and not slow_can_solve(day, par - 1, no_pins)
+    expect_agreement(game, par, no_pins)
 
     muddle(edit game, moves)
     pins = List.filled_by(no_pins.size, house => if game.signs[house] == game.morning[house] {
@@ -149,8 +148,8 @@ test "the search agrees with a plain one on each day of a real village, with and
       game.signs[house]
     })
 
-    expect_agreement(day, par, pins)
-    expect_agreement(day, par + 1, pins)
+    expect_agreement(game, par, pins)
+    expect_agreement(game, par + 1, pins)
     follow_hints(edit game)
   }
 }
