@@ -1,6 +1,8 @@
+import random { Rng }
 import ./county
 import ./game { signs_of }
-import ./outlook { golden_week, played }
+import ./outlook { Standing, golden_week, played }
+import ./post
 import ./solver { Puzzle }
 import ./village { hamlet }
 
@@ -99,6 +101,28 @@ test "a day that's gone back to for its cost gets a hint" {
   expect game.go_back(2) and offers(next(game, 0), 4, "DALES GALES SALAD SALSA")
 }
 
+test "she doesn't say to send signs that are over par, even if they cost nothing" {
+  early = "STARE RESET PASTA ASTER"
+  game = played(county.villages[1], [early])
+  expect game.reports[0].renames > game.reports[0].par
+  expect outlook.costs(game.village, game.reports) == [0]
+  expect hint_for(Game(game.village), early) != :send
+}
+
+test "on a morning when every win at par has a cost, she still wins at par" {
+  var game = played(county.villages[3], ["SHORE ASTER STEER"])
+  fourth_names = game.spare()
+    .choices()
+    .filter(name => post.is_certain(game.reports[0].signs + [name], game.today().appetite))
+  costs = fourth_names.map(name => {
+    tried = played(game.village, ["SHORE ASTER STEER", "SHORE ASTER STEER {name.text()}"])
+    outlook.cost(tried.village, tried.reports, 1)
+  })
+
+  follow_hints(edit game)
+  expect costs.min() == 1 and outlook.cost(game.village, game.reports, 1) == 1
+}
+
 pub type VillageNumber = Int where 0 <= it < 4
 
 // Each move picks a house, and then either a name that the shop offers for it or no sign.
@@ -118,5 +142,68 @@ test "hints win every day at par, whatever muddle the signs are in" (
   while not game.is_over() {
     muddle(edit game, moves)
     follow_hints(edit game)
+  }
+}
+
+// Returns each way of giving these names to the houses, with any old name on the house that had it.
+fn arrangements(morning: [Name?], signs: [Name], so_far: [Name] = []) -> List<List<Name>> {
+  former = morning.get(so_far.size) else return [so_far]
+  fitting = if former is some(name) and signs.has(name) {
+    [name]
+  } else {
+    signs.filter(it => not morning.has(it) and not so_far.has(it))
+  }
+
+  fitting.flat_map(name => arrangements(morning, signs, so_far: so_far + [name]))
+}
+
+// Lists all the signs that she may steer toward, from every way to win the day.
+fn slow_goals(game: Game, ways: [Standing]) -> List<List<Name>> {
+  old_names = game.morning.filter_map(sign => sign)
+  scores = ways.map(way => (old_names.count(name => not way.signs.has(name)), way.renames_left))
+  best = scores.min()
+  var goals = List<List<Name>>()
+  for at, way in ways {
+    if scores[at] == best { goals.append(arrangements(game.morning, way.signs)) }
+  }
+
+  for house, sign in game.signs {
+    if sign != game.morning[house] and goals.any(goal => goal[house] == sign) {
+      goals.retain(goal => goal[house] == sign)
+    }
+  }
+
+  goals
+}
+
+fn hang_any_win(edit game: Game, ways: [Standing], edit rng: Rng) {
+  orders = arrangements(game.morning, ways[rng.below(ways.size)].signs)
+  expect game.hang(orders[rng.below(orders.size)].map(name => some(name)))
+}
+
+fn expect_slow_goal(game: Game, ways: [Standing]) {
+  (par, goals) = (Puzzle.of(game).par(), slow_goals(game, ways))
+  expect goals.has(best_win(game, par))
+  expect (next(game, par) == :send) == goals.any(goal => game.addresses() == goal)
+}
+
+test "hints agree with trying every way to play on, in random weeks of a small village" {
+  set_time_limit(120s)
+  plan = outlook.each_small_village()
+  week = outlook.standings(plan)
+  var rng = random.new(1)
+  for _ in 0..40 {
+    var game = Game(plan)
+    for ways in week {
+      expect_slow_goal(game, ways)
+      hang_any_win(edit game, ways, edit rng)
+      expect_slow_goal(game, ways)
+
+      var muddled = copy game
+      muddle(edit muddled, List.filled_by(3, _ => (u8(rng.below(256)), u8(rng.below(256)))))
+      expect_slow_goal(muddled, ways)
+      follow_hints(edit muddled)
+      expect game.finish_day(0)
+    }
   }
 }

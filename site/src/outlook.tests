@@ -95,28 +95,44 @@ fn winning_sets(plan: Village, day: Int) -> Rows {
 }
 
 // A set of names, and the fewest renames that finish the week once they've won their day.
-data Standing { signs: List<Name>, renames_left: Int }
+pub data Standing { signs: List<Name>, renames_left: Int }
 
 fn slow_fewest(morning: [Name], ways: [Standing]) -> Int {
   totals = ways.map(way => morning.count(name => not way.signs.has(name)) + way.renames_left)
   totals.min() else panic("every day can be won")
 }
 
-// These villages have few enough ways to win each day to try them all, from Friday back to Monday.
-// In each, some mornings take two or three more renames than Friday's names alone call for.
+// These villages have few enough ways to win each day to try them all. In each, some mornings take
+// two or three more renames than Friday's names alone call for.
+pub fn each_small_village() -> Village {
+  daily_village(each("2027-08-02", "2027-09-12", "2028-01-22", "2028-05-25", "2029-07-29"))
+}
+
+// Returns every way to win each day, working from Friday back to Monday.
+pub fn standings(plan: Village) -> List<List<Standing>> {
+  var week: List<List<Standing>> = [
+    winning_sets(plan, 4).map(signs => Standing { signs, renames_left: 0 }),
+  ]
+  for day in reverse 0..4 {
+    ways = winning_sets(plan, day)
+      .map(signs => Standing { signs, renames_left: slow_fewest(signs, week[0]) })
+    week.insert(0, ways)
+  }
+
+  week
+}
+
 test "the search agrees with trying every way to play on, from every morning of a small village" {
   set_time_limit(120s)
-  plan = daily_village(each("2027-08-02", "2027-09-12", "2028-01-22", "2028-05-25", "2029-07-29"))
-  var ways = winning_sets(plan, 4).map(signs => Standing { signs, renames_left: 0 })
-  for day in reverse 1..5 {
-    ways = winning_sets(plan, day - 1)
-      .map(signs => Standing { signs, renames_left: slow_fewest(signs, ways) })
-    for way in ways {
+  plan = each_small_village()
+  week = standings(plan)
+  for day in 1..5 {
+    for way in week[day - 1] {
       expect fewest_renames(plan, day, way.signs) == way.renames_left
     }
   }
 
-  expect after(plan, []) == slow_fewest(plan.old_signs, ways)
+  expect after(plan, []) == slow_fewest(plan.old_signs, week[0])
 }
 
 // Plays the rest of the week with the search's own names, leaving each that stays on its house.
