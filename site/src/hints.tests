@@ -1,6 +1,7 @@
 import random { Rng }
 import ./county
 import ./game { signs_of }
+import ./helpers
 import ./outlook { Standing, golden_week, played }
 import ./post
 import ./solver { Puzzle }
@@ -55,7 +56,7 @@ test "a sign is only taken down for letters that another house is short of" {
   expect game.hang(signs_of("SEALS HEDGE LADLE")) and game.finish_day(2)
 
   // Going back to the morning's names takes ALGAE's and HEDGE's letters, and none of SEDGE's.
-  expect game.hang(signs_of("SEDGE ALGAE HEDGE LEASE"))
+  expect game.hang(signs_of("SEDGE ALGAE HEDGE DALES"))
   expect next(game, 0) is :take_down(1 | 2)
 }
 
@@ -206,4 +207,22 @@ test "hints agree with trying every way to play on, in random weeks of a small v
       expect game.finish_day(0)
     }
   }
+}
+
+// A search for slow hints found these mornings. Each was slow in some earlier form of the search.
+test "the hardest mornings that are known are won by hints" {
+  set_time_limit(60s)
+  (plan, day, morning) = each(
+    (county.villages[2], 2, "THREE RACER AGATE TENET EGRET ARENA"),
+    (county.villages[2], 3, "THREE ARENA ORGAN RANGE GRATE ETHER TENET"),
+    (county.villages[2], 3, "RANCH TAROT THREE EGRET GRANT REACT TENET"),
+    (county.villages[3], 2, "HEART SHARE SPORT THREE"),
+    (county.villages[3], 4, "SHORE ROSES TAPER ATOLL PASTE TOOTH"),
+    (outlook.daily_village("2028-02-20"), 2, "WEIRD DRESS TIDES TWEET REEDS"),
+  )
+
+  var game = helpers.on_day(plan, day - 1)
+  expect game.hang(signs_of(morning)) and game.finish_day(0)
+  follow_hints(edit game)
+  expect game.reports.size == day + 1
 }

@@ -127,6 +127,9 @@ fn fewest_renames(plan: Village, first_day: Int, morning: [Name]) -> Int {
   panic("the village's answer wins the week, with one rename for each house")
 }
 
+// Anything from 20 to 500 made the slowest known hints about as quick.
+const few_ways = 100
+
 // The days that are still to be won, made ready for many searches. The first is today.
 pub type DaysLeft { days: List<DayAhead> }
 
@@ -143,7 +146,14 @@ pub fn DaysLeft.complete(self, pinned: [Name?], renames: Int) -> List<Name>? {
   var today = copy @days[0]
   for name in from { today = try today.pin(name) }
 
-  rows = try cross(Stretch { from, days: [today] + @days[1..], to: none, renames })
+  // The pins may leave so few ways to win today that it's quickest to settle it first.
+  if count_ways(today.options, today.houses - from.size, few_ways) < few_ways { today.room = 0.0 }
+
+  // Most pins can't even win today, which is far quicker to find out.
+  days = [today] + @days[1..]
+  week = Stretch { from, days, to: none, renames }
+  _ = try cross(Stretch { ..week, days: days[..1] })
+  rows = try cross(week)
   fill_gaps(pinned, rows[0].filter(name => not from.has(name)))
 }
 
@@ -171,11 +181,22 @@ fn DayAhead.of(plan: Village, day: Int) -> DayAhead {
   DayAhead { houses, options, room }
 }
 
-// Returns none if the name can't be up beside those that are pinned already. The room is left as it
-// was, since settling a pinned day ahead of a tighter one made the slowest searches slower.
+// Returns none if the name can't be up beside those that are pinned already.
 fn DayAhead.pin(take self, name: Name) -> DayAhead? {
   if @pinned.size >= @houses or not @options.names.has(name) { return none }
   DayAhead { ..self, pinned: @pinned + [name], options: @options.after(name) }
+}
+
+// Counts the ways to choose this many of the options, but stops at the limit.
+fn count_ways(options: Options, wanted: Int, limit: Int) -> Int {
+  if wanted == 0 { return 1 }
+  var ways = 0
+  for at, name in options.names {
+    if ways >= limit or at + wanted > options.names.size { break }
+    ways += count_ways(options.after(name, skipped: at + 1), wanted - 1, limit - ways)
+  }
+
+  ways
 }
 
 // Days to be won with at most this many renames. `from` has the names that are up before them, and
