@@ -64,9 +64,17 @@ pub live shown_signs = if @trial is none {
 var history = undo.History<List<Name?>>.new()
 pub live can_undo = @history.can_undo()
 
+// This is only worked out when it's asked for, and then once, since the search can be slow.
+live next_hint = hints.next(@current, @par)
+
 // A hint is only good for the game that it was asked about.
-var hinted: Game? = none
-pub live hint: Hint? = if @hinted == @current { hints.next(@current, @par) } else { none }
+var hinted: (Game, Hint)? = none
+
+pub live hint: Hint? = if @hinted is some((game, given)) and game == @current {
+  given
+} else {
+  none
+}
 
 // The game as this tab last left it.
 var desk_game = copy @current
@@ -120,17 +128,18 @@ pub fn undo_change() {
 }
 
 // Hearing that there's nothing left to do doesn't cost the gold stamp.
-pub fn is_hint_free() -> Bool { @current.had_hint() or hints.next(@current, @par) == :send }
+pub fn is_hint_free() -> Bool { @current.had_hint() or @next_hint == :send }
 
 pub fn take_hint() {
   var game = copy @current
-  if hints.next(game, @par) is :hang(number, _) | :take_down(number) {
+  given = copy @next_hint
+  if given is :hang(number, _) | :take_down(number) {
     pick(number)
     game.note_hint()
     save(game)
   }
 
-  @hinted = game
+  @hinted = (game, given)
 }
 
 pub fn finish_day() {
