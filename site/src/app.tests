@@ -34,6 +34,7 @@ test "the help opens, marks its examples' shared letters, and closes" {
   tab.click("How to play")
   expect tab.texts(css("figure .marked")).join("") == "EDGEEDGEDGEDGE"
   expect tab.is_visible("The outlook") and tab.is_visible("Going back.")
+  expect tab.texts(css("dialog li")).any(it => it.starts_with("Hints look ahead"))
   tab.press("escape")
   expect not tab.is_visible("Got it")
 }

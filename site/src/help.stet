@@ -35,6 +35,10 @@ pub view Help(on.close) {
         "The calendar shows when more snails are coming. Open a day to see the letters that it brings, or how you won it."
       </li>
       <li>
+        <b>"Hints "</b>
+        "look ahead too. Of the signs that win the day at par, the postmistress steers toward those that cost least, and keeps your own names where she can."
+      </li>
+      <li>
         <b>"Going back. "</b>
         "Open a day that you’ve won to play it again. Its stamp and all later days go, but your best score stays. A day that had a hint can’t earn gold until you start the week again."
       </li>
