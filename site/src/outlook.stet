@@ -127,47 +127,97 @@ fn fewest_renames(plan: Village, first_day: Int, morning: [Name]) -> Int {
   panic("the village's answer wins the week, with one rename for each house")
 }
 
-// Anything from 20 to 500 made the slowest known hints about as quick.
-const few_ways = 100
-
-// The days that are still to be won, made ready for many searches. The first is today.
-pub type DaysLeft { days: List<DayAhead> }
+// The days that are still to be won, made ready for many searches.
+pub type DaysLeft { pub readonly plan: Village, pub readonly today: Int, days: List<DayAhead> }
+  claim 0 <= @today < @plan.days.size and @today + @days.size == @plan.days.size
+  claim every at, day in @days {
+    day.pinned.is_empty() and day.houses == @plan.days[@today + at].houses
+  }
+  claim every at, day in @days {
+    every signs: [Name] { day.is_won_by(signs) == wins(@plan, @today + at, signs) }
+  }
 
 pub fn DaysLeft.of(plan: Village, today: Int) -> DaysLeft {
   require 0 <= today < plan.days.size
+  claim result.plan == plan and result.today == today
 
-  DaysLeft { days: List.filled_by(plan.days.size - today, at => DayAhead.of(plan, today + at)) }
+  days = List.filled_by(plan.days.size - today, at => DayAhead.of(plan, today + at))
+  DaysLeft { plan, today, days }
 }
 
-// Returns signs that win today, and after which the week takes at most this many more renames. A
-// house that has a name in `pinned` must take that one.
-pub fn DaysLeft.complete(self, pinned: [Name?], renames: Int) -> List<Name>? {
-  from = pinned.filter_map(pin => pin)
-  var today = copy @days[0]
-  for name in from { today = try today.pin(name) }
+// Whether these signs win the day, and the days after it can be won with at most this many renames.
+pub spec fn leads_on(plan: Village, day: Int, signs: [Name], renames: Int) -> Bool {
+  require 0 <= day < plan.days.size
 
-  // The pins may leave so few ways to win today that it's quickest to settle it first.
-  if count_ways(today.options, today.houses - from.size, few_ways) < few_ways { today.room = 0.0 }
+  wins(plan, day, signs) and any rows: [List<Name>] {
+    wins_the_rest(plan, day + 1, rows) and renames_along(signs, rows) <= renames
+  }
+}
+
+// Whether each house that has a name in `pinned` has that one.
+pub spec fn has_pins(signs: [Name], pinned: [Name?]) -> Bool {
+  every house, pin in pinned { pin is none or signs.get(house) == pin }
+}
+
+// Gives the houses that aren't pinned names that lead on with at most this many renames.
+pub fn DaysLeft.complete(self, pinned: [Name?], renames: Int) -> List<Name>? {
+  require pinned.size == @plan.days[@today].houses
+  claim if result is some(signs) {
+    has_pins(signs, pinned) and leads_on(@plan, @today, signs, renames)
+  }
+
+  claim if result is none {
+    every signs: [Name] {
+      not (has_pins(signs, pinned) and leads_on(@plan, @today, signs, renames))
+    }
+  }
+
+  from = pinned.filter_map(pin => pin)
+  prove every signs: [Name] {
+    if has_pins(signs, pinned) and wins(@plan, @today, signs) {
+      are_different(from) and has_all(signs, from)
+    }
+  } by {
+    pins_are_up(signs, pinned)
+  }
+
+  days = [try @days[0].with_pins(from)] + @days[1..]
+  week = Stretch { from, days, to: none, renames }
+  proof is_crossed_if_led_on(self, week)
 
   // Most pins can't even win today, which is far quicker to find out.
-  days = [today] + @days[1..]
-  week = Stretch { from, days, to: none, renames }
-  _ = try cross(Stretch { ..week, days: days[..1] })
+  if cross(Stretch { ..week, days: days[0..1] }) is none {
+    proof needs_each_day(week, 0)
+    return none
+  }
+
   rows = try cross(week)
-  fill_gaps(pinned, rows[0].filter(name => not from.has(name)))
+  proof splits_off_pins(days[0], rows[0])
+  signs = fill_gaps(pinned, rows[0].filter(name => not from.has(name)))
+  proof leads_on_if_crossed(self, week, rows, signs)
+  signs
 }
 
-fn fill_gaps(signs: [Name?], take fillers: List<Name>) -> List<Name> {
-  signs.map(sign => sign else fillers.remove(0))
+fn fill_gaps(pinned: [Name?], fillers: [Name]) -> List<Name> {
+  require pinned.filter_map(pin => pin).size + fillers.size == pinned.size
+  claim has_pins(result, pinned)
+  claim is_permutation(result, pinned.filter_map(pin => pin) + fillers)
+
+  first = pinned.first() else return []
+  if first is some(name) { return [name] + fill_gaps(pinned[1..], fillers) }
+  [fillers[0]] + fill_gaps(pinned[1..], fillers[1..])
 }
 
 // The `pinned` names have to be up, and the options are for the other houses. `room` is a guess at
 // how many ways there are to win the day. It only steers the search.
-data DayAhead { houses: HouseCount, pinned: List<Name> = [], options: Options, room: F64 }
+type DayAhead { houses: HouseCount, pinned: List<Name> = [], options: Options, room: F64 }
+  claim @pinned.size <= @houses and are_different(@pinned)
+  claim every name in @pinned { not @options.names.has(name) }
 
 // The guess goes by how many names are left to choose from, as the answer's are hung one by one.
 fn DayAhead.of(plan: Village, day: Int) -> DayAhead {
   require 0 <= day < plan.days.size
+  claim result.pinned.is_empty() and result.houses == plan.days[day].houses
   claim every signs: [Name] { result.is_won_by(signs) == wins(plan, day, signs) }
 
   houses = plan.days[day].houses
@@ -181,10 +231,30 @@ fn DayAhead.of(plan: Village, day: Int) -> DayAhead {
   DayAhead { houses, options, room }
 }
 
-// Returns none if the name can't be up beside those that are pinned already.
-fn DayAhead.pin(take self, name: Name) -> DayAhead? {
-  if @pinned.size >= @houses or not @options.names.has(name) { return none }
-  DayAhead { ..self, pinned: @pinned + [name], options: @options.after(name) }
+// Anything from 20 to 500 made the slowest known hints about as quick.
+const few_ways = 100
+
+// Returns none if these names can't all be up together.
+fn DayAhead.with_pins(self, pinned: [Name]) -> DayAhead? {
+  require @pinned.is_empty() and pinned.size <= @houses
+  claim if result is some(day) { day.pinned == pinned and @is_narrowed_to(day) }
+  claim if result is none and are_different(pinned) {
+    every signs: [Name] { not (@is_won_by(signs) and has_all(signs, pinned)) }
+  }
+
+  var day = copy self
+  for at, name in pinned {
+    invariant day.pinned == pinned[..at] and @is_narrowed_to(day)
+
+    if not day.options.names.has(name) { return none }
+    spec before = day
+    day = DayAhead { ..day, pinned: pinned[..at + 1], options: day.options.after(name) }
+    proof pins_one_more(before, name, day)
+  }
+
+  // The pins may leave so few ways to win that it's quickest to settle this day first.
+  if count_ways(day.options, @houses - pinned.size, few_ways) < few_ways { day.room = 0.0 }
+  day
 }
 
 // Counts the ways to choose this many of the options, but stops at the limit.
@@ -245,6 +315,7 @@ fn cross(stretch: Stretch) -> Rows? {
     - pinned.sum(name => stretch.price(name))
   options = days[tightest].options.sorted_by(name => stretch.price(name))
   proof is_within_allowance(stretch, tightest, options, allowance)
+  proof pins_can_be_completed(days[tightest], options)
   fill(stretch, tightest, pinned, options, allowance)
 }
 

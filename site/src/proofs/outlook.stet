@@ -6,7 +6,25 @@ spec fn are_different(signs: [Name]) -> Bool { signs.all_distinct(name => name) 
 spec fn DayAhead.is_won_by(self, signs: [Name]) -> Bool {
   claim if result { are_different(signs) }
 
-  signs.size == @houses and @options.allows(signs)
+  signs.size == @houses
+    and are_different(signs)
+    and has_all(signs, @pinned)
+    and @options.allows(@unpinned(signs))
+}
+
+spec fn has_all(signs: [Name], wanted: [Name]) -> Bool {
+  every name in wanted { signs.has(name) }
+}
+
+spec fn DayAhead.unpinned(self, signs: [Name]) -> [Name] {
+  signs.filter(name => not @pinned.has(name))
+}
+
+// Whether the other day is this one, but for having its own pins up too.
+spec fn DayAhead.is_narrowed_to(self, other: DayAhead) -> Bool {
+  other.houses == @houses and every signs: [Name] {
+    other.is_won_by(signs) == (@is_won_by(signs) and has_all(signs, other.pinned))
+  }
 }
 
 spec fn win_each(days: [DayAhead], rows: [List<Name>]) -> Bool {
@@ -193,16 +211,24 @@ proof fn needs_each_day(stretch: Stretch, day: Int) {
 
 proof fn is_within_allowance(stretch: Stretch, day: Int, options: Options, allowance: Int) {
   require are_different(stretch.from) and 0 <= day < stretch.days.size
-  require allowance == stretch.renames + stretch.days[day].houses - stretch.from.size
+
+  spec ahead = stretch.days[day]
+
+  require allowance
+    == stretch.renames
+      + ahead.houses
+      - stretch.from.size
+      - ahead.pinned.sum(name => stretch.price(name))
   require every signs: [Name] {
     options.allows(signs) == stretch.days[day].options.allows(signs)
   }
 
   claim every rows: [List<Name>] {
     if stretch.is_crossed_by(rows) {
-      stretch.is_open_to(rows, day, [], rows[day], options, allowance)
+      stretch.is_open_to(rows, day, ahead.pinned, ahead.unpinned(rows[day]), options, allowance)
     }
   } by {
+    splits_off_pins(ahead, rows[day])
     passes_through(stretch.from, rows, day, stretch.to)
     prices_add_up(stretch, rows[day])
   }
@@ -387,4 +413,91 @@ proof fn was_played_on(game: Game, days_won: Int) {
     prove wins(game.village, days_won, game.reports[days_won].signs)
     prove rows[1..] == game.reports[days_won + 1..].map(report => report.signs)
   }
+}
+
+proof fn splits_off_pins(day: DayAhead, signs: [Name]) {
+  require day.is_won_by(signs)
+  claim is_permutation(signs, day.pinned + day.unpinned(signs))
+}
+
+proof fn pins_can_be_completed(day: DayAhead, options: Options) {
+  require every signs: [Name] { options.allows(signs) == day.options.allows(signs) }
+  claim day.is_completed_by(day.pinned, options)
+
+  prove every rest: [Name] {
+    if day.pinned.size + rest.size == day.houses and day.options.allows(rest) {
+      day.is_won_by(day.pinned + rest)
+    }
+  } by {
+    prove day.unpinned(day.pinned + rest) == rest
+  }
+}
+
+proof fn pins_one_more(before: DayAhead, name: Name, after: DayAhead) {
+  require after.houses == before.houses and after.pinned == before.pinned + [name]
+  require solver.leaves(before.options, name, 0, after.options)
+  claim before.is_narrowed_to(after)
+
+  prove every signs: [Name] {
+    if are_different(signs) and signs.has(name) {
+      before.options.allows(before.unpinned(signs)) == after.options.allows(after.unpinned(signs))
+    }
+  } by {
+    (longer, rest) = (before.unpinned(signs), after.unpinned(signs))
+    prove is_permutation(longer, [name] + rest)
+    prove before.options.allows(longer) == before.options.allows([name] + rest)
+    if after.options.allows(rest) {
+      solver.adds_in_front(before.options, name, 0, after.options, rest)
+    }
+
+    if before.options.allows(longer) {
+      solver.takes_out(before.options, [name] + rest, 0, 0, after.options)
+      prove ([name] + rest).without(0) == rest
+    }
+  }
+}
+
+proof fn pins_are_up(signs: [Name], pinned: [Name?]) {
+  require has_pins(signs, pinned) and are_different(signs) and pinned.size <= signs.size
+
+  spec pins = pinned.filter_map(pin => pin)
+  claim are_different(pins) and has_all(signs, pins)
+
+  if pinned.size > 0 { pins_are_up(signs[1..], pinned[1..]) }
+}
+
+// Whether the stretch is the days that are left, with today's pins as the names that are up.
+spec fn DaysLeft.is_pinned_as(self, week: Stretch) -> Bool {
+  week.to is none
+    and week.days.size == @days.size
+    and week.days[0].pinned == week.from
+    and @days[0].is_narrowed_to(week.days[0])
+    and every at in 1..@days.size { identical(week.days[at], @days[at]) }
+}
+
+proof fn is_crossed_if_led_on(left: DaysLeft, week: Stretch) {
+  require left.is_pinned_as(week)
+  claim every signs: [Name] {
+    if has_all(signs, week.from) and leads_on(left.plan, left.today, signs, week.renames) {
+      any rows: [List<Name>] { week.is_crossed_by(rows) }
+    }
+  } by {
+    prove every later: [List<Name>] {
+      if wins_the_rest(left.plan, left.today + 1, later)
+          and renames_along(signs, later) <= week.renames {
+        week.is_crossed_by([signs] + later)
+      }
+    } by {
+      losses_are_renames(signs, later)
+    }
+  }
+}
+
+proof fn leads_on_if_crossed(left: DaysLeft, week: Stretch, rows: [List<Name>], signs: [Name]) {
+  require left.is_pinned_as(week) and week.is_crossed_by(rows) and is_permutation(signs, rows[0])
+  claim leads_on(left.plan, left.today, signs, week.renames)
+
+  wins_in_any_order(left.plan, left.today, rows[0], signs)
+  can_be_played(left.plan, left.today + 1, signs, rows[1..])
+  prove losses(signs, rows[1..], none) == losses(rows[0], rows[1..], none)
 }
