@@ -501,3 +501,17 @@ proof fn leads_on_if_crossed(left: DaysLeft, week: Stretch, rows: [List<Name>], 
   can_be_played(left.plan, left.today + 1, signs, rows[1..])
   prove losses(signs, rows[1..], none) == losses(rows[0], rows[1..], none)
 }
+
+// The outlook after a day is the renames so far, and the fewest with which its signs lead on.
+pub proof fn counts_what_is_left(plan: Village, reports: [Report], outlook: Int) {
+  spec day = reports.size - 1
+
+  require 0 <= day < plan.days.size and wins(plan, day, reports[day].signs)
+  require after(plan, reports) == outlook
+
+  spec left = outlook - reports.sum(report => report.renames)
+  claim left <= Int.max_value() and leads_on(plan, day, reports[day].signs, left)
+  claim every renames: Int {
+    not leads_on(plan, day, reports[day].signs, renames) or renames >= left
+  }
+}
