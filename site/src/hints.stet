@@ -70,6 +70,27 @@ pub proof fn costs_least(game: Game, par: Int, best: [Report], other: [Report]) 
   prove leads_on(game.village, day, best[day].signs, left)
 }
 
+// Hints never go round in circles. Following one always brings down a count that can't go below 0.
+pub proof fn gets_closer(game: Game, par: Int, moved: Game) {
+  require next(game, par) returns _ and best_win(moved, par) returns _
+  require is_same_morning(game, moved)
+  require match next(game, par) {
+    :hang(house, name) => moved.signs == game.signs.with_item_at(house, some(name))
+    :take_down(house) => moved.signs == game.signs.with_item_at(house, none)
+    :send => false
+  }
+
+  spec goal = best_win(game, par)
+  spec new_goal = best_win(moved, par)
+  claim 0
+    <= distance(game.morning, moved.signs, new_goal)
+    < distance(game.morning, game.signs, goal)
+
+  if next(game, par) is :hang(house, _) | :take_down(house) {
+    chooses_closer(game, par, moved, house, goal, new_goal)
+  }
+}
+
 fn step_toward(game: Game, goal: [Name]) -> Hint {
   // The mail is sent just when the goal is up, and a name that's offered can be hung at once.
   claim (result == :send) == every house, name in goal { game.signs[house] == name }

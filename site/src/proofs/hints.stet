@@ -53,7 +53,9 @@ spec fn Aim.settles_on(self, signs: [Name?], goal: [Name]) -> Bool {
   require signs.size == @morning.size
 
   @is_closest(signs, goal) and any pinned: [Name?] {
-    @has_kept(signs, goal, pinned) and @meet(pinned, 0, @par) == goal
+    @has_kept(signs, goal, pinned)
+      and @meet(pinned, 0, @par) returns _
+      and @meet(pinned, 0, @par) == goal
   }
 }
 
@@ -64,8 +66,8 @@ spec fn Aim.is_lowest(self) -> Bool {
 }
 
 spec fn is_chosen(game: Game, par: Int, goal: [Name]) -> Bool {
-  days = DaysLeft.of(game.village, game.day())
-  any later in 0..game.signs.size + 1 {
+  DaysLeft.of(game.village, game.day()) returns _ and any later in 0..game.signs.size + 1 {
+    days = DaysLeft.of(game.village, game.day())
     aim = Aim { days, morning: game.morning, par, later }
     aim.is_lowest() and aim.settles_on(game.signs, goal)
   }
@@ -79,5 +81,130 @@ proof fn is_left_alone(game: Game, par: Int, signs: [Name], goal: [Name]) {
 
   prove every house in 0..signs.size {
     not is_new(game.morning, game.signs, house) or goal[house] == signs[house]
+  }
+}
+
+spec fn steps_left(signs: [Name?], goal: [Name]) -> Int {
+  claim 0 <= result <= 2 * signs.size
+
+  range_list(0, signs.size).sum(house => if signs[house] == goal.get(house) {
+    0
+  } else if signs[house] is none {
+    1
+  } else {
+    2
+  })
+}
+
+spec fn count_kept(morning: [Name?], signs: [Name?], goal: [Name]) -> Int {
+  range_list(0, signs.size).count(house => is_kept(morning, signs, goal, house))
+}
+
+// The goal only changes when it keeps one more name, so that outweighs all the steps of ten houses.
+spec fn distance(morning: [Name?], signs: [Name?], goal: [Name]) -> Int {
+  21 * (signs.size - count_kept(morning, signs, goal)) + steps_left(signs, goal)
+}
+
+// Whether one house that had the wrong sign has been given the goal's, or has had its own taken
+// down.
+spec fn is_step(signs: [Name?], goal: [Name], house: Int, moved: [Name?]) -> Bool {
+  0 <= house < signs.size
+    and signs.size == moved.size == goal.size
+    and signs[house] != goal[house]
+    and (moved[house] == goal[house] or (moved[house] is none and signs[house] is not none))
+    and every other, sign in signs { other == house or moved[other] == sign }
+}
+
+proof fn takes_a_step(signs: [Name?], goal: [Name], house: Int, moved: [Name?]) {
+  require is_step(signs, goal, house, moved)
+  claim steps_left(moved, goal) < steps_left(signs, goal)
+
+  range_list_join(0, house, signs.size)
+  range_list_join(house, house + 1, signs.size)
+}
+
+// Two goals that each keep as much as the other keep the same names.
+proof fn keep_the_same(morning: [Name?], signs: [Name?], a: [Name], b: [Name], houses: Int) {
+  require keeps_as_much(morning, signs, a, b) and keeps_as_much(morning, signs, b, a)
+  require 0 <= houses <= signs.size
+  claim every house in 0..houses {
+    is_kept(morning, signs, a, house) == is_kept(morning, signs, b, house)
+  }
+
+  if houses > 0 { keep_the_same(morning, signs, a, b, houses - 1) }
+}
+
+proof fn settles_closer(
+  aim: Aim,
+  signs: [Name?],
+  goal: [Name],
+  house: Int,
+  moved: [Name?],
+  new_goal: [Name],
+) {
+  require is_step(signs, goal, house, moved) and signs.size == aim.morning.size <= 10
+  require aim.settles_on(signs, goal) and aim.settles_on(moved, new_goal)
+
+  spec morning = aim.morning
+  claim 0 <= distance(morning, moved, new_goal) < distance(morning, signs, goal)
+
+  // The step leaves the old goal as close as any, so the new one keeps the same names.
+  prove keeps_as_much(morning, signs, goal, new_goal)
+  prove keeps_as_much(morning, moved, goal, new_goal)
+  keep_the_same(morning, moved, goal, new_goal, moved.size)
+  if is_kept(morning, moved, goal, house) {
+    prove count_kept(morning, moved, new_goal) > count_kept(morning, signs, goal)
+  } else {
+    prove every pinned: [Name?] {
+      every new_pins: [Name?] {
+        if aim.has_kept(signs, goal, pinned) and aim.has_kept(moved, new_goal, new_pins) {
+          pinned == new_pins
+        }
+      }
+    }
+
+    prove new_goal == goal
+    prove count_kept(morning, moved, goal) == count_kept(morning, signs, goal)
+    takes_a_step(signs, goal, house, moved)
+  }
+}
+
+spec fn is_same_morning(game: Game, other: Game) -> Bool {
+  identical(game.village, other.village)
+    and game.reports == other.reports
+    and game.morning == other.morning
+}
+
+// A step doesn't change the morning, so the lowest aim stays the same.
+proof fn chooses_closer(
+  game: Game,
+  par: Int,
+  moved: Game,
+  house: Int,
+  goal: [Name],
+  new_goal: [Name],
+) {
+  require is_same_morning(game, moved)
+  require is_step(game.signs, goal, house, moved.signs)
+  require is_chosen(game, par, goal) and is_chosen(moved, par, new_goal)
+  claim 0
+    <= distance(game.morning, moved.signs, new_goal)
+    < distance(game.morning, game.signs, goal)
+
+  days = DaysLeft.of(game.village, game.day())
+  prove every later in 0..game.signs.size + 1 {
+    aim = Aim { days, morning: game.morning, par, later }
+    if aim.is_lowest() and aim.settles_on(game.signs, goal) {
+      0 <= distance(game.morning, moved.signs, new_goal) < distance(game.morning, game.signs, goal)
+    }
+  } by {
+    settles_closer(
+      Aim { days, morning: game.morning, par, later },
+      game.signs,
+      goal,
+      house,
+      moved.signs,
+      new_goal,
+    )
   }
 }
