@@ -62,12 +62,8 @@ pub proof fn costs_least(game: Game, par: Int, best: [Report], other: [Report]) 
 
   claim outlook.after(game.village, best) <= outlook.after(game.village, other)
 
-  (ours, theirs) = (outlook.after(game.village, best), outlook.after(game.village, other))
-  outlook.counts_what_is_left(game.village, best, ours)
-  outlook.counts_what_is_left(game.village, other, theirs)
-  left = theirs - other.sum(report => report.renames)
-  prove leads_on(game.village, day, other[day].signs, left)
-  prove leads_on(game.village, day, best[day].signs, left)
+  // The other signs lead on with what their outlook leaves, so the best ones do too.
+  outlook.counts_what_is_left(game.village, other, outlook.after(game.village, other))
 }
 
 // Hints never go round in circles. Following one always brings down a count that can't go below 0.
@@ -144,6 +140,7 @@ fn best_win(game: Game, par: Int) -> List<Name> {
     if is_best(game, par, others) { keeps_as_much(game.morning, game.signs, result, others) }
   }
 
+  // The choice depends on nothing but the morning and the names that are kept.
   claim is_chosen(game, par, result)
 
   days = DaysLeft.of(game.village, game.day())

@@ -108,6 +108,7 @@ fn fewest_renames(plan: Village, first_day: Int, morning: [Name]) -> Int {
 
   days = List.filled_by(plan.days.size - first_day, at => DayAhead.of(plan, first_day + at))
   for renames in 0..morning.size + 1 {
+    // No way of playing on takes fewer.
     invariant every rows: [List<Name>] {
       not wins_the_rest(plan, first_day, rows) or renames_along(morning, rows) >= renames
     }
@@ -177,8 +178,6 @@ pub fn DaysLeft.complete(self, pinned: [Name?], renames: Int) -> List<Name>? {
     if has_pins(signs, pinned) and wins(@plan, @today, signs) {
       are_different(from) and has_all(signs, from)
     }
-  } by {
-    pins_are_up(signs, pinned)
   }
 
   days = [try @days[0].with_pins(from)] + @days[1..]

@@ -65,6 +65,7 @@ spec fn Aim.is_lowest(self) -> Bool {
   }
 }
 
+// Whether the lowest aim that can be met settles on this goal.
 spec fn is_chosen(game: Game, par: Int, goal: [Name]) -> Bool {
   DaysLeft.of(game.village, game.day()) returns _ and any later in 0..game.signs.size + 1 {
     days = DaysLeft.of(game.village, game.day())
@@ -84,6 +85,7 @@ proof fn is_left_alone(game: Game, par: Int, signs: [Name], goal: [Name]) {
   }
 }
 
+// A wrong sign may have to come down before the right one can go up.
 spec fn steps_left(signs: [Name?], goal: [Name]) -> Int {
   claim 0 <= result <= 2 * signs.size
 
@@ -150,7 +152,6 @@ proof fn settles_closer(
 
   // The step leaves the old goal as close as any, so the new one keeps the same names.
   prove keeps_as_much(morning, signs, goal, new_goal)
-  prove keeps_as_much(morning, moved, goal, new_goal)
   keep_the_same(morning, moved, goal, new_goal, moved.size)
   if is_kept(morning, moved, goal, house) {
     prove count_kept(morning, moved, new_goal) > count_kept(morning, signs, goal)

@@ -415,6 +415,7 @@ proof fn was_played_on(game: Game, days_won: Int) {
   }
 }
 
+// Any win is the pinned names and some others, and `fill` only has to find the others.
 proof fn splits_off_pins(day: DayAhead, signs: [Name]) {
   require day.is_won_by(signs)
   claim is_permutation(signs, day.pinned + day.unpinned(signs))
@@ -423,16 +424,9 @@ proof fn splits_off_pins(day: DayAhead, signs: [Name]) {
 proof fn pins_can_be_completed(day: DayAhead, options: Options) {
   require every signs: [Name] { options.allows(signs) == day.options.allows(signs) }
   claim day.is_completed_by(day.pinned, options)
-
-  prove every rest: [Name] {
-    if day.pinned.size + rest.size == day.houses and day.options.allows(rest) {
-      day.is_won_by(day.pinned + rest)
-    }
-  } by {
-    prove day.unpinned(day.pinned + rest) == rest
-  }
 }
 
+// Pinning a name leaves just the wins that have it.
 proof fn pins_one_more(before: DayAhead, name: Name, after: DayAhead) {
   require after.houses == before.houses and after.pinned == before.pinned + [name]
   require solver.leaves(before.options, name, 0, after.options)
@@ -457,15 +451,6 @@ proof fn pins_one_more(before: DayAhead, name: Name, after: DayAhead) {
   }
 }
 
-proof fn pins_are_up(signs: [Name], pinned: [Name?]) {
-  require has_pins(signs, pinned) and are_different(signs) and pinned.size <= signs.size
-
-  spec pins = pinned.filter_map(pin => pin)
-  claim are_different(pins) and has_all(signs, pins)
-
-  if pinned.size > 0 { pins_are_up(signs[1..], pinned[1..]) }
-}
-
 // Whether the stretch is the days that are left, with today's pins as the names that are up.
 spec fn DaysLeft.is_pinned_as(self, week: Stretch) -> Bool {
   week.to is none
@@ -475,6 +460,7 @@ spec fn DaysLeft.is_pinned_as(self, week: Stretch) -> Bool {
     and every at in 1..@days.size { identical(week.days[at], @days[at]) }
 }
 
+// The search misses no signs that lead on.
 proof fn is_crossed_if_led_on(left: DaysLeft, week: Stretch) {
   require left.is_pinned_as(week)
   claim every signs: [Name] {
@@ -493,13 +479,13 @@ proof fn is_crossed_if_led_on(left: DaysLeft, week: Stretch) {
   }
 }
 
+// What it finds leads on, whichever houses today's names are given to.
 proof fn leads_on_if_crossed(left: DaysLeft, week: Stretch, rows: [List<Name>], signs: [Name]) {
   require left.is_pinned_as(week) and week.is_crossed_by(rows) and is_permutation(signs, rows[0])
   claim leads_on(left.plan, left.today, signs, week.renames)
 
   wins_in_any_order(left.plan, left.today, rows[0], signs)
   can_be_played(left.plan, left.today + 1, signs, rows[1..])
-  prove losses(signs, rows[1..], none) == losses(rows[0], rows[1..], none)
 }
 
 // The outlook after a day is the renames so far, and the fewest with which its signs lead on.
