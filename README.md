@@ -16,7 +16,7 @@ It's written in Stet, and drawn with HTML and SVG. Stet's pages are experimental
 **May a hint go over par, if that's better for the week?** Hints have always led to a win at par, and the ticket that made them look ahead doesn't mention par. So "the winning signs that she could steer toward" are taken to be those at par. That shows in two ways:
 
 - If a player renames a house sooner than they need to, she has them go back to par, even where the early rename costs nothing.
-- On a morning when every win at par has a cost, she steers toward the least, and the round still says that other signs could save something.
+- On a morning when every win at par has a cost, she steers toward the least, and the round still says that other signs could save something. Great Munching's Tuesday is one, after SHORE ASTER STEER. In random play, about one morning in thirty was.
 
 ## The rules
 
@@ -99,24 +99,30 @@ These hold for any names, any number of houses, and one to four snails. A proof 
 - The signs that won the day are hanging, and count as the same number of renames as they did then. The box has just the letters that had come by that day.
 - That it asks first, clears Undo, and is saved and shared is only tested.
 
-**Hints,** given the winning signs that the search has chosen to aim for:
+**Hints,** given the day's par:
 
-- A name that's suggested is one of those, and the box has its letters. A sign is only to be taken down if it has to go, and has a letter that another house is short of. The postmistress says to send the mail just when those signs are up.
+- The signs that she steers toward win the day at par, and no others that do would leave a lower outlook.
+- She only gives up a name that was hung today if no such signs have it, beside the earlier ones that she keeps.
+- She says to send the mail just when such signs are up.
+- A name that's suggested is one that she's steering toward, and the box has its letters. A sign is only to be taken down if it has to go, and has a letter that another house is short of.
+- Hints never go round in circles. Each one that's followed brings down a count that can't go below zero.
+- That she always has a hint to give is only tested. So is that the page hands in the true par, and asks first for any hint but "send the mail".
 
 ## What's checked or only tested
 
 - Whenever a village is made, it's checked to have a winning set of names for each of its days. That the village of the day passes this check is tested, on every date for three years from 2027 and on generated ones. One date's village is pinned, since changing the list or the generator changes them all.
 - Only names.stet can make a name, which the compiler enforces. That it reads the list correctly is tested.
-- Hints use par's search, with the player's own names held in place. That part is tested against a plain search, on each day of the four villages. That hints always lead to a win at par, and that each village's perfect score can't be beaten, are tested too.
+- Hints are also tested against trying every way to play on, in random weeks of five small villages, and by following them from muddled signs to a win at par. Following them alone is tested to give a perfect week in each of the four villages. That each village's perfect score can't be beaten is tested too.
+- How long a hint takes is only measured. The slowest that was found, in a search of the four villages and 2,000 dates, took 0.5 s in Chromium, and the slowest in a village of the day took 0.2 s. No phone has been timed.
 - The outlook is also tested against trying every way to play on, from every morning of five small villages, and by playing its names to the end of the week.
 - How long the outlook takes is only measured. The slowest round that was found, in a search of the four villages and 2,000 dates, took 0.14 s in Chromium, and its finale 0.33 s. No phone has been timed.
 - The snails' choice between equally bad bites is tested against a model that works on plain text, in villages of up to ten houses.
 - That a game comes back as it was saved is tested, and so is a save from before players could go back. It's played again under the rules when it's loaded, as far as it's legal, and the next move saves over the rest. Its pars, its hints and the best scores are taken on trust.
-- All that the page shows is only tested, and so is what it passes to the rules. The tests play each of the four villages to its end, and read back a mix-up of six houses. They also check that Enter hangs the name that's shown, that the keyboard's place in the shop stays in sight, that each screen fits from 320 pixels up, that a phone has the names under the picked house, that looking at a day changes nothing, and that every week that's under way is on the map. The animations, and the layout with scroll bars, were checked by hand.
+- All that the page shows is only tested, and so is what it passes to the rules. The tests play each of the four villages to its end, and read back a mix-up of six houses. They also check that Enter hangs the name that's shown, that the keyboard's place in the shop stays in sight, that each screen fits from 320 pixels up, that a phone has the names under the picked house and room around its figures, that looking at a day changes nothing, and that every week that's under way is on the map. The animations, and the layout with scroll bars, were checked by hand.
 
 ## The code
 
-It's all in site/src, with each file's tests and styles beside it. The lemmas behind par and the outlook are in site/src/proofs.
+It's all in site/src, with each file's tests and styles beside it. The lemmas behind par, the outlook and hints are in site/src/proofs.
 
 | Part | Files |
 |-|-|

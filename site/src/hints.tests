@@ -209,10 +209,11 @@ test "hints agree with trying every way to play on, in random weeks of a small v
   }
 }
 
-// A search for slow hints found these mornings. Each was slow in some earlier form of the search.
+// A search for slow hints found these mornings. The first is the slowest, and the others were.
 test "the hardest mornings that are known are won by hints" {
   set_time_limit(60s)
   (plan, day, morning) = each(
+    (county.villages[2], 2, "GRATE RACER TEACH ARENA GREET TENET"),
     (county.villages[2], 2, "THREE RACER AGATE TENET EGRET ARENA"),
     (county.villages[2], 3, "THREE ARENA ORGAN RANGE GRATE ETHER TENET"),
     (county.villages[2], 3, "RANCH TAROT THREE EGRET GRANT REACT TENET"),
