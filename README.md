@@ -61,52 +61,56 @@ Where the owner is silent, this page decides:
 
 ## What's proved
 
-These hold for any names, any number of houses, and one to four snails. A proof says nothing about a call that panics or never ends, and none covers what a view draws. The claims and the code share the short definitions of a bite's holes and of the letters that tell two names apart (`eats`, `holes` and `clues` in snails.stet), which are tested against a model.
+These hold for any names, in any village of two to ten houses and one to four snails. Four things that they rest on are only tested:
 
-**The mail,** for each envelope of the round that the page sends:
+- **The page.** The proofs cover the rules. They don't cover what the page draws, when it asks first, or what it tells the rules, such as the day's par and that a hint was taken.
+- **Saving.** No proof says that a move is stored, or that a game and its hints come back after a reload or in another tab.
+- **Getting an answer.** Par, the outlook and hints are proved right whenever they come, but not that they always come, or how soon.
+- **What a bite hides.** The proofs and the code share its short definition (`eats`, `holes` and `clues` in snails.stet).
 
-- It has its own house's name. The snails eat exactly their fill of it, and no other bite of that size leaves fewer letters to tell the house from its nearest neighbor.
-- It lists just the houses that fit its surviving letters, once each. It's delivered if and only if no bite, of that size or smaller, could confuse it with another house, and then it goes to the right one.
+**The mail:**
+
+- Each envelope has its own house's name. The snails eat exactly their fill of it, and no other bite of that size leaves fewer letters to tell the house from its nearest neighbor.
+- An envelope lists just the houses that fit its surviving letters, once each. It's delivered if and only if no bite, of that size or smaller, could confuse it with another house, and then it goes to the right one.
 - The words for a failed delivery, both the verdict and the postmistress's, include every name that it could mean, each with its resident. That they name no others, and say whose envelope it was, is only tested.
-- The list of mix-ups has just the pairs of houses that some envelope couldn't tell apart, once each. Drawing their trails, and taking them away again, is only tested.
+- The list of mix-ups has just the pairs of houses that some envelope couldn't tell apart, once each.
 
 **The days:**
 
 - Until the week is over, a day can be finished if and only if every house has a sign and all of its mail is sure to arrive.
 - Each day has the houses, snails and letters that its village plans. A week starts with the old signs, no sign changes overnight, and new houses are bare.
 - The signs never use a letter more often than the village owns it. Until the week is over, any signs that the box can spell are accepted, and a house's choices are just the listed names that could be hung there.
-- No player is ever stuck, since the village's answer still fits the box and wins the day. This rests on the check of each village, below.
+- No player is ever stuck: whatever they've done, the box can spell some names that win the day. This rests on the check of each village, below.
 - The day that's given for when two names will fail is the first on which the snails could confuse them.
-- An offered name is taken just when another house has it. Otherwise it's too alike, fails on a later day or has no clash, by the first day on which the snails could confuse it with another house's sign. The address book's "Too alike" uses the same test.
+- An offered name is marked as taken just when another house has it. Otherwise its mark gives the first day on which the snails could confuse it with another house's sign: today, a later day or none.
 
 **The score:**
 
 - Par is exact. Some names from the list win the day with that many renames, and none win it with fewer. The search and the game agree on what wins and on what's a rename.
-- A day's report has its signs, the number of houses whose names differ from the morning's, the par that it was given and whether there was a hint. The morning's signs are those that won the day before. Finishing a day leaves the earlier reports as they were. The renames that are listed for a won day are real ones, and as many as it counted.
-- No move forgets a hint or puts it on another day, and a day's report always has it. That hints outlast a reload, and go when the week is started again, is only tested.
-- Matching par without a hint earns a gold stamp, and going over par or taking a hint doesn't. That the page hands in the day's true par, and records each hint, is only tested.
+- A day's renames are the houses whose names differ from those that won the day before, or on Monday from the old signs. A won day lists real renames, and as many as it counted.
+- A won day keeps its signs, renames, par and whether it had a hint. Winning a later day changes none of that.
+- No move forgets a hint or puts it on another day. That starting the week again forgets them is only tested.
+- Matching par without a hint earns a gold stamp, and going over par or taking a hint doesn't.
 - A week's score is the sum of its days' renames. A best score is only replaced by a finished week that took fewer, and saving one village's game leaves the others alone.
-- A move is refused just when it wasn't made in the game that's saved, and then changes nothing. Two tabs that save within a few milliseconds can still lose a move, since a browser has no lock.
+- A move in a tab that's behind the saved game is refused and changes nothing, and the save refuses no other move. Two tabs that save within a few milliseconds can still lose a move, even in different villages.
 
 **The outlook:**
 
-- It's exact. Some names from the list win all the remaining days and end the week with that many renames, and none end it with fewer. The game accepts such names on each day, and counts their renames in the same way. No finished game beats the outlook of any of its mornings.
-- A day's cost is the outlook after it less the one before, and a finished week's costs add up to its score less its first outlook. That the first outlook is the perfect score that's shown is only tested.
+- It's exact. Some names from the list win all the remaining days and end the week with that many renames, and none end it with fewer. The game accepts such names on each day, and counts their renames in the same way. So only going back can beat it.
+- A finished week's costs are how much each day raised the outlook, and they add up to its score less Monday morning's outlook. That this outlook is the perfect score is only tested, and so is the cost that a round shows.
 
 **Going back:**
 
-- It's accepted for just the days that were won. The earlier days' reports and all the hints stay as they were.
+- A player can go back to any day that was won, and to no other. The earlier days and all the hints stay as they were.
 - The signs that won the day are hanging, and count as the same number of renames as they did then. The box has just the letters that had come by that day.
-- That it asks first, clears Undo, and is saved and shared is only tested.
 
-**Hints,** given the day's par:
+**Hints:**
 
-- The signs that she steers toward win the day at par, and no others that do would leave a lower outlook.
-- She only gives up a name that was hung today if no such signs have it, beside the earlier ones that she keeps.
-- She says to send the mail just when such signs are up.
-- A name that's suggested is one that she's steering toward, and the box has its letters. A sign is only to be taken down if it has to go, and has a letter that another house is short of.
-- Hints never go round in circles. Each one that's followed brings down a count that can't go below zero.
-- That she always has a hint to give is only tested. So is that the page hands in the true par, and asks first for any hint but "send the mail".
+- The postmistress steers toward a best win at par: signs that win the day at par, and leave the lowest outlook of any that do. Signs that go over par may leave a lower one, and she steers away from those even if the player has hung them.
+- Taking the houses in order, she keeps each name that the player has changed or added today, if a best win at par has it along with the names that she has already kept.
+- She says to send the mail just when the signs that are up are a best win at par.
+- A name that she suggests is one that she's steering toward, and the box has its letters. She only has a sign taken down if it has to go, and has a letter that another house is short of.
+- Hints never go round in circles. A player who keeps following them runs out of changes to make.
 
 ## What's checked or only tested
 
