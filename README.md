@@ -11,13 +11,6 @@ Pick a house, then click or type a name that the letter box can spell. When ever
 
 It's written in Stet, and drawn with HTML and SVG. Stet's pages are experimental, and this one has only been tried in Chromium.
 
-## A question for the owner
-
-**May a hint go over par, if that's better for the week?** Hints have always led to a win at par, and the ticket that made them look ahead doesn't mention par. So "the winning signs that she could steer toward" are taken to be those at par. That shows in two ways:
-
-- If a player renames a house sooner than they need to, she has them go back to par, even where the early rename costs nothing.
-- On a morning when every win at par has a cost, she steers toward the least, and the round still says that other signs could save something. Great Munching's Tuesday is one, after SHORE ASTER STEER. In random play, about one morning in thirty was.
-
 ## The rules
 
 From the brief, SPEC.md:
@@ -39,6 +32,9 @@ From the owner, since:
 - Each offered name is marked as taken, too alike today, failing on a later day or clashing with none, and any of them can be hung. The address book marks every house that's too alike another today. On a phone, the names sit under the picked house.
 - A failed envelope says whose it was, and whose each name is that it could mean.
 - Hints look ahead. Of the signs that win the day at par, the postmistress steers toward some that cost least, and never toward any that cost more.
+- Hints never go over par, even where that would cost less. So a hint can make the week worse:
+  - If a player renames a house sooner than they need to, she has them go back to par, even where the early rename costs nothing and every win at par has a cost.
+  - On a morning when every win at par has a cost, she steers toward the least. She may then say to send the mail, while the round says that other signs could save something. Great Munching's Tuesday is one, after SHORE ASTER STEER. In random play, about one morning in thirty was.
 - Taking the houses in order, she keeps each name that the player has hung today, unless that would cost more or go over par. The same game always gets the same hint, within a second.
 - She says to send the mail only when the signs that are up are ones that she'd steer toward, and hearing that is free. Any other hint asks first, and makes the day's stamp red.
 - Following her hints always wins the day, whatever muddle the signs are in. They never go round in circles.
@@ -58,6 +54,14 @@ Where the owner is silent, this page decides:
 - A round's outlook is shown with its result, once the snails have finished or been skipped.
 - Going back is dropped if another tab changes which days are won while the question is open.
 - Tabs share their games. A move in a tab that's behind is dropped, and the tab catches up. Another tab only clears Undo by changing the same village's game.
+
+## Limits
+
+- A hint can take over a second on a slow device. The slowest took 1.5 s with Chromium's processor slowed four times.
+- An earlier date's village goes for good once it's finished. A reload on its finale loses the result and the offer to go back.
+- A damaged save is dropped without a word, from the first day that isn't legal, or whole if it can't be read. The old text stays under another storage key, which the page never offers.
+- Two tabs that save within a few milliseconds can lose a move, even in different villages.
+- A tab that's left open past midnight still calls yesterday's village "Today", and nothing says to reload for the new one.
 
 ## What's proved
 
