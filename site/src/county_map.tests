@@ -1,0 +1,48 @@
+import clock { FakeClock }
+import test_tabs { BrowserTab, css, open_tab, wait }
+import ./helpers { go_to, hang, signs }
+
+// It's 09:00 UTC on 2027-01-09, whose village is Middle Sogworth.
+with test_tabs, Clock = FakeClock { ms: 1_799_485_200_000 }
+
+// Reads the villages of the day off the map.
+fn dailies(tab: BrowserTab) -> List<Text> {
+  tab.click(css(".masthead [aria-haspopup]"))
+  listed = tab.texts(css(".signpost:has(.badge) :is(b, .badge, .standing small)"))
+  tab.click("Close")
+  listed
+}
+
+fn village_shown(tab: BrowserTab) -> Text { tab.texts(css(".masthead [aria-haspopup]"))[0] }
+
+fn come_back_tomorrow(tab: BrowserTab) {
+  wait(24h)
+  tab.reload()
+}
+
+fn start_again(tab: BrowserTab) {
+  tab.click(css(".masthead [aria-haspopup]"))
+  tab.click("Start this week again")
+  tab.click("Start again")
+}
+
+const both_dates: List<Text> = [
+  "Lower Lettuce", "Today", "Not started", "Middle Sogworth", "2027-01-09", "On Monday",
+]
+
+test "a village of the day that's been played in stays, however its signs are put back" {
+  way = each("Reset day", "Take it down", "Start again", "Undo")
+  tab = open_tab("/")
+  go_to(tab, "Middle Sogworth")
+  hang(tab, "patel", "NAIAD")
+  if way == "Undo" { tab.click(way) }
+  come_back_tomorrow(tab)
+  if way == "Start again" { start_again(tab) } else if way != "Undo" { tab.click(way) }
+  expect dailies(tab) == both_dates
+
+  tab.reload()
+  expect village_shown(tab) == "Middle Sogworth" and signs(tab) == ["PLAID", "PLAIT", "", ""]
+  go_to(tab, "Little Dampling")
+  tab.reload()
+  expect dailies(tab) == both_dates
+}
