@@ -46,3 +46,38 @@ test "a village of the day that's been played in stays, however its signs are pu
   tab.reload()
   expect dailies(tab) == both_dates
 }
+
+type Step = hang_a_name | take_down | undo | reset_day | take_hint | start_again | look_away
+
+fn take_step(tab: BrowserTab, step: Step) {
+  match step {
+    :hang_a_name => hang(tab, "patel", "NAIAD")
+    :take_down => if tab.is_enabled("Take it down") { tab.click("Take it down") }
+    :undo => if tab.is_enabled("Undo") { tab.click("Undo") }
+    :reset_day => if tab.is_enabled("Reset day") { tab.click("Reset day") }
+    :take_hint => {
+      tab.click("Hint")
+      if tab.is_visible("Ask her") { tab.click("Ask her") }
+    }
+    :start_again => start_again(tab)
+    :look_away => {
+      go_to(tab, "Little Dampling")
+      go_to(tab, "Middle Sogworth")
+    }
+  }
+}
+
+test "after any steps, a village of the day stays just if one of them was a move" (
+  steps: [Step; 3],
+) {
+  set_time_limit(240s)
+  tab = open_tab("/")
+  go_to(tab, "Middle Sogworth")
+  for step in steps { take_step(tab, step) }
+
+  // Until a name is hung or a hint is taken, the other steps have nothing to change.
+  has_moved = steps.has(:hang_a_name) or steps.has(:take_hint)
+  come_back_tomorrow(tab)
+  expect dailies(tab) == if has_moved { both_dates[..] } else { both_dates[..3] }
+  expect village_shown(tab) == if has_moved { "Middle Sogworth" } else { "Lower Lettuce" }
+}

@@ -46,9 +46,18 @@ spec fn keeps_best(before: Progress, after: Progress, game: Game) -> Bool {
     == if is_record { some(game.renames_so_far()) } else { former }
 }
 
+spec fn is_daily(plan: Village) -> Bool {
+  Date.parse(plan.id) is not none and plan.days.size == daily.day_count
+}
+
 pub fn Progress.save(edit self, game: Game) {
   claim keeps_others(old self, self, game.village.id)
   claim keeps_best(old self, self, game)
+
+  // A village of the day can be opened again just while its week is unfinished, whatever its signs.
+  claim if is_daily(game.village) and @unfinished_daily(game.village.id) returns found {
+    (found is none) == game.is_over()
+  }
 
   id = game.village.id
   @last_village = id
@@ -77,6 +86,12 @@ pub fn Progress.save_move(edit self, from: Game, to: Game) -> Bool {
   claim if not result { identical(self, old self) }
   claim keeps_others(old self, self, to.village.id)
   claim if result { keeps_best(old self, self, to) }
+  claim if result
+      and to != from
+      and is_daily(to.village)
+      and @unfinished_daily(to.village.id) returns found {
+    (found is none) == to.is_over()
+  }
 
   if @resume(from.village) != from { return false }
   @save(to)
@@ -109,6 +124,10 @@ pub fn Progress.unfinished_daily(self, id: Str) -> Village? {
 
 // Returns the unfinished villages of every other date, with the latest first.
 pub fn Progress.left_over(self, today: Date) -> List<Village> {
+  claim every id, _ in @games {
+    if @unfinished_daily(id) is some(plan) and plan.date != today { result.has(plan) }
+  }
+
   @games.keys()
     .sorted()
     .reversed()
