@@ -38,7 +38,7 @@ From the owner, since:
 - Taking the houses in order, she keeps each name that the player has hung today, unless that would cost more or go over par. The same game always gets the same hint, within a second.
 - She says to send the mail only when the signs that are up are ones that she'd steer toward, and hearing that is free. Any other hint asks first, and makes the day's stamp red.
 - Following her hints always wins the day, whatever muddle the signs are in. They never go round in circles.
-- An unfinished village of the day never expires.
+- Once a move has been made in a village of the day, it stays on the map whenever its week is unfinished, however its signs are put back, and even if the week is started again. On later dates it's listed with its date and the day that it's on. One that was only looked at goes, and so does a finished one.
 - A save's pars, hints and best scores are trusted.
 - Undo ends at a reload or a change of village.
 
@@ -49,7 +49,7 @@ Where the owner is silent, this page decides:
 - A rename is a house that ends the day with a different name than it had that morning. A village starts with a few old signs that collide.
 - Par is the fewest renames that can win the day, from that morning's signs. Matching it without a hint earns a gold stamp. Par doesn't look ahead, so a week of gold stamps may still be short of a perfect week.
 - Letters are only ever added to the box, and a sign that's taken down gives its letters back.
-- The village of the day follows the device's date when the page is opened. One that's under way stays on the map until its week is finished or started again, even if the player goes back to Monday and resets it. A finished one can't be opened on a later date.
+- The village of the day follows the device's date when the page is opened. Taking a hint there counts as a move, and starting an untouched week again doesn't.
 - The page opens in the village that was last visited or played. Starting a week again always asks first.
 - A round's outlook is shown with its result, once the snails have finished or been skipped.
 - Going back is dropped if another tab changes which days are won while the question is open.
@@ -68,7 +68,7 @@ Where the owner is silent, this page decides:
 These hold for any names, in any village of two to ten houses and one to four snails. Four things that they rest on are only tested:
 
 - **The page.** The proofs cover the rules. They don't cover what the page draws, when it asks first, or what it tells the rules, such as the day's par and that a hint was taken.
-- **Saving.** No proof says that a move is stored, or that a game and its hints come back after a reload or in another tab.
+- **Saving.** No proof says that the browser stores a move, or that a game and its hints come back after a reload or in another tab.
 - **Getting an answer.** Par, the outlook and hints are proved right whenever they come, but not that they always come, or how soon.
 - **What a bite hides.** The proofs and the code share its short definition (`eats`, `holes` and `clues` in snails.stet).
 
@@ -98,6 +98,10 @@ These hold for any names, in any village of two to ten houses and one to four sn
 - A week's score is the sum of its days' renames. A best score is only replaced by a finished week that took fewer, and saving one village's game leaves the others alone.
 - A move in a tab that's behind the saved game is refused and changes nothing, and the save refuses no other move. Two tabs that save within a few milliseconds can still lose a move, even in different villages.
 
+**The villages of the day:**
+
+- Once a move in one has been saved, it can be found again if and only if its week is unfinished, whatever its signs. The map's list has every such village of another date. That it's found under its own date, and that one that was only looked at goes, are only tested.
+
 **The outlook:**
 
 - It's exact. Some names from the list win all the remaining days and end the week with that many renames, and none end it with fewer. The game accepts such names on each day, and counts their renames in the same way. So only going back can beat it.
@@ -126,7 +130,7 @@ These hold for any names, in any village of two to ten houses and one to four sn
 - How long the outlook takes is only measured. The slowest round that was found, in a search of the four villages and 2,000 dates, took 0.14 s in Chromium, and its finale 0.33 s. No phone has been timed.
 - The snails' choice between equally bad bites is tested against a model that works on plain text, in villages of up to ten houses.
 - That a game comes back as it was saved is tested, and so is a save from before players could go back. It's played again under the rules when it's loaded, as far as it's legal, and the next move saves over the rest. Its pars, its hints and the best scores are taken on trust.
-- All that the page shows is only tested, and so is what it passes to the rules. The tests play each of the four villages to its end, and read back a mix-up of six houses. They also check that Enter hangs the name that's shown, that the keyboard's place in the shop stays in sight, that each screen fits from 320 pixels up, that a phone has the names under the picked house and room around its figures, that looking at a day changes nothing, and that every week that's under way is on the map. The animations, and the layout with scroll bars, were checked by hand.
+- All that the page shows is only tested, and so is what it passes to the rules. The tests play each of the four villages to its end, and read back a mix-up of six houses. They also check that Enter hangs the name that's shown, that the keyboard's place in the shop stays in sight, that each screen fits from 320 pixels up, that a phone has the names under the picked house and room around its figures, that looking at a day changes nothing, and that every village of the day that's been played in is on the map until it's finished. The animations, and the layout with scroll bars, were checked by hand.
 
 ## The code
 

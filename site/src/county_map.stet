@@ -55,7 +55,11 @@ view Signpost(plan: Village, on.choose) {
           for number in 0..@last_day.appetite { <SnailIcon number={number}/> }
         </span>
         <small>
-          {wording.standing(play.saved.resume(plan), play.saved.best_scores.get(plan.id))}
+          {wording.standing(
+            play.saved.resume(plan),
+            play.saved.best_scores.get(plan.id),
+            play.today,
+          )}
         </small>
       </span>
     </button>

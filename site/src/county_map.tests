@@ -1,5 +1,7 @@
 import clock { FakeClock }
 import test_tabs { BrowserTab, css, open_tab, wait }
+import time { Date }
+import ./daily
 import ./helpers { go_to, hang, signs }
 
 // It's 09:00 UTC on 2027-01-09, whose village is Middle Sogworth.
@@ -37,6 +39,7 @@ test "a village of the day that's been played in stays, however its signs are pu
   hang(tab, "patel", "NAIAD")
   if way == "Undo" { tab.click(way) }
   come_back_tomorrow(tab)
+  helpers.pick(tab, "patel")
   if way == "Start again" { start_again(tab) } else if way != "Undo" { tab.click(way) }
   expect dailies(tab) == both_dates
 
@@ -44,6 +47,24 @@ test "a village of the day that's been played in stays, however its signs are pu
   expect village_shown(tab) == "Middle Sogworth" and signs(tab) == ["PLAID", "PLAIT", "", ""]
   go_to(tab, "Little Dampling")
   tab.reload()
+  expect dailies(tab) == both_dates
+}
+
+test "a finished village of the day that's played again stays, and says what day it's on" {
+  plan = daily.village_for(Date.of(2027, 1, 9) else panic("that's a date"))
+  tab = helpers.open_game(helpers.on_day(plan, 5))
+  tab.click("Play again")
+  tab.click("Start again")
+  expect dailies(tab)[2].starts_with("Best: ")
+  come_back_tomorrow(tab)
+  expect dailies(tab) == both_dates
+}
+
+test "a village that an earlier version of the page dropped from the map is back on it" {
+  tab = open_tab("/")
+  saved = `{"games": {"2027-01-09": {"days": [], "signs": ["PLAID", "PLAIT", "", ""], "had_hint": false, "hints": [false]}}}`
+  tab.store(:local, "snails-in-the-mailbox", saved)
+  come_back_tomorrow(tab)
   expect dailies(tab) == both_dates
 }
 
@@ -67,10 +88,9 @@ fn take_step(tab: BrowserTab, step: Step) {
   }
 }
 
-test "after any steps, a village of the day stays just if one of them was a move" (
-  steps: [Step; 3],
-) {
+test "after any two steps, a village of the day stays just if one of them was a move" {
   set_time_limit(240s)
+  steps = [Step.all[each(0..Step.all.size)], Step.all[each(0..Step.all.size)]]
   tab = open_tab("/")
   go_to(tab, "Middle Sogworth")
   for step in steps { take_step(tab, step) }

@@ -167,12 +167,12 @@ test "a reload after midnight doesn't lose the village of the day that's being p
 }
 
 test "an earlier date's village gives way to today's if it's finished or wasn't begun" {
-  var game = Game(daily.village_for(Date.of(2027, 2, 28) else panic("that's a date")))
-  for _ in 0..each(0, 5) {
-    expect game.hang(village.hung(game.village.answer, game.signs.size)) and game.finish_day(0)
-  }
-
-  tab = helpers.open_game(game)
+  plan = daily.village_for(Date.of(2027, 2, 28) else panic("that's a date"))
+  var progress = Progress { last_village: plan.id }
+  if each(true, false) { progress.save(helpers.on_day(plan, 5)) }
+  tab = open_blank_tab()
+  tab.store(:local, "snails-in-the-mailbox", json.encode(progress))
+  tab.visit("/")
   expect signs(tab) == ["THEME", "THYME", "", ""]
   tab.click(css(".masthead [aria-haspopup]"))
   expect tab.texts(css(".signpost .badge")) == ["Today"]
@@ -184,6 +184,15 @@ test "an earlier date's village gives way to today's if it's finished or wasn't 
   wait(24h)
   tab.reload()
   expect signs(tab) == ["THEME", "", "", ""]
+}
+
+test "a village of the day that was only looked at is gone the next day" {
+  tab = open_tab("/")
+  helpers.go_to(tab, "West Lettuce")
+  wait(24h)
+  tab.reload()
+  tab.click("Long Slimbury")
+  expect tab.texts(css(".signpost b"))[4..] == ["Long Slimbury"]
 }
 
 // A test begins just after 09:00 UTC on the first of March, 2027.

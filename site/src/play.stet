@@ -21,7 +21,7 @@ pub var today = time.date(Clock.now() + 1m * Window.utc_offset_minutes())
 pub live villages = county.villages + [daily.village_for(@today)]
 
 // Each tab stays in its own village, and opens in the one that was last visited or played. If that
-// was an earlier village of the day that isn't under way, today's takes its place.
+// was an earlier village of the day that's finished or was only looked at, today's takes its place.
 pub var plan: Village = @villages.first_where(it => it.id == @saved.last_village)
   else @saved.unfinished_daily(@saved.last_village)
   else @villages[@villages.size - 1]

@@ -94,7 +94,9 @@ pub fn Progress.save_move(edit self, from: Game, to: Game) -> Bool {
   }
 
   if @resume(from.village) != from { return false }
-  @save(to)
+
+  // Starting an untouched week again is no move, so its village has still only been looked at.
+  if to != from or @games.has(to.village.id) { @save(to) }
   true
 }
 
@@ -112,14 +114,11 @@ pub fn Progress.resume(self, village: Village) -> Game {
   game
 }
 
-// Returns the village of the day that has this id, if its week is under way.
+// Returns the village of the day that has this id, if it's been played in and isn't finished. A
+// village only has a saved game once a move has been made in it.
 pub fn Progress.unfinished_daily(self, id: Str) -> Village? {
   date = try Date.parse(id)
-
-  // Finished weeks pile up, and it would be slow to make all their villages again.
-  if (try @games.get(id)).days.size >= daily.day_count { return none }
-  plan = daily.village_for(date)
-  if @resume(plan).is_under_way() { plan } else { none }
+  if (try @games.get(id)).days.size < daily.day_count { daily.village_for(date) } else { none }
 }
 
 // Returns the unfinished villages of every other date, with the latest first.

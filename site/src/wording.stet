@@ -1,4 +1,5 @@
 // The sentences that depend on how the game stands.
+import time { Date }
 import ./game { Game, Rename, Report }
 import ./hints { Hint }
 import ./letter_box { LetterBox }
@@ -163,9 +164,10 @@ pub fn postcard(game: Game) -> Text {
   "🐌 Snails in the Mailbox{edition}\n{game.village.title}: {score}\n{stamps}"
 }
 
-// Says how far the player has got in a village.
-pub fn standing(game: Game, best: Int?) -> Text {
-  if game.is_under_way() { return "On {village.weekday(game.day())}" }
+// Says how far the player has got in a village. Another date's is only listed if it's been begun.
+pub fn standing(game: Game, best: Int?, today: Date) -> Text {
+  is_left_over = game.village.date is some(date) and date != today
+  if is_left_over or game.is_under_way() { return "On {village.weekday(game.day())}" }
   if best is some(score) { "Best: {score.with_noun("rename", "renames")}" } else { "Not started" }
 }
 
