@@ -1,5 +1,6 @@
 import test_tabs { BrowserTab, css, open_blank_tab, open_tab, wait }
 import ./helpers { signs }
+import ./residents
 
 with test_tabs
 
@@ -53,4 +54,67 @@ test "Enter hangs the name that's pointed at, though the field was never clicked
   expect tab.texts(css(".tried .name")) == ["SEEDS"]
   tab.press("enter")
   expect signs(tab)[2] == "SEEDS"
+}
+
+fn open_window(width: Int, browser: Str) -> BrowserTab {
+  tab = open_tab("/", browser: browser)
+  tab.resize(width, 1400)
+  tab
+}
+
+// On a phone, a hint's few words make way for the morning's news, and the whole shop moves down.
+test "wherever a name is, a double click on it leaves the page just as one click does" {
+  set_time_limit(240s)
+  (width, typed, which) = (each(320, 1280), each("", "e", "se"), each("first", "last"))
+  var outcomes = List<(Text, List<Text>)>()
+  for clicks in ["one", "two"] {
+    tab = open_window(width, clicks)
+    tab.click("Hint")
+    tab.click("Ask her")
+    helpers.pick(tab, "patel")
+    tab.type("Name", typed)
+    target = css("[role=option]:{which}-child .name")
+    if clicks == "one" { tab.click(target) } else { tab.double_click(target) }
+    screen = tab.screen()
+    tab.click("Undo")
+    outcomes.push((screen, signs(tab)))
+  }
+
+  expect outcomes[0] == outcomes[1]
+}
+
+// On a phone, the names move to the house that's picked, and may come under the pointer.
+test "a double click on a house hangs no name" {
+  set_time_limit(240s)
+  var game = helpers.largest_village()
+  expect game.hang(List.filled(10, none))
+  tab = helpers.open_game(game)
+  tab.resize(360, 1400)
+  for resident in residents.Resident.all {
+    tab.double_click(css(".entry[data-resident={resident.name}] .who"))
+    expect signs(tab) == List.filled(10, "")
+  }
+}
+
+type Gesture = type_s | down | escape | point | point_away | go_to_field | go_to_house
+
+fn make(tab: BrowserTab, gesture: Gesture) {
+  match gesture {
+    :type_s => tab.type("Name", "s")
+    :down | :escape => tab.press(gesture.name)
+    :point => tab.hover(name("SEEDS"))
+    :point_away => tab.hover(css("h1"))
+    :go_to_field => tab.focus("Name")
+    :go_to_house => tab.focus(css("#picked"))
+  }
+}
+
+test "Enter hangs just what's highlighted, wherever the focus is" (gestures: [Gesture; 3]) {
+  set_time_limit(180s)
+  tab = open_tab("/")
+  for gesture in gestures { make(tab, gesture) }
+
+  highlighted = tab.texts(css(".tried .name")).join(" ")
+  tab.press("enter")
+  expect signs(tab) == ["HEDGE", "LEDGE", highlighted]
 }
