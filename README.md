@@ -30,6 +30,7 @@ From the owner, since:
 - A won day can be gone back to, after a question. It becomes today, with its own morning, box and par, and with the signs that won it hanging. Its stamp, the later days and Undo go, and the best score stays.
 - Going back never changes an earlier day, hides a rename, lends a later day's letters or wipes out a hint. A day that had a hint can't earn gold until the week is started again, which forgets its hints.
 - Each offered name is marked as taken, too alike today, failing on a later day or clashing with none, and any of them can be hung. The address book marks every house that's too alike another today. On a phone, the names sit under the picked house.
+- The name that's hung is the one that the player chose. A double click or double tap on a name does just what one click does, and the only name that's highlighted is the one that Enter hangs.
 - A failed envelope says whose it was, and whose each name is that it could mean.
 - Hints look ahead. Of the signs that win the day at par, the postmistress steers toward some that cost least, and never toward any that cost more.
 - Hints never go over par, even where that would cost less. So a hint can make the week worse:
@@ -51,6 +52,7 @@ Where the owner is silent, this page decides:
 - Letters are only ever added to the box, and a sign that's taken down gives its letters back.
 - The village of the day follows the device's date when the page is opened. Taking a hint there counts as a move, and starting an untouched week again doesn't.
 - The page opens in the village that was last visited or played. Starting a week again always asks first.
+- Pointing at a name highlights it wherever the focus is. Moving the focus takes that highlight away, and Enter goes back to the control that has the focus.
 - A round's outlook is shown with its result, once the snails have finished or been skipped.
 - Going back is dropped if another tab changes which days are won while the question is open.
 - Tabs share their games. A move in a tab that's behind is dropped, and the tab catches up. Another tab only clears Undo by changing the same village's game.
@@ -130,7 +132,7 @@ These hold for any names, in any village of two to ten houses and one to four sn
 - How long the outlook takes is only measured. The slowest round that was found, in a search of the four villages and 2,000 dates, took 0.14 s in Chromium, and its finale 0.33 s. No phone has been timed.
 - The snails' choice between equally bad bites is tested against a model that works on plain text, in villages of up to ten houses.
 - That a game comes back as it was saved is tested, and so is a save from before players could go back. It's played again under the rules when it's loaded, as far as it's legal, and the next move saves over the rest. Its pars, its hints and the best scores are taken on trust.
-- All that the page shows is only tested, and so is what it passes to the rules. The tests play each of the four villages to its end, and read back a mix-up of six houses. They also check that Enter hangs the name that's shown, that the keyboard's place in the shop stays in sight, that each screen fits from 320 pixels up, that a phone has the names under the picked house and room around its figures, that looking at a day changes nothing, and that every village of the day that's been played in is on the map until it's finished. The animations, and the layout with scroll bars, were checked by hand.
+- All that the page shows is only tested, and so is what it passes to the rules. The tests play each of the four villages to its end, and read back a mix-up of six houses. They also check that Enter hangs the name that's shown, that a double click on a name does what one click does, that the keyboard's place in the shop stays in sight, that each screen fits from 320 pixels up, that a phone has the names under the picked house and room around its figures, that looking at a day changes nothing, and that every village of the day that's been played in is on the map until it's finished. The animations, and the layout with scroll bars, were checked by hand.
 
 ## The code
 

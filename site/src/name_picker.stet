@@ -62,11 +62,9 @@ pub view NamePicker(box: LetterBox) {
 
   fn press(event: KeyEvent) {
     if event.key == "Escape" { return clear() }
-    if event.key == "Enter" {
-      if @trial is some(name) { hang(name) }
-      return
-    }
 
+    // Enter is heard for the whole page, below, and the list mustn't act on it too.
+    if event.key == "Enter" { return }
     has_moved = @is_using_keys and @list.press(event)
     if has_moved or event.key == "ArrowDown" or event.key == "ArrowUp" {
       event.prevent_default()
@@ -75,7 +73,21 @@ pub view NamePicker(box: LetterBox) {
     }
   }
 
-  <div id="picker" class="picker">
+  fn hang_on_enter(event: KeyboardEvent) {
+    if event.key == "Enter" and @trial is some(name) {
+      event.prevent_default()
+      hang(name)
+    }
+  }
+
+  // The pointer can highlight a name wherever the focus is. Moving the focus after that gives Enter
+  // back to the control that gets it.
+  fn listen_to_page() {
+    document.on_keydown(event => hang_on_enter(event))
+    document.on_focusin(_ => @hovered = none)
+  }
+
+  <div id="picker" class="picker" on.mount={listen_to_page()}>
     <input
       id="name"
       role="combobox"
@@ -100,14 +112,19 @@ pub view NamePicker(box: LetterBox) {
       on.blur={@is_using_keys = false}
     />
     <div class="names" on.pointerleave={@hovered = none}>
-      <combobox.Listbox list={@list} popup_label="Names that the box can spell">
+      // Stet drops the rest of a double click or tap if another control has come under it. Without
+      // the key, the same option would stay there with another name in it.
+      <combobox.Listbox key={@start} list={@list} popup_label="Names that the box can spell">
         view row(name) {
           <span
+            role="presentation"
             class="offer"
             class.tried={name == @trial}
             class.hinted={play.hint == :hang(play.house, name)}
             class.hung={name == play.current.signs[play.house]}
             on.pointermove={@hovered = name}
+            // A device may be set to allow a slower double click than Stet does.
+            on.click={if event.click_count > 1 { event.stop_propagation() }}
           >
             <span class="name">{name.text()}</span>
             <ClashNote clash={clashes.of(play.current, play.house, name)}/>
