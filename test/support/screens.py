@@ -1,0 +1,78 @@
+"""Every screen of the page, in the states that have the most words and colors."""
+import json
+import pathlib
+
+# Its village, Middle Sogworth, has one of the longest names.
+CLOCK = 'Date.now = (now => () => now() - Math.floor(performance.timeOrigin) + Date.parse("2027-01-09T12:00Z"))(Date.now)'
+
+
+def saved(village, days_won, signs):
+    """The days that were won are given a par of 0, so some stamps are gold and some red."""
+    days = [{"signs": day.split(), "par": 0, "had_hint": False} for day in days_won]
+    game = {"days": days, "signs": [sign.strip("-") for sign in signs.split()]}
+    return {"last_village": village, "games": {village: game, "2026-12-28": {}}, "best_scores": {"slithering": 12}}
+
+
+def first(names, counts):
+    return [" ".join(names.split()[:count]) for count in counts]
+
+
+DRIZZLE = "RANGE CRATE GREAT TENET ENTER CATCH THORN COCOA OCHRE RETRO"
+MUNCHING = "TAPER ORATE SPORT ETHOS PETAL HOLLY"
+COSTLY_WEEK = first("HEDGE EAGLE SEEDS GLADE EASEL LARGE", [3, 4, 5, 6]) + ["HEDGE ALDER SEEDS GLADE EASEL SALSA"]
+
+
+def monday(signs="HEDGE LEDGE -"):
+    return saved("dampling", [], signs)
+
+
+def sunday(signs=DRIZZLE):
+    return saved("drizzle", first(DRIZZLE, [5, 6, 7, 7, 8, 9]), signs)
+
+
+MUDDLED_SUNDAY = sunday("TONER RACER ENTER EAGER OTTER ETHER CHART RANGE COCOA NOTCH")
+PICK_DIMMOCK = (".entry", "Mrs Dimmock")
+SEND, HINT, MAP = ("button", "Send the mail"), ("button", "Hint"), (".masthead button", "")
+
+# Each has a save, and then what to click, as a selector and some of its text.
+SCREENS = {
+    "a new Monday": (monday(), []),
+    "shared letters": (monday("HEDGE LEDGE LADLE"), [PICK_DIMMOCK]),
+    "a bare house's warning": (monday(), [SEND]),
+    "the hint's question": (monday(), [HINT]),
+    "a hint": (monday("ALGAE LEDGE -"), [HINT, ("button", "Ask her")]),
+    "a round with a cost": (monday("HEDGE LADLE LEASE"), [SEND]),
+    "a small round that fails": (monday("HEDGE LEDGE SALAD"), [SEND]),
+    "a village of the day": (saved("2027-01-09", [], "PLAID PLAIT - -"), []),
+    "Great Munching's Friday": (saved("munching", first(MUNCHING, [3, 4, 5, 6]), MUNCHING), []),
+    "Chipping Drizzle's Sunday": (MUDDLED_SUNDAY, [PICK_DIMMOCK]),
+    "a large round that fails": (MUDDLED_SUNDAY, [SEND]),
+    "a large round that wins": (sunday(), [SEND]),
+    "a won day's page": (sunday(), [(".day", "Mon")]),
+    "a coming day's page": (monday(), [(".day", "Mon")]),
+    "going back's question": (sunday(), [(".day", "Wed"), ("dialog button", "Go back")]),
+    "the map": (sunday(), [MAP]),
+    "starting again's question": (sunday(), [MAP, ("button", "Start this week")]),
+    "How to play": (monday(), [("button", "How to play"), ("summary", "")]),
+    "a finale with a cost": (saved("dampling", COSTLY_WEEK, ""), []),
+    "the largest finale": (sunday(), [SEND, ("button", "Finish the week")]),
+}
+
+
+def prepare(tab):
+    tab.before_each_page(CLOCK)
+    tab.before_each_page(pathlib.Path(__file__).with_name("measure.js").read_text())
+    tab.send("Emulation.setTimezoneOverride", timezoneId="UTC")
+    tab.set_contrast_theme(None)
+    tab.load()
+
+
+def show(tab, screen):
+    save, clicks = SCREENS[screen]
+    tab.run(f'localStorage.setItem("snails-in-the-mailbox", {json.dumps(json.dumps(save))})')
+    tab.load()
+    tab.wait_for(".desk")
+    for selector, text in clicks:
+        tab.click(selector, text)
+    tab.send("Input.dispatchMouseEvent", type="mouseMoved", x=0, y=0)
+    tab.settle()
