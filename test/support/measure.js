@@ -77,3 +77,18 @@ function lookOf(element) {
     own.boxShadow, own.textDecorationLine, own.opacity,
   ].join("|")
 }
+
+const mainClass = element => [...element.classList].find(it => it != "plain") ?? ""
+
+// An element's place is the tags that lead to it from its list, its dialog or the page.
+const placeOf = element => element.matches("ul, ol, dialog, body")
+  ? mainClass(element) || element.localName
+  : `${placeOf(element.parentElement)}/${element.localName}`
+
+// Lists each element's place, its main class, a few of its words and its look.
+const looks = () => [...screenInFront().querySelectorAll(":not(:focus)")].filter(isShown).map(element => [
+  placeOf(element),
+  mainClass(element),
+  `${element.className} ${element.textContent.slice(0, 12)}`,
+  lookOf(element),
+])

@@ -31,16 +31,18 @@ def sunday(signs=DRIZZLE):
 
 
 MUDDLED_SUNDAY = sunday("TONER RACER ENTER EAGER OTTER ETHER CHART RANGE COCOA NOTCH")
-PICK_DIMMOCK = (".entry", "Mrs Dimmock")
-SEND, HINT, MAP = ("button", "Send the mail"), ("button", "Hint"), (".masthead button", "")
+PICK_DIMMOCK = ("click", ".entry", "Mrs Dimmock")
+SEND, HINT, MAP = ("click", "button", "Send the mail"), ("click", "button", "Hint"), ("click", ".masthead button", "")
 
-# Each has a save, and then what to click, as a selector and some of its text.
+# Each has a save, and then some steps, as a tab's methods and their arguments.
 SCREENS = {
     "a new Monday": (monday(), []),
     "shared letters": (monday("HEDGE LEDGE LADLE"), [PICK_DIMMOCK]),
+    "a name that can't be spelled": (monday(), [("press", key) for key in "apple"]),
+    "a day's tooltip": (monday(), [("click", "h1"), *[("press", "Tab")] * 3, ("wait_for", "[role=tooltip]")]),
     "a bare house's warning": (monday(), [SEND]),
     "the hint's question": (monday(), [HINT]),
-    "a hint": (monday("ALGAE LEDGE -"), [HINT, ("button", "Ask her")]),
+    "a hint": (monday("ALGAE LEDGE -"), [HINT, ("click", "button", "Ask her")]),
     "a round with a cost": (monday("HEDGE LADLE LEASE"), [SEND]),
     "a small round that fails": (monday("HEDGE LEDGE SALAD"), [SEND]),
     "a village of the day": (saved("2027-01-09", [], "PLAID PLAIT - -"), []),
@@ -48,14 +50,14 @@ SCREENS = {
     "Chipping Drizzle's Sunday": (MUDDLED_SUNDAY, [PICK_DIMMOCK]),
     "a large round that fails": (MUDDLED_SUNDAY, [SEND]),
     "a large round that wins": (sunday(), [SEND]),
-    "a won day's page": (sunday(), [(".day", "Mon")]),
-    "a coming day's page": (monday(), [(".day", "Mon")]),
-    "going back's question": (sunday(), [(".day", "Wed"), ("dialog button", "Go back")]),
+    "a won day's page": (sunday(), [("click", ".day", "Mon")]),
+    "a coming day's page": (monday(), [("click", ".day", "Mon")]),
+    "going back's question": (sunday(), [("click", ".day", "Wed"), ("click", "dialog button", "Go back")]),
     "the map": (sunday(), [MAP]),
-    "starting again's question": (sunday(), [MAP, ("button", "Start this week")]),
-    "How to play": (monday(), [("button", "How to play"), ("summary", "")]),
+    "starting again's question": (sunday(), [MAP, ("click", "button", "Start this week")]),
+    "How to play": (monday(), [("click", "button", "How to play"), ("click", "summary", "")]),
     "a finale with a cost": (saved("dampling", COSTLY_WEEK, ""), []),
-    "the largest finale": (sunday(), [SEND, ("button", "Finish the week")]),
+    "the largest finale": (sunday(), [SEND, ("click", "button", "Finish the week")]),
 }
 
 
@@ -68,11 +70,11 @@ def prepare(tab):
 
 
 def show(tab, screen):
-    save, clicks = SCREENS[screen]
+    save, steps = SCREENS[screen]
     tab.run(f'localStorage.setItem("snails-in-the-mailbox", {json.dumps(json.dumps(save))})')
     tab.load()
     tab.wait_for(".desk")
-    for selector, text in clicks:
-        tab.click(selector, text)
+    for method, *arguments in steps:
+        getattr(tab, method)(*arguments)
     tab.send("Input.dispatchMouseEvent", type="mouseMoved", x=0, y=0)
     tab.settle()
