@@ -5,7 +5,7 @@ A word puzzle for the browser. Name a village's houses so differently that the m
 Pick a house, then click or type a name that the letter box can spell. When every house has a sign, send the mail and watch the snails do their worst. Each new day brings more houses or hungrier snails, and your score is the number of houses that you had to rename. The outlook says how low that can still be, and you can go back to a day that raised it. There are four villages, and a new one for each date. Games are saved in the browser.
 
     stet run --watch    # serves it at http://127.0.0.1:8080
-    stet test           # some of the page tests need Chromium
+    stet test --scripts # needs Chromium, and Python 3 for the scripts in test/
     stet prove
     stet release        # writes the site to site/dist
 
@@ -40,6 +40,7 @@ From the owner, since:
 - She says to send the mail only when the signs that are up are ones that she'd steer toward, and hearing that is free. Any other hint asks first, and makes the day's stamp red.
 - Following her hints always wins the day, whatever muddle the signs are in. They never go round in circles.
 - Once a move has been made in a village of the day, it stays on the map whenever its week is unfinished, however its signs are put back, and even if the week is started again. On later dates it's listed with its date and the day that it's on. One that was only looked at goes, and so does a finished one.
+- In light and dark contrast themes (forced colors), every screen can be read, and whatever color tells a player elsewhere is still told.
 - A save's pars, hints and best scores are trusted.
 - Undo ends at a reload or a change of village.
 
@@ -54,6 +55,7 @@ Where the owner is silent, this page decides:
 - The page opens in the village that was last visited or played. Starting a week again always asks first.
 - Pointing at a name highlights it wherever the focus is. Moving the focus takes that highlight away, and Enter goes back to the control that has the focus.
 - A round's outlook is shown with its result, once the snails have finished or been skipped.
+- In high contrast, only the name that Enter hangs is filled in. The hinted name has a dashed box and is underlined, and the one that's up has a thick box, as today and the picked house do. Shared letters are yellow, or reversed where the names are too alike. The picture, the roofs and the stamps keep their colors.
 - Going back is dropped if another tab changes which days are won while the question is open.
 - Tabs share their games. A move in a tab that's behind is dropped, and the tab catches up. Another tab only clears Undo by changing the same village's game.
 
@@ -133,6 +135,7 @@ These hold for any names, in any village of two to ten houses and one to four sn
 - The snails' choice between equally bad bites is tested against a model that works on plain text, in villages of up to ten houses.
 - That a game comes back as it was saved is tested, and so is a save from before players could go back. It's played again under the rules when it's loaded, as far as it's legal, and the next move saves over the rest. Its pars, its hints and the best scores are taken on trust.
 - All that the page shows is only tested, and so is what it passes to the rules. The tests play each of the four villages to its end, and read back a mix-up of six houses. They also check that Enter hangs the name that's shown, that a double click on a name does what one click does, that the keyboard's place in the shop stays in sight, that each screen fits from 320 pixels up, that a phone has the names under the picked house and room around its figures, that looking at a day changes nothing, and that every village of the day that's been played in is on the map until it's finished. The animations, and the layout with scroll bars, were checked by hand.
+- High contrast is tested by a script, in Chromium's emulation of a light and a dark theme. On each screen, all the text has a contrast of 4.5 in a picture of the page, and two things of one kind look alike just if they do in color. No real Windows theme has been tried.
 
 ## The code
 

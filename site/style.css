@@ -110,3 +110,12 @@ html { scroll-padding-bottom: var(--toolbar-room); }
 @media (prefers-reduced-motion: reduce) {
   *, ::before, ::after { animation: none !important; transition: none !important; }
 }
+
+/* High contrast takes away fills and shadows, so each sheet says again what its colors told. */
+@media (forced-colors: active) {
+  button:disabled { opacity: 1; }
+  button.primary { border-width: 3px; }
+  button.danger { border: 4px double; }
+  .tile.gap { border-color: GrayText; }
+  .tile.marked { forced-color-adjust: none; border-color: CanvasText; border-bottom-width: 4px; background: var(--mark, Mark); box-shadow: none; color: var(--mark-ink, MarkText); }
+}

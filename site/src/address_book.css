@@ -30,3 +30,11 @@
 @media (max-width: 359px) {
   .entry { --tile-size: 19px; gap: 4px; }
 }
+
+@media (forced-colors: active) {
+  .entry, .entry[aria-pressed="true"] { forced-color-adjust: auto; border: 2px solid Canvas; color: ButtonText; }
+  .entry:hover { border: 2px dotted ButtonText; }
+  .entry[aria-pressed="true"] { border: 2px solid ButtonText; }
+  .roof { forced-color-adjust: none; }
+  .like-picked { --mark: CanvasText; --mark-ink: Canvas; }
+}

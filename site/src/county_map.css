@@ -21,3 +21,7 @@ small { display: block; color: var(--soft-ink); }
 .standing { text-align: end; }
 .snails { display: flex; justify-content: end; }
 .badge { background: var(--gold); color: var(--ink); }
+
+@media (forced-colors: active) {
+  .signpost[aria-current="true"] { forced-color-adjust: auto; border: 4px solid; color: ButtonText; }
+}

@@ -23,3 +23,7 @@ h2 { font-size: 1.5rem; text-wrap: balance; }
 .score { font: 1.1rem var(--font-heading); }
 .score b { display: block; color: var(--post-red); font-size: 4rem; line-height: 1.1; }
 .records { color: var(--soft-ink); }
+
+@media (forced-colors: active) {
+  .costly { forced-color-adjust: none; background: Mark; color: MarkText; }
+}

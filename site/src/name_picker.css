@@ -37,3 +37,12 @@
   .names { flex: none; max-height: 176px; }
   .offer { padding: 5px 0; }
 }
+
+/* Only the name that Enter hangs is filled. The list's own active option may be another. */
+@media (forced-colors: active) {
+  .names :global([role="option"]) { forced-color-adjust: auto; border: 0; color: ButtonText; }
+  .offer.hinted { outline: 3px dashed CanvasText; outline-offset: -1px; text-decoration: underline; }
+  .offer.hung { outline: 3px solid CanvasText; outline-offset: -1px; }
+  .offer.tried { forced-color-adjust: none; border-color: Highlight; background: Highlight; color: HighlightText; }
+  .offer.tried .clash { color: inherit; }
+}

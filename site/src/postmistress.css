@@ -65,3 +65,7 @@ dd small { color: var(--soft-ink); font-size: 0.85rem; font-weight: 400; }
   dd { font-size: 0.9rem; }
   dd small { font-size: 0.78rem; }
 }
+
+@media (forced-colors: active) {
+  .over { text-decoration: underline double; }
+}

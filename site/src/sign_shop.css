@@ -41,3 +41,7 @@
   .houses { display: contents; }
   .key { order: 2; }
 }
+
+@media (forced-colors: active) {
+  .tray .tile.gap { border-color: GrayText; color: GrayText; }
+}

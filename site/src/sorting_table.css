@@ -88,3 +88,9 @@ li:nth-child(even) .envelope { rotate: 1.2deg; }
   .envelopes:not(:has(li:nth-child(7))) { --width: 210px; gap: 16px 28px; }
   .envelopes:not(:has(li:nth-child(7))) .verdict { font-size: 0.9rem; }
 }
+
+@media (forced-colors: active) {
+  .postage { forced-color-adjust: none; outline-color: Canvas; }
+  .eaten::after { background: CanvasText; }
+  .lost .verdict, .costly { border: 2px solid; }
+}

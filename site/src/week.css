@@ -45,3 +45,10 @@ li[aria-current] .day { border-color: var(--ink); background: var(--sheet); box-
 @keyframes stick {
   from { scale: 2.2; opacity: 0; }
 }
+
+/* A stamp is called gold or red, so it keeps its color. */
+@media (forced-colors: active) {
+  li[aria-current] .day { border-width: 4px; }
+  .stamp { --behind: Canvas; forced-color-adjust: none; }
+  .stamp:focus-visible { outline-color: Highlight; }
+}
