@@ -128,11 +128,12 @@ test "the first screen fits the narrowest phone" {
   expect not tab.overflows_horizontally(css("html"))
 }
 
-// Great Munching's Friday has the longest figure, "all 5 places".
-test "on a phone, each figure is on one line, and its words keep clear of the lines between them" {
+// Great Munching's Friday has the longest figure, "all 5 places". At 1,041 pixels the desk has
+// just come beside them.
+test "where there's little room, each figure is on one line, and clear of the lines between them" {
   set_time_limit(120s)
   tab = open_game(helpers.on_day(county.villages[3], 4))
-  tab.resize(each(320, 360, 560), 700)
+  tab.resize(each(320, 360, 560, 1041), 700)
   expect figures(tab)[1] == "all 5 places"
   for number in 1..=5 {
     figure = ".figures div:nth-child({number})"

@@ -23,7 +23,7 @@ function linesOfText() {
     for (const { left, right, top, bottom } of range.getClientRects()) {
       if (right - left < 1) continue
       lines.push({
-        text: text.slice(0, 30), element, left, right,
+        text: text.slice(0, 30), node: walker.currentNode, element, left, right,
         top: top + ink.fontBoundingBoxAscent - ink.actualBoundingBoxAscent,
         bottom: bottom - ink.fontBoundingBoxDescent + ink.actualBoundingBoxDescent,
       })
@@ -92,3 +92,101 @@ const looks = () => [...screenInFront().querySelectorAll(":not(:focus)")].filter
   `${element.className} ${element.textContent.slice(0, 12)}`,
   lookOf(element),
 ])
+
+const sides = ["Left", "Right", "Top", "Bottom"]
+
+// How much room there has to be between words and a line.
+const clearance = 2
+
+const overlaps = (a, b, room = 0) =>
+  a.left < b.right + room && b.left < a.right + room && a.top < b.bottom + room && b.top < a.bottom + room
+
+const scrolls = element => /auto|scroll/.test(getComputedStyle(element).overflowY)
+
+// Toasts and tooltips are meant to lie over the page, and a list that scrolls hides its own ends.
+const layerOf = element => element.parentElement?.closest("[popover], .names") ?? null
+
+// Returns an element's box, with the width of the line on each side, or null if nothing shows it.
+function outlineOf(element) {
+  const style = getComputedStyle(element)
+  const lines = sides.map(side => isClear(style[`border${side}Color`]) ? 0 : parseFloat(style[`border${side}Width`]))
+  const isPainted = element.localName == "svg" || !isClear(style.backgroundColor) || lines.some(it => it > 0)
+  return isPainted ? { element, lines, box: element.getBoundingClientRect(), layer: layerOf(element) } : null
+}
+
+function isInside(words, { element, lines, box }) {
+  const [left, right, top, bottom] = lines.map(width => width && width + clearance)
+  return words.left >= box.left + left - 0.5 && words.right <= box.right - right + 0.5
+    && (scrolls(element) || words.top >= box.top + top - 0.5 && words.bottom <= box.bottom - bottom + 0.5)
+}
+
+// Lists what scrolls sideways, and the words that are covered, cut off or touching a line.
+function layoutFaults() {
+  // At the foot of the page, the toolbar has nothing under it.
+  scrollTo(0, document.documentElement.scrollHeight)
+  const faults = [], front = screenInFront(), page = document.documentElement
+  const elements = [front, ...front.querySelectorAll("*")].filter(it => it.checkVisibility({ opacityProperty: true }) && !it.ownerSVGElement)
+  for (const element of [page, ...elements.filter(scrolls)]) {
+    if (element.scrollWidth > element.clientWidth) faults.push(`${mainClass(element) || element.localName} scrolls sideways`)
+  }
+
+  const outlines = elements.map(outlineOf).filter(it => it && it.element != document.body)
+  const lines = linesOfText().map(line => ({ ...line, layer: line.element.closest("[popover], .names") }))
+  for (const [at, words] of lines.entries()) {
+    if (words.left < 0 || words.right > page.clientWidth) faults.push(`"${words.text}" is off the window`)
+    for (const outline of outlines) {
+      // The letter box's plate is meant to lie across its edge.
+      if (outline.layer != words.layer || words.element.matches(".plate") && outline.element.matches(".tray")) continue
+      const hasRoom = outline.element.contains(words.element)
+        ? isInside(words, outline)
+        : !overlaps(words, outline.box, outline.lines.some(it => it > 0) ? clearance : 0)
+      if (!hasRoom) faults.push(`"${words.text}" runs into ${mainClass(outline.element) || outline.element.localName}`)
+    }
+    for (const other of lines.slice(0, at)) {
+      if (other.element != words.element && other.layer == words.layer && overlaps(words, other, -0.5)) {
+        faults.push(`"${words.text}" runs into "${other.text}"`)
+      }
+    }
+  }
+
+  // A count in the calendar is an icon and a number.
+  for (const icon of front.querySelectorAll(".day svg")) {
+    if (!isInside(icon.getBoundingClientRect(), outlineOf(icon.closest(".day")))) faults.push("a count's icon runs into its day")
+  }
+
+  for (const field of front.querySelectorAll("input:placeholder-shown")) {
+    const style = getComputedStyle(field)
+    pen.font = `${style.fontWeight} ${style.fontSize} ${style.fontFamily}`
+    const room = field.clientWidth - parseFloat(style.paddingLeft) - parseFloat(style.paddingRight)
+    if (pen.measureText(field.placeholder).width > room) faults.push(`"${field.placeholder}" is cut off`)
+  }
+
+  // The shop's toolbar mustn't cover whatever has just been scrolled into view.
+  if (front.querySelector(".bench") && front.querySelector(".toolbar").offsetHeight > parseFloat(getComputedStyle(page).scrollPaddingBottom)) {
+    faults.push("the toolbar is taller than the room that's left for it")
+  }
+
+  return [...new Set([...faults, ...brokenWords(lines)])]
+}
+
+function* brokenWords(lines) {
+  const range = new Range()
+  for (const node of new Set(lines.map(line => line.node))) {
+    for (const word of node.data.slice(0, 400).matchAll(/\w+/g)) {
+      range.setStart(node, word.index)
+      range.setEnd(node, word.index + word[0].length)
+      if (range.getClientRects().length > 1) yield `"${word[0]}" is broken across lines`
+    }
+  }
+}
+
+// Lists some words of each text, with its size.
+const textSizes = () => [...new Map(linesOfText().map(line => [line.node, line])).values()]
+  .map(line => [line.text, parseFloat(getComputedStyle(line.element).fontSize)])
+
+// Lists the widths, in pixels, on each side of which the style sheets change the layout.
+function breakpoints(fontSize) {
+  const queries = [...document.styleSheets].flatMap(sheet => [...sheet.cssRules])
+    .map(rule => rule.media?.mediaText ?? "").filter(query => query.includes("width"))
+  return [...queries.join().matchAll(/([\d.]+)(px|r?em)/g)].map(([, count, unit]) => count * (unit == "px" ? 1 : fontSize))
+}
