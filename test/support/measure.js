@@ -149,6 +149,13 @@ function layoutFaults() {
     }
   }
 
+  const buttons = outlines.filter(it => it.element.matches("button"))
+  for (const [at, { element, box, layer }] of buttons.entries()) {
+    if (buttons.slice(0, at).some(other => other.layer == layer && overlaps(box, other.box, -0.5))) {
+      faults.push(`the button "${element.textContent}" runs into another`)
+    }
+  }
+
   // A count in the calendar is an icon and a number.
   for (const icon of front.querySelectorAll(".day svg")) {
     if (!isInside(icon.getBoundingClientRect(), outlineOf(icon.closest(".day")))) faults.push("a count's icon runs into its day")
