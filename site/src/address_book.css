@@ -2,11 +2,11 @@
 
 .entry {
   display: grid;
-  grid-template-columns: 14px 1fr auto 3.5rem;
+  grid-template-columns: 0.875rem 1fr auto 3.5rem;
   gap: 6px;
   align-items: center;
   width: 100%;
-  min-height: 35px;
+  min-height: 2.1875rem;
   padding: 0 2px 0 7px;
   border-radius: 8px;
   text-align: start;
@@ -15,20 +15,28 @@
 
 .entry:hover { background: #f6eedb; }
 .entry[aria-pressed="true"] { background: #f6eedb; box-shadow: inset 0 0 0 2px var(--wood); }
-.roof { height: 14px; clip-path: polygon(50% 0, 100% 50%, 85% 50%, 85% 100%, 15% 100%, 15% 50%, 0 50%); }
-.who { font-size: 0.82rem; line-height: 1.1; white-space: nowrap; }
+.roof { height: 0.875rem; clip-path: polygon(50% 0, 100% 50%, 85% 50%, 85% 100%, 15% 100%, 15% 50%, 0 50%); }
+.who { font-size: 0.82rem; line-height: 1.1; }
 .who small { display: block; color: var(--soft-ink); font-size: 0.68rem; }
 .warning-note { display: grid; line-height: 1.15; color: #8a6100; font-size: 0.7rem; font-weight: 600; white-space: nowrap; }
 .like-picked { --mark: var(--post-red); --mark-ink: #fff; }
 .today { color: var(--post-red); }
 .trial :global(.tile) { border-style: dashed; border-color: var(--ink); background: #fff; box-shadow: none; }
 
-@media (max-width: 560px) {
+@media (max-width: 35em) {
   .book { display: contents; }
 }
 
+/* With large text on a phone, the sign goes under its resident. */
+@media (width < 20em), (360px <= width < 22.5em) {
+  .entry { grid-template-columns: 0.875rem auto 1fr; padding-block: 6px; }
+  .who { grid-column: span 2; }
+  .who small { display: inline; margin-inline-start: 0.5em; white-space: nowrap; }
+  .entry :global(.tiles) { grid-column: span 2; }
+}
+
 @media (max-width: 359px) {
-  .entry { --tile-size: 19px; gap: 4px; }
+  .entry { --tile-size: 1.1875rem; gap: 4px; }
 }
 
 @media (forced-colors: active) {

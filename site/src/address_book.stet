@@ -30,7 +30,7 @@ view Entry(house: Int, sign: Name?) {
     restart if running
 
     play.pick(house)
-    if not Window.matches_media("(max-width: 560px)") { return }
+    if not Window.matches_media("(max-width: 35em)") { return }
     await next_draw()
     Window.scroll_into_view("picker")
     Window.scroll_into_view("picked")

@@ -2,7 +2,8 @@
 
 .signpost {
   display: flex;
-  gap: 12px;
+  flex-wrap: wrap;
+  gap: 4px 12px;
   align-items: center;
   justify-content: space-between;
   width: 100%;
@@ -18,9 +19,10 @@
 .signpost[aria-current="true"] { border-color: var(--post-red); box-shadow: inset 0 0 0 1px var(--post-red); }
 b { margin-inline-end: 8px; font: 700 1.05rem var(--font-heading); }
 small { display: block; color: var(--soft-ink); }
-.standing { text-align: end; }
+.signpost > :first-child { flex: 1 1 min-content; }
+.standing { flex: 1 1 min-content; max-width: max-content; margin-inline-start: auto; text-align: end; }
 .snails { display: flex; justify-content: end; }
-.badge { background: var(--gold); color: var(--ink); }
+.badge { margin-block: 2px; background: var(--gold); color: var(--ink); }
 
 @media (forced-colors: active) {
   .signpost[aria-current="true"] { forced-color-adjust: auto; border: 4px solid; color: ButtonText; }

@@ -4,11 +4,11 @@ h3 { margin-bottom: 6px; font-size: 0.95rem; }
 ul { margin: 0; padding: 0; list-style: none; }
 
 .facts { display: flex; gap: 0; margin: 0; text-align: center; }
-.facts div { flex: 1; }
+.facts div { flex: 1; padding-inline: 6px; }
 .facts div + div { border-left: 1px solid var(--rule); }
 dt { color: var(--soft-ink); font-size: 0.78rem; font-weight: 400; }
-dd { display: flex; gap: 6px; align-items: center; justify-content: center; min-height: 40px; margin: 0; font: 700 1.1rem var(--font-heading); }
+dd { display: flex; gap: 6px; align-items: center; justify-content: center; min-height: 2.5rem; margin: 0; font: 700 1.1rem var(--font-heading); }
 
-.won-signs { display: grid; grid-template-columns: repeat(auto-fill, minmax(112px, 1fr)); gap: 8px; }
-.won-signs li { --tile-size: 20px; display: grid; color: var(--soft-ink); font-size: 0.78rem; }
-.arrivals { --tile-size: 28px; display: flex; flex-wrap: wrap; gap: 4px; }
+.won-signs { display: grid; grid-template-columns: repeat(auto-fill, minmax(7rem, 1fr)); gap: 8px; }
+.won-signs li { --tile-size: 1.25rem; display: grid; color: var(--soft-ink); font-size: 0.78rem; }
+.arrivals { --tile-size: 1.75rem; display: flex; flex-wrap: wrap; gap: 4px; }

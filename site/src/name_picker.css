@@ -1,5 +1,5 @@
-.picker { display: flex; flex-direction: column; gap: 6px; min-width: 0; min-height: 200px; }
-.picker input { width: 100%; background: #fff; font-size: 1rem; }
+.picker { display: flex; flex-direction: column; gap: 6px; min-width: 0; min-height: 12.5rem; }
+.picker input { width: 100%; padding-inline: 8px; background: #fff; font-size: 1rem; }
 .picker input:not(:placeholder-shown) { font-family: var(--font-heading); font-weight: 700; letter-spacing: 0.2em; text-transform: uppercase; }
 
 /* The list takes the height that the address book leaves it, however many names it has. */
@@ -8,7 +8,7 @@
 
 .names :global([role="listbox"]) {
   display: grid;
-  grid-template-columns: repeat(auto-fill, minmax(78px, 1fr));
+  grid-template-columns: repeat(auto-fill, minmax(4.875rem, 1fr));
   gap: 4px;
   min-width: 0;
   max-height: none;
@@ -32,7 +32,7 @@
 .offer.hung { border-color: var(--wood); background: var(--wood); color: #fff; }
 .offer:is(.hinted, .hung) .clash { color: inherit; }
 
-@media (max-width: 560px) {
+@media (max-width: 35em) {
   .picker { min-height: 0; margin: 4px 0 8px; }
   .names { flex: none; max-height: 176px; }
   .offer { padding: 5px 0; }

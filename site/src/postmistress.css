@@ -44,23 +44,29 @@ svg {
 }
 
 .figures { display: grid; grid-template-columns: repeat(5, auto); gap: 8px 0; margin: 0; text-align: center; }
-.figures div { display: grid; align-content: space-between; padding-inline: 2px; }
+.figures div { display: grid; align-content: space-between; padding-inline: 8px; }
 .figures div + div { border-left: 1px solid var(--rule); }
 dt { color: var(--soft-ink); font-size: 0.78rem; font-weight: 400; }
 dd { margin: 0; font: 700 1.1rem/1.4 var(--font-heading); }
-dd small { color: var(--soft-ink); font-size: 0.85rem; font-weight: 400; }
+dd small { color: var(--soft-ink); font-size: 0.85rem; font-weight: 400; white-space: nowrap; }
 .over { color: var(--post-red); }
+
+/* Five don't fit side by side, so the snails have one row and the renames another. */
+@container (max-width: 33.75rem) {
+  .figures { grid-template-columns: 4fr 4fr 5fr 5fr 4fr 4fr; }
+  .figures div { grid-column: span 2; }
+  .figures div:nth-child(-n + 2) { grid-column: span 3; }
+  .figures div:nth-child(3) { border-left: 0; }
+}
+
+@container (max-width: 20rem) {
+  svg { width: 56px; }
+}
 
 @media (max-width: 560px) {
   .postmistress { gap: 12px; }
   svg { width: 56px; }
   .speech { padding: 8px 12px; font-size: 0.875rem; }
-
-  /* Five don't fit side by side, so the snails have one row and the renames another. */
-  .figures { grid-template-columns: 4fr 4fr 5fr 5fr 4fr 4fr; }
-  .figures div { grid-column: span 2; padding-inline: 8px; }
-  .figures div:nth-child(-n + 2) { grid-column: span 3; }
-  .figures div:nth-child(3) { border-left: 0; }
   dt { font-size: 0.7rem; }
   dd { font-size: 0.9rem; }
   dd small { font-size: 0.78rem; }

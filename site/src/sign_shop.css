@@ -1,13 +1,13 @@
 .tray {
-  --tile-size: 28px;
+  --tile-size: 1.75rem;
   position: relative;
   display: flex;
   flex-wrap: wrap;
   gap: 4px;
   align-content: center;
   justify-content: center;
-  min-height: 72px;
-  padding: 14px 8px 10px;
+  min-height: 4.5rem;
+  padding: 0.875rem 8px 10px;
   border: 3px solid #a57a50;
   border-radius: 10px;
   background: var(--wood);
@@ -16,14 +16,14 @@
 
 .plate {
   position: absolute;
-  top: -10px;
+  top: -0.625rem;
   padding: 0 10px;
   border-radius: 3px;
   background: var(--gold);
   font-size: 0.66rem;
   font-weight: 700;
   letter-spacing: 0.08em;
-  line-height: 16px;
+  line-height: 1rem;
   text-transform: uppercase;
 }
 
@@ -31,12 +31,14 @@
 .tray .tile { border-color: #fff0; box-shadow: 0 2px 0 #4d3320; }
 .tray .tile.gap { border-color: #fff6; background: none; box-shadow: none; color: #fff7; }
 
-.bench { display: grid; flex: 1; grid-template-columns: 310px 1fr; gap: 12px; }
+.bench { display: grid; flex: 1; grid-template-columns: 19.375rem 1fr; gap: 12px; }
 
 @media (max-width: 560px) {
-  .tray { --tile-size: 22px; gap: 3px; min-height: 56px; }
+  .tray { --tile-size: 1.375rem; gap: 3px; min-height: 3.5rem; }
+}
 
-  /* The houses and the names share one column, in which the names follow the house that's picked. */
+/* The houses and the names share one column, in which the names follow the house that's picked. */
+@media (max-width: 35em) {
   .bench { grid-template-columns: 1fr; gap: 2px; align-content: start; }
   .houses { display: contents; }
   .key { order: 2; }

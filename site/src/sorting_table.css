@@ -1,7 +1,7 @@
 .outcome { --behind: var(--sheet); display: flex; gap: 12px; align-items: center; margin: 0; font-weight: 600; }
 
 .envelopes {
-  --width: 152px;
+  --width: 9.5rem;
   --felt: #3a5a48;
   display: flex;
   flex: 1;
@@ -54,7 +54,6 @@ li:nth-child(even) .envelope { rotate: 1.2deg; }
 .lost .verdict { background: var(--post-red); color: #fff; }
 .doubts { display: grid; }
 
-.choices { flex-wrap: wrap; }
 .prospects { width: 100%; margin: 0 0 6px; padding: 6px 10px; border-radius: 8px; background: #e6f4df; font-size: 0.875rem; line-height: 1.35; }
 .costly { background: #fbe9b4; }
 
@@ -85,7 +84,7 @@ li:nth-child(even) .envelope { rotate: 1.2deg; }
 }
 
 @media (min-width: 561px) {
-  .envelopes:not(:has(li:nth-child(7))) { --width: 210px; gap: 16px 28px; }
+  .envelopes:not(:has(li:nth-child(7))) { --width: 13.125rem; gap: 16px 28px; }
   .envelopes:not(:has(li:nth-child(7))) .verdict { font-size: 0.9rem; }
 }
 

@@ -72,7 +72,7 @@ view Choices() {
   live first_lost = round.envelopes.find_where(envelope => not envelope.is_delivered())
   live tomorrow = play.current.day() + 1
 
-  <footer class="toolbar choices">
+  <footer class="toolbar">
     if round.is_playing {
       <button class="ghost" autofocus on.click={round.skip()}>
         <Icon name={icons.fast_forward}/>"Skip"

@@ -1,27 +1,37 @@
-.week { display: flex; gap: 4px; margin: 0; padding: 0; list-style: none; }
+/* With large text, the days may take two rows. */
+.week {
+  display: grid;
+  grid-template-columns: repeat(auto-fit, minmax(var(--narrowest-day, 3.4em), 1fr));
+  gap: 4px;
+  margin: 0;
+  padding: 0;
+  font-size: 0.8rem;
+  list-style: none;
+}
 
-li { display: grid; flex: 1; }
+li { display: grid; }
 
 .day {
   display: grid;
-  grid-template-rows: auto 1fr;
+  grid-template: auto 1fr / minmax(0, 1fr);
   place-items: center;
   min-height: 52px;
-  padding: 3px 0;
+  padding: 3px;
   border: 1px solid var(--rule);
   border-radius: 8px;
   color: var(--soft-ink);
-  font-size: 0.8rem;
+  font-size: inherit;
   cursor: pointer;
 }
 
 .day:hover { border-color: var(--wood); background: var(--sheet); }
 li[aria-current] .day { border-color: var(--ink); background: var(--sheet); box-shadow: inset 0 0 0 1px var(--ink); color: var(--ink); }
+.day .stamp { max-width: 100%; }
 .forecast { display: flex; flex-wrap: wrap; gap: 0 8px; justify-content: center; }
 .forecast span { display: inline-flex; gap: 3px; align-items: center; }
 
 @media (max-width: 560px) {
-  .day { font-size: 0.72rem; }
+  .week { font-size: 0.72rem; }
   .forecast { gap: 0 4px; }
 }
 
@@ -48,6 +58,7 @@ li[aria-current] .day { border-color: var(--ink); background: var(--sheet); box-
 
 /* A stamp is called gold or red, so it keeps its color. */
 @media (forced-colors: active) {
+  .week { --narrowest-day: 4em; }
   li[aria-current] .day { border-width: 4px; }
   .stamp { --behind: Canvas; forced-color-adjust: none; }
   .stamp:focus-visible { outline-color: Highlight; }
