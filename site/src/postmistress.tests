@@ -1,0 +1,31 @@
+import test_tabs { BrowserTab, css, open_tab }
+import ./helpers { hang, send_mail, speech }
+
+with test_tabs
+
+fn is_speech_in_sight(tab: BrowserTab, height: Int) -> Bool {
+  words = tab.bounding_box(css(".speech"))
+  is_in_window = words.y >= 0.0 and words.y + words.height <= F64(height)
+  is_in_window and not words.overlaps(tab.bounding_box(css(".toolbar")))
+}
+
+fn scroll_to_foot(tab: BrowserTab) { tab.scroll_by(css(".toolbar"), 0.0, 5000.0) }
+
+test "asking for the same hint again brings her words back into sight, and is still free" {
+  set_time_limit(120s)
+  (width, height) = each((360, 640), (844, 340))
+  tab = open_tab("/")
+  tab.resize(width, height)
+  hang(tab, "okoro", "EAGLE")
+  hang(tab, "patel", "SEEDS")
+  for _ in 0..2 {
+    scroll_to_foot(tab)
+    expect not is_speech_in_sight(tab, height)
+    tab.tap("Hint")
+    expect speech(tab) == "You don’t need my help, dear. Send the mail!"
+    expect is_speech_in_sight(tab, height) and tab.count(css("dialog")) == 0
+  }
+
+  send_mail(tab)
+  expect tab.count(css(".outcome .stamp.gold")) == 1
+}
