@@ -1,4 +1,5 @@
 import test_tabs { BrowserTab, css, open_tab }
+import ./game { signs_of }
 import ./helpers { hang, send_mail, speech }
 
 with test_tabs
@@ -28,4 +29,29 @@ test "asking for the same hint again brings her words back into sight, and is st
 
   send_mail(tab)
   expect tab.count(css(".outcome .stamp.gold")) == 1
+}
+
+test "from a muddle to a win, every hint comes into sight each time that it's asked for" {
+  set_time_limit(240s)
+  (width, height) = each((360, 640), (844, 340))
+  var game = helpers.largest_village(), kinds = Set<Text>()
+  expect game.hang(signs_of("TONER RACER ENTER EAGER OTTER ETHER CHART RANGE COCOA NOTCH"))
+  tab = helpers.open_game(game)
+  tab.resize(width, height)
+  while not kinds.has("You") {
+    for _ in 0..2 {
+      scroll_to_foot(tab)
+      tab.click("Hint")
+      if tab.is_visible("Ask her") { tab.click("Ask her") }
+      expect is_speech_in_sight(tab, height)
+    }
+
+    first_word = copy speech(tab).cut(' ').0
+    kinds.add(first_word)
+    if first_word == "Between" { tab.click(css(".hinted")) }
+    if first_word == "I’d" { tab.click("Take it down") }
+  }
+
+  // She suggested a name, had a sign taken down, and said to send the mail.
+  expect kinds.size == 3
 }
