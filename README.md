@@ -38,6 +38,7 @@ From the owner, since:
   - On a morning when every win at par has a cost, she steers toward the least. She may then say to send the mail, while the round says that other signs could save something. Great Munching's Tuesday is one, after SHORE ASTER STEER. In random play, about one morning in thirty was.
 - Taking the houses in order, she keeps each name that the player has hung today, unless that would cost more or go over par. The same game always gets the same hint, within a second.
 - She says to send the mail only when the signs that are up are ones that she'd steer toward, and hearing that is free. Any other hint asks first, and makes the day's stamp red.
+- Every tap of Hint that she answers brings her words into sight, even if they haven't changed.
 - Following her hints always wins the day, whatever muddle the signs are in. They never go round in circles.
 - Once a move has been made in a village of the day, it stays on the map whenever its week is unfinished, however its signs are put back, and even if the week is started again. On later dates it's listed with its date and the day that it's on. One that was only looked at goes, and so does a finished one.
 - In light and dark contrast themes (forced colors), every screen can be read, and whatever color tells a player elsewhere is still told.
@@ -136,7 +137,7 @@ These hold for any names, in any village of two to ten houses and one to four sn
 - How long the outlook takes is only measured. The slowest round that was found, in a search of the four villages and 2,000 dates, took 0.14 s in Chromium, and its finale 0.33 s. No phone has been timed.
 - The snails' choice between equally bad bites is tested against a model that works on plain text, in villages of up to ten houses.
 - That a game comes back as it was saved is tested, and so is a save from before players could go back. It's played again under the rules when it's loaded, as far as it's legal, and the next move saves over the rest. Its pars, its hints and the best scores are taken on trust.
-- All that the page shows is only tested, and so is what it passes to the rules. The tests play each of the four villages to its end, and read back a mix-up of six houses. They also check that Enter hangs the name that's shown, that a double click on a name does what one click does, that the keyboard's place in the shop stays in sight, that each screen fits from 320 pixels up, that a phone has the names under the picked house and room around its figures, that looking at a day changes nothing, and that every village of the day that's been played in is on the map until it's finished. The animations were checked by hand.
+- All that the page shows is only tested, and so is what it passes to the rules. The tests play each of the four villages to its end, and read back a mix-up of six houses. They also check that Enter hangs the name that's shown, that a double click on a name does what one click does, that the keyboard's place in the shop stays in sight, that each hint comes into sight, that each screen fits from 320 pixels up, that a phone has the names under the picked house and room around its figures, that looking at a day changes nothing, and that every village of the day that's been played in is on the map until it's finished. The animations were checked by hand.
 - Large text is tested by a script, which measures the words on each screen at sizes 16, 20 and 24, on each side of every width at which the page's layout changes, with scroll bars, and at a few widths in high contrast. Other systems' fonts may be wider.
 - High contrast is tested by a script, in Chromium's emulation of a light and a dark theme. On each screen, all the text has a contrast of 4.5 in a picture of the page, and two things of one kind look alike just if they do in color. No real Windows theme has been tried.
 

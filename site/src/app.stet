@@ -39,6 +39,7 @@ view Page() {
 
   task show_hint {
     run while play.hint is not none
+    restart on play.hints_given
 
     Window.scroll_into_view("speech")
   }

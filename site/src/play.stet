@@ -76,6 +76,9 @@ pub live hint: Hint? = if @hinted is some((game, given)) and game == @current {
   none
 }
 
+// She may give the same hint twice, so the page can't tell from the hint that she has spoken.
+pub var hints_given = 0
+
 // The game as this tab last left it.
 var desk_game = copy @current
 
@@ -140,6 +143,7 @@ pub fn take_hint() {
   }
 
   @hinted = (game, given)
+  @hints_given += 1
 }
 
 pub fn finish_day() {
