@@ -107,7 +107,7 @@ These hold for any names, in any village of two to ten houses and one to four sn
 
 **The villages of the day:**
 
-- Once a move in one has been saved, it can be found again if and only if its week is unfinished, whatever its signs. The map's list has every such village of another date. That it's found under its own date, and that one that was only looked at goes, are only tested.
+- Once a move in one has been saved, it can be found again if and only if its week is unfinished, whatever its signs. The map's list has every such village of another date. That each date's village is saved under that date and comes back the same, and that one that was only looked at goes, are only tested.
 
 **The outlook:**
 
@@ -143,7 +143,7 @@ These hold for any names, in any village of two to ten houses and one to four sn
 
 ## The code
 
-It's all in site/src, with each file's tests and styles beside it. The lemmas behind par, the outlook and hints are in site/src/proofs.
+It's all in site/src, with each file's tests and styles beside it. The lemmas behind par, the outlook and hints are in site/src/proofs. A page test can't set the browser's font size or forced colors, so the scripts in test/ drive Chromium for those, and a new screen goes in test/support/screens.py.
 
 | Part | Files |
 |-|-|
