@@ -138,7 +138,7 @@ These hold for any names, in any village of two to ten houses and one to four sn
 - The snails' choice between equally bad bites is tested against a model that works on plain text, in villages of up to ten houses.
 - That a game comes back as it was saved is tested, and so is a save from before players could go back. It's played again under the rules when it's loaded, as far as it's legal, and the next move saves over the rest. Its pars, its hints and the best scores are taken on trust.
 - All that the page shows is only tested, and so is what it passes to the rules. The tests play each of the four villages to its end, and read back a mix-up of six houses. They also check that Enter hangs the name that's shown, that a double click on a name does what one click does, that the keyboard's place in the shop stays in sight, that each hint comes into sight, that each screen fits from 320 pixels up, that a phone has the names under the picked house and room around its figures, that looking at a day changes nothing, and that every village of the day that's been played in is on the map until it's finished. The animations were checked by hand.
-- Large text is tested by a script, which measures the words on each screen at sizes 16, 20 and 24, on each side of every width at which the page's layout changes, with scroll bars, and at a few widths in high contrast. Other systems' fonts may be wider.
+- Large text is tested by a script, which measures the words on each screen at sizes 16, 20 and 24, on each side of every width at which the page's layout changes, with scroll bars, and at a few widths in high contrast. A tooltip closes when the window changes, so it was only looked at. Other systems' fonts may be wider.
 - High contrast is tested by a script, in Chromium's emulation of a light and a dark theme. On each screen, all the text has a contrast of 4.5 in a picture of the page, and two things of one kind look alike just if they do in color. No real Windows theme has been tried.
 
 ## The code

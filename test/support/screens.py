@@ -5,6 +5,9 @@ import pathlib
 # Its village, Middle Sogworth, has one of the longest names.
 CLOCK = 'Date.now = (now => () => now() - Math.floor(performance.timeOrigin) + Date.parse("2027-01-09T12:00Z"))(Date.now)'
 
+# Long timers never fire, so a toast can't go while it's being measured on a slow machine.
+TIMERS = "setTimeout = (start => (run, ms, ...rest) => start(ms > 2000 ? () => {} : run, ms, ...rest))(setTimeout)"
+
 
 def saved(village, days_won, signs):
     """The days that were won are given a par of 0, so some stamps are gold and some red."""
@@ -63,6 +66,7 @@ SCREENS = {
 
 def prepare(tab):
     tab.before_each_page(CLOCK)
+    tab.before_each_page(TIMERS)
     tab.before_each_page(pathlib.Path(__file__).with_name("measure.js").read_text())
     tab.send("Emulation.setTimezoneOverride", timezoneId="UTC")
     tab.set_contrast_theme(None)
