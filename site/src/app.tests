@@ -1,7 +1,7 @@
 import test_tabs { BrowserTab, css, open_tab, role, wait }
 import ./county
-import ./helpers { figures, hang, largest_village, open_game, send_mail, speech }
-import ./village
+import ./fixtures { bare_largest_village, largest_village, on_day, with_answer }
+import ./helpers { figures, hang, open_day, open_game, pick, send_mail, speech }
 
 with test_tabs
 
@@ -87,9 +87,7 @@ fn expect_name_in_sight(tab: BrowserTab) {
 test "whatever the keyboard reaches in the shop is in sight, in a window of any shape" {
   set_time_limit(240s)
   (width, height) = each((360, 640), (683, 330), (1000, 700), (1366, 600))
-  var game = largest_village()
-  expect game.hang(List.filled(10, none))
-  tab = open_game(game)
+  tab = open_game(bare_largest_village())
   tab.resize(width, height)
   tab.focus(css(".entry[data-resident=dimmock]"))
   for _ in 0..10 {
@@ -111,7 +109,7 @@ test "on a phone, the names are just under whichever house is picked, and both a
   for (resident, next) in [
     ("dimmock", "okoro"), ("twins", "captain"), ("tibbs", "ned"), ("ned", "wu"),
   ] {
-    helpers.pick(tab, resident)
+    pick(tab, resident)
     wait(100ms)
     entry = tab.bounding_box(css(".entry[data-resident={resident}]"))
     picker = tab.bounding_box(css(".picker"))
@@ -132,7 +130,7 @@ test "the first screen fits the narrowest phone" {
 // just come beside them.
 test "where there's little room, each figure is on one line, and clear of the lines between them" {
   set_time_limit(120s)
-  tab = open_game(helpers.on_day(county.villages[3], 4))
+  tab = open_game(on_day(county.villages[3], 4))
   tab.resize(each(320, 360, 560, 1041), 700)
   expect figures(tab)[1] == "all 5 places"
   for number in 1..=5 {
@@ -155,9 +153,7 @@ fn expect_fit(tab: BrowserTab) {
 // The widths are the narrowest for each of the page's layouts.
 test "every screen of the largest village fits the window" {
   set_time_limit(240s)
-  var game = largest_village()
-  expect game.hang(village.hung(game.village.answer, 10))
-  tab = open_game(game)
+  tab = open_game(with_answer(largest_village()))
   tab.resize(each(320, 360, 561, 1041), 700)
   expect_fit(tab)
   for button in ["How to play", "Chipping Drizzle"] {
@@ -167,7 +163,7 @@ test "every screen of the largest village fits the window" {
   }
 
   for day in ["Saturday", "Sunday"] {
-    helpers.open_day(tab, day)
+    open_day(tab, day)
     expect_fit(tab)
     tab.press("escape")
   }
@@ -192,11 +188,9 @@ fn expect_tips_in_reach(tab: BrowserTab) {
 }
 
 test "whatever has a tooltip can take the focus, on every screen" {
-  var game = largest_village()
-  expect game.hang(village.hung(game.village.answer, 10))
-  tab = open_game(game)
+  tab = open_game(with_answer(largest_village()))
   expect_tips_in_reach(tab)
-  helpers.open_day(tab, "Monday")
+  open_day(tab, "Monday")
   expect_tips_in_reach(tab)
   tab.press("escape")
   send_mail(tab)

@@ -1,18 +1,11 @@
-import ./game { Game }
+import ./fixtures { finished_week }
 import ./outlook
 import ./solver { whole_week }
-import ./village
 
 // Plays the week with the answer's names, and expects no other way to have taken fewer renames.
 pub fn expect_perfect_score_is_right(plan: Village) {
-  var game = Game(plan)
-  while not game.is_over() {
-    expect game.hang(village.hung(plan.answer, game.signs.size))
-    expect game.finish_day(0)
-  }
-
-  expect game.renames_so_far() == plan.perfect_score()
-
+  game = finished_week(plan)
+  expect game.is_over() and game.renames_so_far() == plan.perfect_score()
   expect whole_week(game).par() == plan.perfect_score()
   expect outlook.after(plan, []) == plan.perfect_score()
 }

@@ -1,8 +1,7 @@
 import clock { FakeClock }
 import test_tabs { BrowserTab, css, open_tab, wait }
-import time { Date }
-import ./daily
-import ./helpers { go_to, hang, signs }
+import ./fixtures { daily_village, finished_week }
+import ./helpers { go_to, hang, open_game, pick, signs }
 
 // It's 09:00 UTC on 2027-01-09, whose village is Middle Sogworth.
 with test_tabs, Clock = FakeClock { ms: 1_799_485_200_000 }
@@ -39,7 +38,7 @@ test "a village of the day that's been played in stays, however its signs are pu
   hang(tab, "patel", "NAIAD")
   if way == "Undo" { tab.click(way) }
   come_back_tomorrow(tab)
-  helpers.pick(tab, "patel")
+  pick(tab, "patel")
   if way == "Start again" { start_again(tab) } else if way != "Undo" { tab.click(way) }
   expect dailies(tab) == both_dates
 
@@ -51,8 +50,7 @@ test "a village of the day that's been played in stays, however its signs are pu
 }
 
 test "a finished village of the day that's played again stays, and says what day it's on" {
-  plan = daily.village_for(Date.of(2027, 1, 9) else panic("that's a date"))
-  tab = helpers.open_game(helpers.on_day(plan, 5))
+  tab = open_game(finished_week(daily_village("2027-01-09")))
   tab.click("Play again")
   tab.click("Start again")
   expect dailies(tab)[2].starts_with("Best: ")

@@ -1,6 +1,6 @@
 import test_tabs { BrowserTab, css, open_blank_tab, open_tab }
-import ./helpers { hang, open_day, open_game, send_mail, signs }
-import ./outlook { golden_week }
+import ./fixtures { golden_week, played }
+import ./helpers { hang, open_day, open_game, send_mail, signs, stored }
 
 with test_tabs
 
@@ -40,7 +40,7 @@ test "a won day shows its signs, renames, stamp, par and cost, even once the wee
 }
 
 test "Monday's renames are from the old signs, and its par isn't its renames" {
-  tab = open_game(outlook.played(golden_week().village, ["GEESE HEDGE SALAD"]))
+  tab = open_game(played(golden_week().village, ["GEESE HEDGE SALAD"]))
   open_day(tab, "Monday")
   expect facts(tab)[..2] == ["Stamp 2", "Par 1"]
   expect renames(tab) == ["Mrs Dimmock, from HEDGE to GEESE", "Mr Okoro, from LEDGE to HEDGE"]
@@ -68,12 +68,12 @@ test "looking at a day changes nothing on the desk or in the save" {
   tab = open_game(golden_week(1))
   hang(tab, "vicar", "GLADE")
   if each(true, false) { send_mail(tab) } else { tab.click("Hint") }
-  before = (tab.screen(), helpers.stored(tab, golden_week().village))
+  before = (tab.screen(), stored(tab, golden_week().village))
   for day in ["Monday", "Tuesday", "Friday"] {
     open_day(tab, day)
     tab.press("s")
     tab.click("Close")
   }
 
-  expect (tab.screen(), helpers.stored(tab, golden_week().village)) == before
+  expect (tab.screen(), stored(tab, golden_week().village)) == before
 }

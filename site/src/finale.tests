@@ -1,12 +1,12 @@
 import json
 import test_tabs { BrowserTab, css, open_blank_tab, open_tab, wait }
-import time { Date }
-import ./daily
+import ./fixtures {
+  daily_village, finished_week, golden_week, largest_village, on_day, played, sign_texts,
+  with_answer,
+}
 import ./game { Game }
-import ./helpers { figures, hang, pick, send_mail, signs, speech }
-import ./outlook { golden_week, played }
+import ./helpers { figures, go_to, hang, open_game, pick, send_mail, signs, speech, store, stored }
 import ./progress { Progress }
-import ./village
 
 with test_tabs
 
@@ -50,7 +50,7 @@ test "a finished week shows its stamps and its score, which can be copied" {
 }
 
 test "the finale shows each day's cost, and offers the first day that had one" {
-  tab = helpers.open_game(golden_week())
+  tab = open_game(golden_week())
   expect tab.count(css(".album .stamp.gold")) == 5
   expect tab.texts(css(".score")) == ["3 renames all week"]
   expect tab.texts(css(".cost")) == ["cost 0", "cost 0", "cost 1", "cost 1", "cost 0"]
@@ -58,7 +58,7 @@ test "the finale shows each day's cost, and offers the first day that had one" {
 
   tab.click("Go back to Wednesday")
   tab.click("Cancel")
-  expect helpers.stored(tab, golden_week().village) == golden_week()
+  expect stored(tab, golden_week().village) == golden_week()
   tab.click("Go back to Wednesday")
   tab.click("Go back")
   expect speech(tab).starts_with("It’s Wednesday.") and tab.count(css(".week .stamp")) == 2
@@ -68,13 +68,13 @@ test "only a week with the perfect score is called perfect, and offers no day to
   (sixth, is_perfect) = each(("LASER", true), ("SHARD", false))
   five = "SEEDS LEDGE GLADE SALAD EAGLE"
   days = [five[..17], five[..23], five, "{five} {sixth}", "{five} LASER"]
-  tab = helpers.open_game(played(golden_week().village, days))
+  tab = open_game(played(golden_week().village, days))
   expect speech(tab).starts_with("A perfect week!") == is_perfect
   expect tab.texts(css(".second-try")) == if is_perfect { [] } else { ["Go back to Thursday"] }
 }
 
 test "a stamp of the finale opens its day" {
-  tab = helpers.open_game(golden_week())
+  tab = open_game(golden_week())
   tab.click(css(".album li:last-child button"))
   expect tab.texts(css("#day-title")) == ["Friday"] and tab.count(css(".renames li")) == 2
 }
@@ -167,9 +167,9 @@ test "a reload after midnight doesn't lose the village of the day that's being p
 }
 
 test "an earlier date's village gives way to today's if it's finished or wasn't begun" {
-  plan = daily.village_for(Date.of(2027, 2, 28) else panic("that's a date"))
+  plan = daily_village("2027-02-28")
   var progress = Progress { last_village: plan.id }
-  if each(true, false) { progress.save(helpers.on_day(plan, 5)) }
+  if each(true, false) { progress.save(finished_week(plan)) }
   tab = open_blank_tab()
   tab.store(:local, "snails-in-the-mailbox", json.encode(progress))
   tab.visit("/")
@@ -188,7 +188,7 @@ test "an earlier date's village gives way to today's if it's finished or wasn't 
 
 test "a village of the day that was only looked at is gone the next day" {
   tab = open_tab("/")
-  helpers.go_to(tab, "West Lettuce")
+  go_to(tab, "West Lettuce")
   wait(24h)
   tab.reload()
   tab.click("Long Slimbury")
@@ -203,26 +203,25 @@ test "the village of the day follows the device's own date" {
   tab.visit("/")
   tab.click("Little Dampling")
   tab.click(css(".signpost .badge"))
-  plan = daily.village_for(Date.parse(day) else panic("that's a date"))
+  plan = daily_village(day)
   expect signs(tab) == plan.old_signs.map(name => name.text()) + ["", ""]
 }
 
 test "no one button loses a day that's been won, on any screen" {
   set_time_limit(120s)
-  var game = helpers.largest_village()
-  expect game.hang(village.hung(game.village.answer, 10))
+  var game = with_answer(largest_village())
   screen = each("shop", "round", "finale", "map")
   if screen == "finale" { expect game.finish_day(0) }
   buttons = if screen == "map" { "dialog footer button" } else { ".desk .toolbar button:enabled" }
-  tab = helpers.open_game(game)
+  tab = open_game(game)
   var at = 0
   loop {
     if screen == "round" { send_mail(tab) }
     if screen == "map" { tab.click("Chipping Drizzle") }
     label = tab.texts(css(buttons)).get(at) else break
     tab.click(css(buttons, text: label))
-    expect helpers.stored(tab, game.village).reports.starts_with(game.reports)
-    helpers.store(tab, game)
+    expect stored(tab, game.village).reports.starts_with(game.reports)
+    store(tab, game)
     tab.reload()
     at += 1
   }
@@ -236,11 +235,7 @@ test "every week that's under way can be reached from the map, whatever its date
   days_won = each(0, 1, 4)
   var progress = Progress {}, games = List<Game>()
   for date in ["2026-03-01", "2027-02-27", "2027-02-28", "2027-03-01", "2027-03-02"] {
-    var game = Game(daily.village_for(Date.parse(date) else panic("that's a date")))
-    for _ in 0..days_won {
-      expect game.hang(village.hung(game.village.answer, game.signs.size)) and game.finish_day(0)
-    }
-
+    var game = on_day(daily_village(date), days_won)
     if days_won == 0 { expect game.hang(game.signs_with(1, none)) }
     progress.save(game)
     games.push(game)
@@ -258,7 +253,5 @@ test "every week that's under way can be reached from the map, whatever its date
     reached.push(signs(tab))
   }
 
-  for game in games {
-    expect reached.has(game.signs.map(sign => sign?.text() else ""))
-  }
+  for game in games { expect reached.has(sign_texts(game)) }
 }

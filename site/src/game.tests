@@ -1,7 +1,4 @@
-import ./village { hamlet }
-
-// Reads a row of signs, where "-" is a house that has none.
-pub fn signs_of(words: Str) -> List<Name?> { words.words().list().map(word => names.find(word)) }
+import ./fixtures { finished_hamlet, hamlet, signs_of }
 
 fn on_tuesday() -> Game {
   var game = Game(hamlet())
@@ -66,14 +63,8 @@ test "a gold stamp takes the fewest renames and no hint" {
   expect game.finish_day(1) and not game.had_hint()
 }
 
-fn finished() -> Game {
-  var game = on_tuesday()
-  expect game.hang(signs_of("HEDGE ROBIN OTTER APPLE")) and game.finish_day(1)
-  game
-}
-
 test "going back brings a day's own morning and box, with the signs that won it" {
-  var game = finished()
+  var game = finished_hamlet("HEDGE LODGE OTTER")
   expect game.go_back(1) and not game.is_over()
   expect game.morning == signs_of("HEDGE LODGE OTTER -")
   expect game.signs == signs_of("HEDGE ROBIN OTTER APPLE")
@@ -101,7 +92,7 @@ test "a hint outlasts going back to its day or past it, and marks no other day" 
 }
 
 test "a week is still under way after going back to Monday's old signs" {
-  var game = finished()
+  var game = finished_hamlet("HEDGE LODGE OTTER")
   expect game.go_back(0) and game.hang(copy game.morning) and game.is_under_way()
   expect not Game(hamlet()).is_under_way()
 }

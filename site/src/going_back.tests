@@ -1,16 +1,16 @@
 import test_tabs { BrowserTab, css, open_tab, wait }
-import time { Date }
-import ./daily
-import ./game { Game, signs_of }
-import ./helpers { figures, go_back_to, hang, open_day, open_game, prospects, send_mail, signs }
-import ./outlook { golden_week }
-import ./village
+import ./fixtures { daily_village, finished_week, golden_week }
+import ./game { Game }
+import ./helpers {
+  best_score, figures, go_back_to, hang, open_day, open_game, prospects, send_mail, signs, speech,
+  store, stored,
+}
 
 with test_tabs
 
 fn stamps(tab: BrowserTab) -> List<Text> { tab.texts(css(".week .stamp")) }
 
-fn saved_game(tab: BrowserTab) -> Game { helpers.stored(tab, golden_week().village) }
+fn saved_game(tab: BrowserTab) -> Game { stored(tab, golden_week().village) }
 
 fn finish_day(tab: BrowserTab) {
   send_mail(tab)
@@ -44,7 +44,7 @@ test "going back makes a won day today, in every tab and after a reload" {
   expect_wednesday(other)
   tab.reload()
   expect_wednesday(tab)
-  expect helpers.best_score(tab, "dampling") == 3
+  expect best_score(tab, "dampling") == 3
 
   hang(tab, "tibbs", "SALAD")
   expect figures(tab)[2] == "0 (par 0)"
@@ -116,20 +116,20 @@ test "a day that's gone back to for its cost gets a hint, and the same one after
   go_back_to(tab, "Wednesday")
   tab.click("Hint")
   tab.click("Ask her")
-  advice = helpers.speech(tab)
+  advice = speech(tab)
   expect ["DALES", "GALES", "SALAD", "SALSA"].any(
     name => advice.ends_with("try {name} for Miss Tibbs.")
   )
   tab.reload()
   tab.click("Hint")
-  expect helpers.speech(tab) == advice
+  expect speech(tab) == advice
 }
 
 test "going back is dropped if another tab wins a day first, whether or not this one hears" {
   tab = open_game(golden_week(2))
   open_day(tab, "Monday")
   tab.click("Go back to Monday")
-  helpers.store(tab, golden_week(3), is_heard: each(true, false))
+  store(tab, golden_week(3), is_heard: each(true, false))
   tab.click("Go back")
   expect saved_game(tab) == golden_week(3) and stamps(tab).size == 3
 }
@@ -140,7 +140,7 @@ test "a hint that another tab takes while the question is open isn't wiped out" 
   open_day(tab, "Monday")
   tab.click("Go back to Monday")
   game.note_hint()
-  helpers.store(tab, game)
+  store(tab, game)
   tab.click("Go back")
   expect stamps(tab).is_empty() and saved_game(tab).hints == [false, false, true]
 }
@@ -154,12 +154,7 @@ test "a day that's open follows another tab that goes back past it" {
 }
 
 test "a village of the day doesn't expire after going back to Monday and resetting it" {
-  var game = Game(daily.village_for(Date.of(2027, 3, 1) else panic("that's a date")))
-  while not game.is_over() {
-    expect game.hang(village.hung(game.village.answer, game.signs.size)) and game.finish_day(0)
-  }
-
-  tab = open_game(game)
+  tab = open_game(finished_week(daily_village("2027-03-01")))
   go_back_to(tab, "Monday")
   tab.click("Reset day")
   wait(48h)

@@ -1,6 +1,5 @@
 import json
 import test_tabs { BrowserTab, css, open_blank_tab }
-import ./county
 import ./game { Game }
 import ./progress { Progress }
 import ./village { Village }
@@ -30,19 +29,6 @@ pub fn open_game(game: Game) -> BrowserTab {
   store(tab, game)
   tab.visit("/")
   tab
-}
-
-// Returns Chipping Drizzle on Sunday morning, when it has ten houses and three snails.
-pub fn largest_village() -> Game { on_day(county.villages[2], 6) }
-
-// Wins the days before this one with the village's answer.
-pub fn on_day(plan: Village, day: Int) -> Game {
-  var game = Game(plan)
-  for _ in 0..day {
-    expect game.hang(village.hung(plan.answer, game.signs.size)) and game.finish_day(0)
-  }
-
-  game
 }
 
 pub fn go_to(tab: BrowserTab, title: Str) {

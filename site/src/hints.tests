@@ -1,28 +1,12 @@
 import random { Rng }
 import ./county
-import ./game { signs_of }
-import ./helpers
-import ./outlook { Standing, golden_week, played }
-import ./post
-import ./solver { Puzzle }
-import ./village { hamlet }
-
-// Does what the hints say until the day is won, and expects that to take no more than par.
-pub fn follow_hints(edit game: Game) {
-  par = Puzzle.of(game).par()
-  for _ in 0..=3 * game.signs.size {
-    match next(game, par) {
-      :hang(house, name) => expect game.hang(game.signs_with(house, name))
-      :take_down(house) => expect game.hang(game.signs_with(house, none))
-      :send => {
-        expect game.renames_today() == par and game.finish_day(par)
-        return
-      }
-    }
-  }
-
-  panic("the hints went round in circles")
+import ./fixtures {
+  VillageNumber, daily_village, follow_hints, follow_to_the_end, golden_week, hamlet, muddle,
+  on_day, played, signs_of, with_signs,
 }
+import ./post
+import ./slow_model { Way, each_small_village, ways_to_win }
+import ./solver { Puzzle }
 
 // Runs the hints' search with no care for the later days.
 pub fn win_with(game: Game, renames: Int, pinned: [Name?]) -> List<Name>? {
@@ -60,10 +44,6 @@ test "a sign is only taken down for letters that another house is short of" {
   expect next(game, 0) is :take_down(1 | 2)
 }
 
-fn follow_to_the_end(edit game: Game) {
-  while not game.is_over() { follow_hints(edit game) }
-}
-
 test "following hints alone makes a perfect week" {
   (number, score) = each((0, 1), (1, 2), (2, 3), (3, 2))
   var game = Game(county.villages[number])
@@ -78,10 +58,7 @@ test "after a costly Monday, following hints costs nothing more" {
   expect game.renames_so_far() == 3 and outlook.costs(game.village, game.reports) == [2, 0, 0, 0, 0]
 }
 
-fn hint_for(take game: Game, words: Str) -> Hint {
-  expect game.hang(signs_of(words))
-  next(game, Puzzle.of(game).par())
-}
+fn hint_for(game: Game, words: Str) -> Hint { next(with_signs(game, words), Puzzle.of(game).par()) }
 
 fn offers(hint: Hint, house: Int, words: Str) -> Bool {
   names.listed(words).any(name => hint == :hang(house, name))
@@ -124,17 +101,6 @@ test "on a morning when every win at par has a cost, she still wins at par" {
   expect costs.min() == 1 and outlook.cost(game.village, game.reports, 1) == 1
 }
 
-pub type VillageNumber = Int where 0 <= it < 4
-
-// Each move picks a house, and then either a name that the shop offers for it or no sign.
-pub fn muddle(edit game: Game, moves: [(u8, u8)]) {
-  for (house_pick, name_pick) in moves {
-    house = house_pick % game.signs.size
-    choices = game.spare_for(house).choices()
-    expect game.hang(game.signs_with(house, choices.get(name_pick % (choices.size + 1))))
-  }
-}
-
 test "hints win every day at par, whatever muddle the signs are in" (
   number: VillageNumber,
   moves: [(u8, u8); 4],
@@ -159,7 +125,7 @@ fn arrangements(morning: [Name?], signs: [Name], so_far: [Name] = []) -> List<Li
 }
 
 // Lists all the signs that she may steer toward, from every way to win the day.
-fn slow_goals(game: Game, ways: [Standing]) -> List<List<Name>> {
+fn slow_goals(game: Game, ways: [Way]) -> List<List<Name>> {
   old_names = game.morning.filter_map(sign => sign)
   scores = ways.map(way => (old_names.count(name => not way.signs.has(name)), way.renames_left))
   best = scores.min()
@@ -177,12 +143,12 @@ fn slow_goals(game: Game, ways: [Standing]) -> List<List<Name>> {
   goals
 }
 
-fn hang_any_win(edit game: Game, ways: [Standing], edit rng: Rng) {
+fn hang_any_win(edit game: Game, ways: [Way], edit rng: Rng) {
   orders = arrangements(game.morning, ways[rng.below(ways.size)].signs)
   expect game.hang(orders[rng.below(orders.size)].map(name => some(name)))
 }
 
-fn expect_slow_goal(game: Game, ways: [Standing]) {
+fn expect_slow_goal(game: Game, ways: [Way]) {
   (par, goals) = (Puzzle.of(game).par(), slow_goals(game, ways))
   expect goals.has(best_win(game, par))
   expect (next(game, par) == :send) == goals.any(goal => game.addresses() == goal)
@@ -190,8 +156,8 @@ fn expect_slow_goal(game: Game, ways: [Standing]) {
 
 test "hints agree with trying every way to play on, in random weeks of a small village" {
   set_time_limit(120s)
-  plan = outlook.each_small_village()
-  week = outlook.standings(plan)
+  plan = each_small_village()
+  week = ways_to_win(plan)
   var rng = random.new(1)
   for _ in 0..40 {
     var game = Game(plan)
@@ -219,10 +185,10 @@ test "the hardest mornings that are known are won by hints" {
     (county.villages[2], 3, "RANCH TAROT THREE EGRET GRANT REACT TENET"),
     (county.villages[3], 2, "HEART SHARE SPORT THREE"),
     (county.villages[3], 4, "SHORE ROSES TAPER ATOLL PASTE TOOTH"),
-    (outlook.daily_village("2028-02-20"), 2, "WEIRD DRESS TIDES TWEET REEDS"),
+    (daily_village("2028-02-20"), 2, "WEIRD DRESS TIDES TWEET REEDS"),
   )
 
-  var game = helpers.on_day(plan, day - 1)
+  var game = on_day(plan, day - 1)
   expect game.hang(signs_of(morning)) and game.finish_day(0)
   follow_hints(edit game)
   expect game.reports.size == day + 1

@@ -1,5 +1,6 @@
-import test_tabs { BrowserTab, css, open_blank_tab, open_tab, wait }
-import ./helpers { signs }
+import test_tabs { BrowserTab, css, open_blank_tab, open_tab }
+import ./fixtures { bare_largest_village }
+import ./helpers { open_game, pick, signs }
 import ./residents
 
 with test_tabs
@@ -49,7 +50,7 @@ test "a click on one name and then on another hangs each in turn" {
 
 test "Enter hangs the name that's pointed at, though the field was never clicked" {
   tab = open_tab("/")
-  helpers.pick(tab, "patel")
+  pick(tab, "patel")
   tab.hover(name("SEEDS"))
   expect tab.texts(css(".tried .name")) == ["SEEDS"]
   tab.press("enter")
@@ -71,7 +72,7 @@ test "wherever a name is, a double click on it leaves the page just as one click
     tab = open_window(width, clicks)
     tab.click("Hint")
     tab.click("Ask her")
-    helpers.pick(tab, "patel")
+    pick(tab, "patel")
     tab.type("Name", typed)
     target = css("[role=option]:{which}-child .name")
     if clicks == "one" { tab.click(target) } else { tab.double_click(target) }
@@ -86,9 +87,7 @@ test "wherever a name is, a double click on it leaves the page just as one click
 // On a phone, the names move to the house that's picked, and may come under the pointer.
 test "a double click on a house hangs no name" {
   set_time_limit(240s)
-  var game = helpers.largest_village()
-  expect game.hang(List.filled(10, none))
-  tab = helpers.open_game(game)
+  tab = open_game(bare_largest_village())
   tab.resize(360, 1400)
   for resident in residents.Resident.all {
     tab.double_click(css(".entry[data-resident={resident.name}] .who"))

@@ -1,30 +1,11 @@
 import time { Date }
 import ./county
 import ./daily
-import ./game { Game, signs_of }
-import ./hints { VillageNumber, follow_hints, muddle }
-import ./post
-import ./solver { Puzzle }
-
-// Wins a day with each row of names, at its true par.
-pub fn played(plan: Village, days: [Str]) -> Game {
-  var game = Game(plan)
-  for words in days {
-    expect game.hang(signs_of(words)) and game.finish_day(Puzzle.of(game).par())
-  }
-
-  game
+import ./fixtures {
+  VillageNumber, daily_village, follow_hints, golden_week, muddle, played, signs_of,
 }
-
-// Five gold stamps in Little Dampling, for two renames more than a perfect week.
-pub fn golden_week(days_won: Int = 5) -> Game {
-  week = [
-    "HEDGE EAGLE SEEDS", "HEDGE EAGLE SEEDS GLADE", "HEDGE EAGLE SEEDS GLADE EASEL",
-    "HEDGE EAGLE SEEDS GLADE EASEL LARGE", "HEDGE ALDER SEEDS GLADE EASEL SALSA",
-  ]
-
-  played(county.villages[0], week[..days_won])
-}
+import ./game { Game }
+import ./slow_model { each_small_village, slow_fewest, ways_to_win }
 
 fn outlook_of(game: Game) -> Int { after(game.village, game.reports) }
 
@@ -66,66 +47,10 @@ test "pinned names that are too alike, the same or short of letters can't be com
   expect DaysLeft.of(county.villages[0], 0).complete(pinned, 3) is none
 }
 
-pub fn daily_village(date: Str) -> Village {
-  daily.village_for(Date.parse(date) else panic("that's a date"))
-}
-
-// Returns every set of names that wins a day, each in alphabetical order.
-fn winning_sets(plan: Village, day: Int) -> Rows {
-  box = village.stock(plan.days, day)
-  choices = box.choices()
-  var sets: Rows = [[]]
-  for _ in 0..plan.days[day].houses {
-    var longer = Rows()
-    for set in sets {
-      for name in choices {
-        if set.last() is some(last) and last.text() >= name.text() { continue }
-        signs = set + [name]
-        if post.is_certain(signs, plan.days[day].appetite)
-            and box.covers(signs.map(it => some(it))) {
-          longer.push(signs)
-        }
-      }
-    }
-
-    sets = longer
-  }
-
-  sets
-}
-
-// A set of names, and the fewest renames that finish the week once they've won their day.
-pub data Standing { signs: List<Name>, renames_left: Int }
-
-fn slow_fewest(morning: [Name], ways: [Standing]) -> Int {
-  totals = ways.map(way => morning.count(name => not way.signs.has(name)) + way.renames_left)
-  totals.min() else panic("every day can be won")
-}
-
-// These villages have few enough ways to win each day to try them all. In each, some mornings take
-// two or three more renames than Friday's names alone call for.
-pub fn each_small_village() -> Village {
-  daily_village(each("2027-08-02", "2027-09-12", "2028-01-22", "2028-05-25", "2029-07-29"))
-}
-
-// Returns every way to win each day, working from Friday back to Monday.
-pub fn standings(plan: Village) -> List<List<Standing>> {
-  var week: List<List<Standing>> = [
-    winning_sets(plan, 4).map(signs => Standing { signs, renames_left: 0 }),
-  ]
-  for day in reverse 0..4 {
-    ways = winning_sets(plan, day)
-      .map(signs => Standing { signs, renames_left: slow_fewest(signs, week[0]) })
-    week.insert(0, ways)
-  }
-
-  week
-}
-
 test "the search agrees with trying every way to play on, from every morning of a small village" {
   set_time_limit(120s)
   plan = each_small_village()
-  week = standings(plan)
+  week = ways_to_win(plan)
   for day in 1..5 {
     for way in week[day - 1] {
       expect fewest_renames(plan, day, way.signs) == way.renames_left

@@ -1,8 +1,11 @@
 import json
 import test_tabs { BrowserTab, css, open_tab }
 import ./county
-import ./game { Game, signs_of }
-import ./helpers { figures, go_to, hang, open_game, send_mail, signs, speech }
+import ./fixtures { dampling_on_tuesday, sign_texts, signs_of }
+import ./game { Game }
+import ./helpers {
+  figures, go_to, hang, open_game, prospects, send_mail, signs, speech, store, stored,
+}
 import ./solver { Puzzle }
 import ./village
 import ./wording
@@ -71,17 +74,11 @@ test "Undo, the picked house and the hint outlast whatever leaves this game as i
   expect tab.screen() == before
 }
 
-fn on_tuesday() -> Game {
-  var game = Game(county.villages[0])
-  expect game.hang(signs_of("GEESE LEDGE SALAD")) and game.finish_day(1)
-  game
-}
-
 test "a tab that hasn't heard of another's day doesn't wipe it out" {
   tab = open_tab("/")
-  helpers.store(tab, on_tuesday(), is_heard: false)
+  store(tab, dampling_on_tuesday(), is_heard: false)
   hang(tab, "patel", "GLASS")
-  expect helpers.stored(tab, county.villages[0]) == on_tuesday()
+  expect stored(tab, county.villages[0]) == dampling_on_tuesday()
 }
 
 type Move = hang_a_name | take_down | undo | reset_day | take_hint | finish_day
@@ -110,17 +107,17 @@ test "any move in a tab that's behind leaves the saved game alone, and catches t
   hang(tab, "okoro", "HEDGE")
 
   // The other tab has won the day, changed a sign, or only taken a hint.
-  var newer = helpers.stored(tab, county.villages[0])
+  var newer = stored(tab, county.villages[0])
   match each(0..3) {
-    0 => newer = on_tuesday()
+    0 => newer = dampling_on_tuesday()
     1 => expect newer.hang(signs_of("GEESE - SALAD"))
     else => newer.note_hint()
   }
 
-  helpers.store(tab, newer, is_heard: false)
+  store(tab, newer, is_heard: false)
   make(tab, Move.all[each(0..Move.all.size)])
-  expect helpers.stored(tab, newer.village) == newer
-  expect signs(tab) == newer.signs.map(sign => sign?.text() else "") and tab.is_disabled("Undo")
+  expect stored(tab, newer.village) == newer
+  expect signs(tab) == sign_texts(newer) and tab.is_disabled("Undo")
 }
 
 test "a move is kept, with Undo, beside one in another village that the tab hasn't heard of" {
@@ -129,11 +126,11 @@ test "a move is kept, with Undo, beside one in another village that the tab hasn
   var elsewhere = Game(county.villages[1]), both = Progress {}
   elsewhere.note_hint()
   both.save(elsewhere)
-  both.save(helpers.stored(tab, county.villages[0]))
+  both.save(stored(tab, county.villages[0]))
   tab.store(:local, "snails-in-the-mailbox", json.encode(both), is_heard: false)
   hang(tab, "dimmock", "GEESE")
   expect signs(tab) == ["GEESE", "LEDGE", "SALAD"]
-  expect helpers.stored(tab, elsewhere.village) == elsewhere
+  expect stored(tab, elsewhere.village) == elsewhere
   for _ in 0..2 { tab.click("Undo") }
 
   expect signs(tab) == ["HEDGE", "LEDGE", ""]
@@ -197,7 +194,7 @@ test "signs that win with a cost get a hint like any other" {
   tab.click("Cancel")
   send_mail(tab)
   expect tab.count(css(".outcome .stamp.gold")) == 1
-  expect helpers.prospects(tab).starts_with("Outlook 3, cost 2.")
+  expect prospects(tab).starts_with("Outlook 3, cost 2.")
 
   tab.click("Keep working")
   tab.click("Hint")
@@ -211,23 +208,23 @@ test "signs that win with a cost get a hint like any other" {
   expect not signs(tab).has("LADLE") and not signs(tab).has("LEASE")
   send_mail(tab)
   expect tab.attribute(css(".outcome .stamp"), "aria-label") == "Red stamp, 1 rename"
-  expect helpers.prospects(tab).starts_with("Outlook 1, cost 0.")
+  expect prospects(tab).starts_with("Outlook 1, cost 0.")
 }
 
 test "a hint that was asked for yesterday doesn't cost today's stamp" {
   tab = open_tab("/")
   tab.click("Hint")
-  game = on_tuesday()
-  helpers.store(tab, game)
+  game = dampling_on_tuesday()
+  store(tab, game)
   tab.click("Ask her")
-  expect helpers.stored(tab, game.village) == game and speech(tab).starts_with("It’s Tuesday.")
+  expect stored(tab, game.village) == game and speech(tab).starts_with("It’s Tuesday.")
 }
 
 // Finishes a won day on the page and by the rules, and expects the same par and stamp from both.
 fn finish_both(tab: BrowserTab, edit game: Game) {
   fewest = Puzzle.of(game).par()
   renames = game.renames_today()
-  helpers.store(tab, game)
+  store(tab, game)
   expect figures(tab)[2] == "{renames} (par {fewest})"
   expect fewest == 0 or speech(tab).ends_with("done with {wording.counted(fewest, "rename")}.")
   send_mail(tab)
@@ -235,7 +232,7 @@ fn finish_both(tab: BrowserTab, edit game: Game) {
   expect speech(tab).contains("couldn’t have been done with fewer") == (renames == fewest)
   tab.click(css(".desk .toolbar .primary"))
   expect game.finish_day(fewest)
-  expect helpers.stored(tab, game.village) == game
+  expect stored(tab, game.village) == game
 }
 
 // The answer renames early, which is over par on some days. The search renames as late as it can.

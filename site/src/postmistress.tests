@@ -1,6 +1,6 @@
 import test_tabs { BrowserTab, css, open_tab }
-import ./game { signs_of }
-import ./helpers { hang, send_mail, speech }
+import ./fixtures { muddled_largest_village }
+import ./helpers { hang, open_game, send_mail, speech }
 
 with test_tabs
 
@@ -34,9 +34,8 @@ test "asking for the same hint again brings her words back into sight, and is st
 test "from a muddle to a win, every hint comes into sight each time that it's asked for" {
   set_time_limit(240s)
   (width, height) = each((360, 640), (844, 340))
-  var game = helpers.largest_village(), kinds = Set<Text>()
-  expect game.hang(signs_of("TONER RACER ENTER EAGER OTTER ETHER CHART RANGE COCOA NOTCH"))
-  tab = helpers.open_game(game)
+  var kinds = Set<Text>()
+  tab = open_game(muddled_largest_village())
   tab.resize(width, height)
   while not kinds.has("You") {
     for _ in 0..2 {

@@ -1,5 +1,4 @@
-import ./game { signs_of }
-import ./village { hamlet }
+import ./fixtures { finished_hamlet, hamlet, signs_of }
 
 type House = Int where 0 <= it < 4
 type Word = Int where 0 <= it < 7
@@ -57,21 +56,14 @@ test "a save can't have hints for more days than the week has" {
   expect resumed(SavedGame { hints: [false, true, true] }).hints == [false, true]
 }
 
-fn finished(monday: Str) -> Game {
-  var game = Game(hamlet())
-  expect game.hang(signs_of(monday)) and game.finish_day(1)
-  expect game.hang(signs_of("HEDGE ROBIN OTTER APPLE")) and game.finish_day(0)
-  game
-}
-
 test "the best score is the lowest of any finished week" {
   var progress = Progress {}
   progress.save(Game(hamlet()))
   expect progress.best_scores.is_empty()
-  progress.save(finished("HEDGE LODGE OTTER"))
+  progress.save(finished_hamlet("HEDGE LODGE OTTER"))
   expect progress.best_scores.get("hamlet") == 2
-  progress.save(finished("HEDGE ROBIN OTTER"))
-  progress.save(finished("HEDGE LODGE OTTER"))
+  progress.save(finished_hamlet("HEDGE ROBIN OTTER"))
+  progress.save(finished_hamlet("HEDGE LODGE OTTER"))
   progress.save(Game(hamlet()))
   expect progress.best_scores.get("hamlet") == 1
 }

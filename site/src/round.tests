@@ -1,9 +1,9 @@
 import test_tabs { BrowserTab, css, open_tab, wait }
 import ./county
-import ./game { Game, signs_of }
-import ./helpers { figures, hang, open_game, outlook_shown, prospects, send_mail, signs, speech }
-import ./outlook { golden_week }
-import ./village
+import ./fixtures { dampling_on_tuesday, golden_week, muddled_largest_village, on_day, with_signs }
+import ./helpers {
+  figures, hang, open_game, outlook_shown, pick, prospects, send_mail, signs, speech, store,
+}
 
 with test_tabs
 
@@ -42,18 +42,12 @@ test "three houses can collide at once, even with the same name" {
   expect tab.count(css(".trail")) == 3
 }
 
-fn open_largest_village(words: Str) -> BrowserTab {
-  var game = helpers.largest_village()
-  expect game.hang(signs_of(words))
-  open_game(game)
-}
-
 fn trails(tab: BrowserTab, from: Int, to: Int) -> Int {
   tab.count(css(".trail[data-houses='{from} {to}']"))
 }
 
 test "when six houses collide, each envelope names all six, and a trail joins every two" {
-  tab = open_largest_village("TONER RACER ENTER EAGER OTTER ETHER CHART RANGE COCOA NOTCH")
+  tab = open_game(muddled_largest_village())
   send_mail(tab)
   all_six = "Mrs Dimmock’s TONER, Mr Okoro’s RACER, Dr Patel’s ENTER, the Vicar’s EAGER, Miss Tibbs’s OTTER or Old Ned’s ETHER"
   expect survivors(tab)[..6] == List.filled(6, "ER")
@@ -73,7 +67,7 @@ test "when six houses collide, each envelope names all six, and a trail joins ev
 
   // Only the trails that lead to a changed sign go.
   tab.click("Back to the signs")
-  helpers.pick(tab, "okoro")
+  pick(tab, "okoro")
   tab.click("Take it down")
   expect (tab.count(css(".trail")), tab.count(css(".puzzled"))) == (10, 5)
 }
@@ -94,22 +88,13 @@ test "a trail isn't drawn on a later day, though the same two signs are up again
   hang(tab, "patel", "SALAD")
   send_mail(tab)
   expect tab.count(css(".trail")) == 1
-  var game = Game(county.villages[0])
-  expect game.hang(signs_of("GEESE LEDGE SALAD")) and game.finish_day(1)
-  expect game.hang(signs_of("HEDGE LEDGE SALAD -"))
-  helpers.store(tab, game)
+  store(tab, with_signs(dampling_on_tuesday(), "HEDGE LEDGE SALAD -"))
   expect signs(tab) == ["HEDGE", "LEDGE", "SALAD", ""] and tab.count(css(".trail")) == 0
 }
 
 test "four snails leave one letter, and that's enough to mix up two names" {
-  plan = county.villages[3]
-  var game = Game(plan)
-  while game.today().appetite < 4 {
-    expect game.hang(village.hung(plan.answer, game.signs.size)) and game.finish_day(0)
-  }
-
-  expect game.hang(signs_of("TAPER ORATE SPORT ETHOS PETAL MOTTO"))
-  tab = open_game(game)
+  friday = on_day(county.villages[3], 4)
+  tab = open_game(with_signs(friday, "TAPER ORATE SPORT ETHOS PETAL MOTTO"))
   expect figures(tab)[..2] == ["4 letters", "all 5 places"]
   send_mail(tab)
   expect survivors(tab) == ["R", "T", "T", "S", "T", "T"]
@@ -125,7 +110,7 @@ test "four snails leave one letter, and that's enough to mix up two names" {
 
 test "the mail waits until every house has a sign" {
   tab = open_tab("/")
-  helpers.pick(tab, "okoro")
+  pick(tab, "okoro")
   tab.click("Send the mail")
   expect tab.is_visible("There’s no sign yet for Dr Patel. Every house needs a name.")
   expect tab.is_visible("A sign for Dr Patel") and verdicts(tab).is_empty()
@@ -227,9 +212,7 @@ test "on a gold day that has a cost, the praise is for today and the saving is f
 }
 
 test "a later day's cost is counted from that morning's outlook, and not from the perfect score" {
-  var game = golden_week(3)
-  expect game.hang(signs_of("HEDGE EAGLE SEEDS GLADE EASEL LARGE"))
-  tab = open_game(game)
+  tab = open_game(with_signs(golden_week(3), "HEDGE EAGLE SEEDS GLADE EASEL LARGE"))
   send_mail(tab)
   expect outlook_shown(tab) == "2" and prospects(tab).starts_with("Outlook 3, cost 1.")
 }

@@ -1,6 +1,6 @@
 import test_tabs { BrowserTab, css, open_tab }
+import ./fixtures { golden_week }
 import ./helpers { hang, open_game, pick, signs }
-import ./outlook { golden_week }
 
 with test_tabs
 

@@ -1,6 +1,6 @@
 import ./county
-import ./game { signs_of }
-import ./hints { VillageNumber, follow_hints, muddle }
+import ./fixtures { VillageNumber, follow_hints, muddle, signs_of }
+import ./hints
 import ./letter_box { letters_of }
 import ./village
 

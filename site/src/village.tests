@@ -1,18 +1,5 @@
+import ./fixtures { hamlet }
 import ./letter_box { letters_of }
-
-// A village that's small enough to work out by hand.
-pub fn hamlet() -> Village {
-  Village {
-    id: "hamlet",
-    title: "Hamlet",
-    old_signs: names.listed("HEDGE LEDGE"),
-    days: [
-      Day { houses: 3, appetite: 1, letters: letters_of("HEDGELEDGEOTTERROBINO") },
-      Day { houses: 4, appetite: 2, letters: letters_of("APPLE") },
-    ],
-    answer: names.listed("HEDGE ROBIN OTTER APPLE"),
-  }
-}
 
 fn plays_with(days: [Day]) -> Bool { is_playable(hamlet().old_signs, days, hamlet().answer) }
 

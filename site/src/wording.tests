@@ -1,7 +1,7 @@
 import time { Date }
-import ./game { signs_of }
+import ./fixtures { finished_hamlet, hamlet }
 import ./letter_box { letters_of }
-import ./village { Village, hamlet }
+import ./village { Village }
 
 expect in_a_list(["A"]) == "A"
 expect in_a_list(["A", "B", "C"], last_join: "or") == "A, B or C"
@@ -9,16 +9,8 @@ expect tally(letters_of("SEAS")) == "one A, one E and two S’s"
 expect counted(11, "rename") == "11 renames"
 expect why_no_names(LetterBox(), "").starts_with("These letters don’t spell a name.")
 
-// Plays the hamlet's two days at par 1 and par 0, ending with its answer.
-fn finished(plan: Village, monday: Str) -> Game {
-  var game = Game(plan)
-  expect game.hang(signs_of(monday)) and game.finish_day(1)
-  expect game.hang(signs_of("HEDGE ROBIN OTTER APPLE")) and game.finish_day(0)
-  game
-}
-
 test "the postmistress says why a stamp is red" {
-  reports = finished(hamlet(), "HEDGE LODGE OTTER").reports
+  reports = finished_hamlet("HEDGE LODGE OTTER").reports
   expect praise(reports[0]).ends_with("That’s a gold stamp!")
   expect praise(reports[1])
     .ends_with("That took one rename, though. It can be done without renaming anyone.")
@@ -26,7 +18,7 @@ test "the postmistress says why a stamp is red" {
 
 test "a village of the day's postcard has its date, and a square for each stamp" {
   plan = Village { ..hamlet(), date: Date.of(2027, 1, 9) }
-  expect postcard(finished(plan, "HEDGE LODGE OTTER"))
+  expect postcard(finished_hamlet("HEDGE LODGE OTTER", plan: plan))
     == "🐌 Snails in the Mailbox, 2027-01-09\nHamlet: 2 renames\n🟨🟥"
 }
 
