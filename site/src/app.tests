@@ -1,13 +1,15 @@
 import test_tabs { BrowserTab, css, open_tab, role, wait }
 import ./county
 import ./fixtures { bare_largest_village, largest_village, on_day, with_answer }
-import ./helpers { figures, hang, open_day, open_game, pick, send_mail, speech }
+import ./helpers {
+  figures, hang, is_in_sight, is_in_window, open_day, open_game, pick, send_mail, signs, speech,
+}
 
 with test_tabs
 
 test "the picture shows the houses, their signs and the snails" {
   tab = open_tab("/")
-  expect tab.texts(css(".scene .sign")) == ["HEDGE", "LEDGE", ""]
+  expect signs(tab) == ["HEDGE", "LEDGE", ""]
   expect tab.count(css(".scene .snail")) == 1
 }
 
@@ -39,11 +41,6 @@ test "the help opens, marks its examples' shared letters, and closes" {
   expect not tab.is_visible("Got it")
 }
 
-fn is_on_screen(tab: BrowserTab, selector: Str) -> Bool {
-  box = tab.bounding_box(css(selector))
-  box.y >= -1.0 and box.y + box.height <= 701.0
-}
-
 test "the page fits a phone, and scrolls to what has just happened" {
   tab = open_tab("/")
   tab.resize(360, 700)
@@ -51,9 +48,9 @@ test "the page fits a phone, and scrolls to what has just happened" {
   hang(tab, "dimmock", "GEESE")
   expect not tab.overflows_horizontally(css("html"))
   send_mail(tab)
-  expect is_on_screen(tab, ".envelopes") and not tab.overflows_horizontally(css("html"))
+  expect is_in_window(tab, ".envelopes", 700) and not tab.overflows_horizontally(css("html"))
   tab.click("On to Tuesday")
-  expect is_on_screen(tab, ".scene")
+  expect is_in_sight(tab, ".scene", 700)
 }
 
 test "no run of clicks, typing and reloads breaks the page" {
@@ -70,16 +67,11 @@ test "the toolbar doesn't cover the house that Tab has reached, on a laptop's sc
   for _ in 0..9 { tab.press("tab") }
 
   expect tab.is_focused(css(".entry[data-resident=captain]"))
-  expect not tab.bounding_box(css(":focus")).overlaps(tab.bounding_box(css(".toolbar")))
+  expect is_in_sight(tab, ":focus", 600)
 }
 
-fn expect_in_sight(tab: BrowserTab, selector: Str) {
-  box = tab.bounding_box(css(selector))
-  expect box.y >= -1.0 and box.y + box.height <= tab.bounding_box(css(".toolbar")).y + 1.0
-}
-
-fn expect_name_in_sight(tab: BrowserTab) {
-  expect_in_sight(tab, ".tried")
+fn expect_name_in_sight(tab: BrowserTab, height: Int) {
+  expect is_in_sight(tab, ".tried", height)
   (name, list) = (tab.bounding_box(css(".tried")), tab.bounding_box(css(".names")))
   expect name.y >= list.y - 1.0 and name.y + name.height <= list.y + list.height + 1.0
 }
@@ -92,13 +84,13 @@ test "whatever the keyboard reaches in the shop is in sight, in a window of any 
   tab.focus(css(".entry[data-resident=dimmock]"))
   for _ in 0..10 {
     tab.press("tab")
-    expect_in_sight(tab, ":focus")
+    expect is_in_sight(tab, ":focus", height)
   }
 
   // Up goes round to the end of a long list, and typing goes back to its top.
   for key in ["down", "up", "up", "t", "up", "e", "escape", "c", "up"] {
     tab.press(key)
-    if key != "escape" { expect_name_in_sight(tab) }
+    if key != "escape" { expect_name_in_sight(tab, height) }
   }
 }
 
@@ -115,8 +107,8 @@ test "on a phone, the names are just under whichever house is picked, and both a
     picker = tab.bounding_box(css(".picker"))
     expect 0.0 <= picker.y - (entry.y + entry.height) <= 12.0
     expect tab.bounding_box(css(".entry[data-resident={next}]")).y >= picker.y + picker.height
-    expect_in_sight(tab, ".entry[data-resident={resident}]")
-    expect_in_sight(tab, ".picker")
+    expect is_in_sight(tab, ".entry[data-resident={resident}]", 640)
+    expect is_in_sight(tab, ".picker", 640)
   }
 }
 

@@ -1,30 +1,22 @@
 import clock { FakeClock }
 import test_tabs { BrowserTab, css, open_tab, wait }
 import ./fixtures { daily_village, finished_week }
-import ./helpers { go_to, hang, open_game, pick, signs }
+import ./helpers { Move, go_to, hang, make, open_game, open_map, pick, signs, start_week_again, store_text, village_shown }
 
 // It's 09:00 UTC on 2027-01-09, whose village is Middle Sogworth.
 with test_tabs, Clock = FakeClock { ms: 1_799_485_200_000 }
 
 // Reads the villages of the day off the map.
 fn dailies(tab: BrowserTab) -> List<Text> {
-  tab.click(css(".masthead [aria-haspopup]"))
+  open_map(tab)
   listed = tab.texts(css(".signpost:has(.badge) :is(b, .badge, .standing small)"))
   tab.click("Close")
   listed
 }
 
-fn village_shown(tab: BrowserTab) -> Text { tab.texts(css(".masthead [aria-haspopup]"))[0] }
-
 fn come_back_tomorrow(tab: BrowserTab) {
   wait(24h)
   tab.reload()
-}
-
-fn start_again(tab: BrowserTab) {
-  tab.click(css(".masthead [aria-haspopup]"))
-  tab.click("Start this week again")
-  tab.click("Start again")
 }
 
 const both_dates: List<Text> = [
@@ -39,7 +31,7 @@ test "a village of the day that's been played in stays, however its signs are pu
   if way == "Undo" { tab.click(way) }
   come_back_tomorrow(tab)
   pick(tab, "patel")
-  if way == "Start again" { start_again(tab) } else if way != "Undo" { tab.click(way) }
+  if way == "Start again" { start_week_again(tab) } else if way != "Undo" { tab.click(way) }
   expect dailies(tab) == both_dates
 
   tab.reload()
@@ -61,37 +53,18 @@ test "a finished village of the day that's played again stays, and says what day
 test "a village that an earlier version of the page dropped from the map is back on it" {
   tab = open_tab("/")
   saved = `{"games": {"2027-01-09": {"days": [], "signs": ["PLAID", "PLAIT", "", ""], "had_hint": false, "hints": [false]}}}`
-  tab.store(:local, "snails-in-the-mailbox", saved)
+  store_text(tab, saved)
   come_back_tomorrow(tab)
   expect dailies(tab) == both_dates
 }
 
-type Step = hang_a_name | take_down | undo | reset_day | take_hint | start_again | look_away
-
-fn take_step(tab: BrowserTab, step: Step) {
-  match step {
-    :hang_a_name => hang(tab, "patel", "NAIAD")
-    :take_down => if tab.is_enabled("Take it down") { tab.click("Take it down") }
-    :undo => if tab.is_enabled("Undo") { tab.click("Undo") }
-    :reset_day => if tab.is_enabled("Reset day") { tab.click("Reset day") }
-    :take_hint => {
-      tab.click("Hint")
-      if tab.is_visible("Ask her") { tab.click("Ask her") }
-    }
-    :start_again => start_again(tab)
-    :look_away => {
-      go_to(tab, "Little Dampling")
-      go_to(tab, "Middle Sogworth")
-    }
-  }
-}
-
 test "after any two steps, a village of the day stays just if one of them was a move" {
   set_time_limit(240s)
-  steps = [Step.all[each(0..Step.all.size)], Step.all[each(0..Step.all.size)]]
+  choices = Move.all.filter(move => move != :finish_day)
+  steps = [choices[each(0..choices.size)], choices[each(0..choices.size)]]
   tab = open_tab("/")
   go_to(tab, "Middle Sogworth")
-  for step in steps { take_step(tab, step) }
+  for step in steps { _ = make(tab, step, "NAIAD") }
 
   // Until a name is hung or a hint is taken, the other steps have nothing to change.
   has_moved = steps.has(:hang_a_name) or steps.has(:take_hint)

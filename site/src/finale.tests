@@ -1,11 +1,7 @@
-import json
 import test_tabs { BrowserTab, css, open_blank_tab, open_tab, wait }
-import ./fixtures {
-  daily_village, finished_week, golden_week, largest_village, on_day, played, sign_texts,
-  with_answer,
-}
+import ./fixtures { daily_village, finished_week, golden_week, largest_village, on_day, played, sign_texts, with_answer }
 import ./game { Game }
-import ./helpers { figures, go_to, hang, open_game, pick, send_mail, signs, speech, store, stored }
+import ./helpers { figures, finish_day, go_to, hang, open_game, open_map, open_progress, pick, send_mail, signs, speech, store, store_text, stored, take_hint }
 import ./progress { Progress }
 
 with test_tabs
@@ -27,11 +23,6 @@ fn play_the_week(tab: BrowserTab) {
   expect figures(tab) == ["3 letters", "4+ places", "0 (par 1)", "1", "2"]
   hang(tab, "ned", "LASER")
   finish_day(tab, "Finish the week")
-}
-
-fn finish_day(tab: BrowserTab, button: Str) {
-  send_mail(tab)
-  tab.click(button)
 }
 
 fn standings(tab: BrowserTab) -> List<Text> { tab.texts(css(".standing small")) }
@@ -81,7 +72,7 @@ test "a stamp of the finale opens its day" {
 
 test "an earlier, better week stays the best" {
   tab = open_tab("/")
-  tab.store(:local, "snails-in-the-mailbox", `{"best_scores": {"dampling": 1}}`)
+  store_text(tab, `{"best_scores": {"dampling": 1}}`)
   play_the_week(tab)
   expect tab.is_visible("Your best is 1. A perfect week takes 1.")
 }
@@ -123,7 +114,7 @@ test "each village keeps its own game, and the last one visited opens next time"
 test "starting a week again asks first" {
   tab = open_tab("/")
   hang(tab, "patel", "SALAD")
-  tab.click("Little Dampling")
+  open_map(tab)
   tab.click("Start this week again")
   tab.click("Cancel")
   expect signs(tab)[2] == "SALAD"
@@ -138,8 +129,7 @@ test "a visit on a later date brings a new village of the day, beside the one th
   tab.click(css(".signpost .badge"))
   old_signs = signs(tab)
   expect old_signs.size == 4
-  tab.click("Hint")
-  tab.click("Ask her")
+  take_hint(tab)
   tab.click(css(".hinted"))
   changed = signs(tab)
   tab.reload()
@@ -148,7 +138,7 @@ test "a visit on a later date brings a new village of the day, beside the one th
   wait(24h)
   expect signs(tab) == changed
   tab.reload()
-  tab.click(css(".masthead [aria-haspopup]"))
+  open_map(tab)
   expect tab.texts(css(".signpost .badge")) == ["Today", "2027-03-01"]
   tab.click(css(".signpost .badge", text: "Today"))
   expect signs(tab).size == 4 and signs(tab)[0] != old_signs[0] and signs(tab)[0] != changed[0]
@@ -170,11 +160,9 @@ test "an earlier date's village gives way to today's if it's finished or wasn't 
   plan = daily_village("2027-02-28")
   var progress = Progress { last_village: plan.id }
   if each(true, false) { progress.save(finished_week(plan)) }
-  tab = open_blank_tab()
-  tab.store(:local, "snails-in-the-mailbox", json.encode(progress))
-  tab.visit("/")
+  tab = open_progress(progress)
   expect signs(tab) == ["THEME", "THYME", "", ""]
-  tab.click(css(".masthead [aria-haspopup]"))
+  open_map(tab)
   expect tab.texts(css(".signpost .badge")) == ["Today"]
   tab.click("Close")
 
@@ -241,12 +229,10 @@ test "every week that's under way can be reached from the map, whatever its date
     games.push(game)
   }
 
-  tab = open_blank_tab()
-  tab.store(:local, "snails-in-the-mailbox", json.encode(progress))
-  tab.visit("/")
+  tab = open_progress(progress)
   var reached = List<List<Text>>()
   for at in 5..=9 {
-    tab.click(css(".masthead [aria-haspopup]"))
+    open_map(tab)
     expect tab.count(css(".signpost")) == 4 + games.size
     tab.click(css(".villages li:nth-child({at}) .signpost"))
     tab.reload()

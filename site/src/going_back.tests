@@ -1,21 +1,11 @@
 import test_tabs { BrowserTab, css, open_tab, wait }
 import ./fixtures { daily_village, finished_week, golden_week }
 import ./game { Game }
-import ./helpers {
-  best_score, figures, go_back_to, hang, open_day, open_game, prospects, send_mail, signs, speech,
-  store, stored,
-}
+import ./helpers { best_score, figures, finish_day, go_back_to, hang, open_day, open_game, prospects, send_mail, signs, speech, stamps, start_week_again, store, stored, take_hint }
 
 with test_tabs
 
-fn stamps(tab: BrowserTab) -> List<Text> { tab.texts(css(".week .stamp")) }
-
 fn saved_game(tab: BrowserTab) -> Game { stored(tab, golden_week().village) }
-
-fn finish_day(tab: BrowserTab) {
-  send_mail(tab)
-  tab.click(css(".desk .toolbar .primary"))
-}
 
 fn expect_wednesday(tab: BrowserTab) {
   expect tab.texts(css(".week [aria-current] b")) == ["Wed"] and stamps(tab) == ["★1", "★0"]
@@ -68,10 +58,10 @@ test "a week that's finished after going back can be the best" {
   tab = open_game(golden_week())
   go_back_to(tab, "Wednesday")
   hang(tab, "tibbs", "SALAD")
-  finish_day(tab)
+  finish_day(tab, "On to Thursday")
   hang(tab, "ned", "LASER")
-  for _ in 0..2 { finish_day(tab) }
-
+  finish_day(tab, "On to Friday")
+  finish_day(tab, "Finish the week")
   expect tab.is_visible("Your best is 1. A perfect week takes 1.")
 }
 
@@ -83,28 +73,25 @@ test "a day that hasn't been won doesn't offer to go back" {
 }
 
 fn win_three_days(tab: BrowserTab) {
-  finish_day(tab)
+  finish_day(tab, "On to Tuesday")
   hang(tab, "vicar", "GLADE")
-  finish_day(tab)
+  finish_day(tab, "On to Wednesday")
   hang(tab, "tibbs", "EASEL")
-  finish_day(tab)
+  finish_day(tab, "On to Thursday")
 }
 
 test "a hint costs its own day's gold stamp, until the week is started again" {
   set_time_limit(120s)
   tab = open_game(golden_week(1))
-  tab.click("Hint")
-  tab.click("Ask her")
+  take_hint(tab)
   hang(tab, "vicar", "GLADE")
-  finish_day(tab)
+  finish_day(tab, "On to Wednesday")
   go_back_to(tab, "Monday")
   tab.reload()
   win_three_days(tab)
   expect stamps(tab) == ["★1", "0", "★0"]
 
-  tab.click("Little Dampling")
-  tab.click("Start this week again")
-  tab.click("Start again")
+  start_week_again(tab)
   hang(tab, "okoro", "EAGLE")
   hang(tab, "patel", "SEEDS")
   win_three_days(tab)
@@ -114,8 +101,7 @@ test "a hint costs its own day's gold stamp, until the week is started again" {
 test "a day that's gone back to for its cost gets a hint, and the same one after a reload" {
   tab = open_game(golden_week(3))
   go_back_to(tab, "Wednesday")
-  tab.click("Hint")
-  tab.click("Ask her")
+  take_hint(tab)
   advice = speech(tab)
   expect ["DALES", "GALES", "SALAD", "SALSA"].any(
     name => advice.ends_with("try {name} for Miss Tibbs.")

@@ -1,9 +1,6 @@
 import random { Rng }
 import ./county
-import ./fixtures {
-  VillageNumber, daily_village, follow_hints, follow_to_the_end, golden_week, hamlet, muddle,
-  on_day, played, signs_of, with_signs,
-}
+import ./fixtures { VillageNumber, daily_village, follow_hints, follow_to_the_end, golden_week, hamlet, muddle, on_day, played, signs_of, with_signs }
 import ./post
 import ./slow_model { Way, each_small_village, ways_to_win }
 import ./solver { Puzzle }

@@ -1,6 +1,6 @@
 import test_tabs { BrowserTab, css, open_blank_tab, open_tab }
 import ./fixtures { bare_largest_village }
-import ./helpers { open_game, pick, signs }
+import ./helpers { open_game, pick, signs, take_hint }
 import ./residents
 
 with test_tabs
@@ -70,8 +70,7 @@ test "wherever a name is, a double click on it leaves the page just as one click
   var outcomes = List<(Text, List<Text>)>()
   for clicks in ["one", "two"] {
     tab = open_window(width, clicks)
-    tab.click("Hint")
-    tab.click("Ask her")
+    take_hint(tab)
     pick(tab, "patel")
     tab.type("Name", typed)
     target = css("[role=option]:{which}-child .name")

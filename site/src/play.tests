@@ -1,11 +1,8 @@
-import json
 import test_tabs { BrowserTab, css, open_tab }
 import ./county
 import ./fixtures { dampling_on_tuesday, sign_texts, signs_of }
 import ./game { Game }
-import ./helpers {
-  figures, go_to, hang, open_game, prospects, send_mail, signs, speech, store, stored,
-}
+import ./helpers { Move, figures, go_to, hang, make, open_game, prospects, round_stamp, send_mail, signs, speech, stamps, store, store_progress, store_text, stored }
 import ./solver { Puzzle }
 import ./village
 import ./wording
@@ -16,13 +13,12 @@ test "a reload keeps the day, the signs and the renames" {
   tab = open_tab("/")
   hang(tab, "patel", "SALAD")
   hang(tab, "dimmock", "GEESE")
-  send_mail(tab)
-  tab.click("On to Tuesday")
+  helpers.finish_day(tab, "On to Tuesday")
   hang(tab, "okoro", "HEDGE")
   tab.reload()
   expect signs(tab) == ["GEESE", "HEDGE", "SALAD", ""]
   expect figures(tab)[2..4] == ["1 (par 0)", "2"]
-  expect tab.texts(css(".week .stamp")) == ["★1"]
+  expect stamps(tab) == ["★1"]
 }
 
 test "two tabs play the same game, and neither can undo the other's move" {
@@ -55,19 +51,14 @@ test "Undo, the picked house and the hint outlast whatever leaves this game as i
   go_to(other, "Chipping Drizzle")
   hang(other, "tibbs", "TENET")
   hang(tab, "patel", "SALAD")
-  tab.click("Hint")
-  tab.click("Ask her")
+  helpers.take_hint(tab)
   helpers.pick(tab, "dimmock")
   before = tab.screen()
   match Detour.all[each(0..Detour.all.size)] {
     :stay_here => go_to(tab, "Little Dampling")
     :other_tab_comes_here => go_to(other, "Little Dampling")
     :other_tab_plays => other.click("Take it down")
-    :other_tab_starts_again => {
-      other.click("Chipping Drizzle")
-      other.click("Start this week again")
-      other.click("Start again")
-    }
+    :other_tab_starts_again => helpers.start_week_again(other)
   }
 
   expect tab.is_enabled("Undo") and speech(tab).starts_with("Between you and me")
@@ -79,25 +70,6 @@ test "a tab that hasn't heard of another's day doesn't wipe it out" {
   store(tab, dampling_on_tuesday(), is_heard: false)
   hang(tab, "patel", "GLASS")
   expect stored(tab, county.villages[0]) == dampling_on_tuesday()
-}
-
-type Move = hang_a_name | take_down | undo | reset_day | take_hint | finish_day
-
-fn make(tab: BrowserTab, move: Move) {
-  match move {
-    :hang_a_name => hang(tab, "patel", "LADLE")
-    :take_down => tab.click("Take it down")
-    :undo => tab.click("Undo")
-    :reset_day => tab.click("Reset day")
-    :take_hint => {
-      tab.click("Hint")
-      tab.click("Ask her")
-    }
-    :finish_day => {
-      send_mail(tab)
-      tab.click("On to Tuesday")
-    }
-  }
 }
 
 test "any move in a tab that's behind leaves the saved game alone, and catches the tab up" {
@@ -115,7 +87,8 @@ test "any move in a tab that's behind leaves the saved game alone, and catches t
   }
 
   store(tab, newer, is_heard: false)
-  make(tab, Move.all[each(0..Move.all.size)])
+  moves = Move.all.filter(move => move != :look_away)
+  expect make(tab, moves[each(0..moves.size)], "LADLE")
   expect stored(tab, newer.village) == newer
   expect signs(tab) == sign_texts(newer) and tab.is_disabled("Undo")
 }
@@ -127,7 +100,7 @@ test "a move is kept, with Undo, beside one in another village that the tab hasn
   elsewhere.note_hint()
   both.save(elsewhere)
   both.save(stored(tab, county.villages[0]))
-  tab.store(:local, "snails-in-the-mailbox", json.encode(both), is_heard: false)
+  store_progress(tab, both, is_heard: false)
   hang(tab, "dimmock", "GEESE")
   expect signs(tab) == ["GEESE", "LEDGE", "SALAD"]
   expect stored(tab, elsewhere.village) == elsewhere
@@ -138,7 +111,7 @@ test "a move is kept, with Undo, beside one in another village that the tab hasn
 
 test "a save that can't be read starts a new game" {
   tab = open_tab("/")
-  tab.store(:local, "snails-in-the-mailbox", "\{nibbled")
+  store_text(tab, "\{nibbled")
   tab.reload()
   hang(tab, "patel", "SALAD")
   expect signs(tab) == ["HEDGE", "LEDGE", "SALAD"]
@@ -154,8 +127,7 @@ test "the game goes on when the browser has no room to save it" {
 
 test "a hint points at a name, and costs the gold stamp even after Undo and a reload" {
   tab = open_tab("/")
-  tab.click("Hint")
-  tab.click("Ask her")
+  helpers.take_hint(tab)
   name = tab.texts(css(".hinted .name"))[0]
   expect speech(tab) == "Between you and me, I’d try {name} for Mr Okoro."
   tab.click(css(".hinted"))
@@ -169,7 +141,7 @@ test "a hint points at a name, and costs the gold stamp even after Undo and a re
   hang(tab, "patel", "SALAD")
   hang(tab, "dimmock", "GEESE")
   send_mail(tab)
-  expect tab.attribute(css(".outcome .stamp"), "aria-label") == "Red stamp, 1 rename"
+  expect round_stamp(tab) == "Red stamp, 1 rename"
   expect speech(tab).ends_with("We did that one together, so it’s a red stamp.")
 }
 
@@ -197,8 +169,7 @@ test "signs that win with a cost get a hint like any other" {
   expect prospects(tab).starts_with("Outlook 3, cost 2.")
 
   tab.click("Keep working")
-  tab.click("Hint")
-  tab.click("Ask her")
+  helpers.take_hint(tab)
   for _ in 0..2 {
     tab.click(css(".hinted"))
     tab.click("Hint")
@@ -207,7 +178,7 @@ test "signs that win with a cost get a hint like any other" {
   expect speech(tab).ends_with("Send the mail!")
   expect not signs(tab).has("LADLE") and not signs(tab).has("LEASE")
   send_mail(tab)
-  expect tab.attribute(css(".outcome .stamp"), "aria-label") == "Red stamp, 1 rename"
+  expect round_stamp(tab) == "Red stamp, 1 rename"
   expect prospects(tab).starts_with("Outlook 1, cost 0.")
 }
 

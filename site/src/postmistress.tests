@@ -1,14 +1,8 @@
 import test_tabs { BrowserTab, css, open_tab }
 import ./fixtures { muddled_largest_village }
-import ./helpers { hang, open_game, send_mail, speech }
+import ./helpers { hang, is_in_sight, open_game, send_mail, speech, take_any_hint }
 
 with test_tabs
-
-fn is_speech_in_sight(tab: BrowserTab, height: Int) -> Bool {
-  words = tab.bounding_box(css(".speech"))
-  is_in_window = words.y >= 0.0 and words.y + words.height <= F64(height)
-  is_in_window and not words.overlaps(tab.bounding_box(css(".toolbar")))
-}
 
 fn scroll_to_foot(tab: BrowserTab) { tab.scroll_by(css(".toolbar"), 0.0, 5000.0) }
 
@@ -21,10 +15,10 @@ test "asking for the same hint again brings her words back into sight, and is st
   hang(tab, "patel", "SEEDS")
   for _ in 0..2 {
     scroll_to_foot(tab)
-    expect not is_speech_in_sight(tab, height)
+    expect not is_in_sight(tab, ".speech", height)
     tab.tap("Hint")
     expect speech(tab) == "You don’t need my help, dear. Send the mail!"
-    expect is_speech_in_sight(tab, height) and tab.count(css("dialog")) == 0
+    expect is_in_sight(tab, ".speech", height) and tab.count(css("dialog")) == 0
   }
 
   send_mail(tab)
@@ -40,9 +34,8 @@ test "from a muddle to a win, every hint comes into sight each time that it's as
   while not kinds.has("You") {
     for _ in 0..2 {
       scroll_to_foot(tab)
-      tab.click("Hint")
-      if tab.is_visible("Ask her") { tab.click("Ask her") }
-      expect is_speech_in_sight(tab, height)
+      take_any_hint(tab)
+      expect is_in_sight(tab, ".speech", height)
     }
 
     first_word = copy speech(tab).cut(' ').0

@@ -1,9 +1,7 @@
 import test_tabs { BrowserTab, css, open_tab, wait }
 import ./county
 import ./fixtures { dampling_on_tuesday, golden_week, muddled_largest_village, on_day, with_signs }
-import ./helpers {
-  figures, hang, open_game, outlook_shown, pick, prospects, send_mail, signs, speech, store,
-}
+import ./helpers { figures, finish_day, hang, open_game, outlook_shown, pick, prospects, round_stamp, send_mail, signs, speech, stamps, start_week_again, store }
 
 with test_tabs
 
@@ -128,7 +126,7 @@ test "a round plays out by itself, and a good one leads to the next day" {
   expect signs(tab) == ["GEESE", "LEDGE", "SALAD", ""]
   expect tab.is_visible("A sign for the Vicar") and tab.is_disabled("Undo")
   expect figures(tab) == ["1 letter", "2+ places", "0 (par 0)", "1", "2"]
-  expect tab.texts(css(".week .stamp")) == ["★1"]
+  expect stamps(tab) == ["★1"]
   expect speech(tab)
     == "It’s Tuesday. Say hello to the Vicar. The sign painter has left us one A, one E, one L and two S’s. It can be done without renaming anyone."
 }
@@ -139,11 +137,11 @@ test "a day that took too many renames earns a red stamp, and can be tried again
   hang(tab, "dimmock", "GEESE")
   hang(tab, "okoro", "HEDGE")
   send_mail(tab)
-  expect tab.attribute(css(".outcome .stamp"), "aria-label") == "Red stamp, 2 renames"
+  expect round_stamp(tab) == "Red stamp, 2 renames"
   tab.click("Keep working")
   hang(tab, "okoro", "LEDGE")
   send_mail(tab)
-  expect tab.attribute(css(".outcome .stamp"), "aria-label") == "Gold stamp, 1 rename"
+  expect round_stamp(tab) == "Gold stamp, 1 rename"
 }
 
 test "clicking a house in the middle of a round goes back to its sign" {
@@ -160,9 +158,7 @@ test "an old round doesn't come back when the same signs are hung again" {
   tab = open_tab("/")
   hang(tab, "patel", "SALAD")
   send_mail(tab)
-  tab.click("Little Dampling")
-  tab.click("Start this week again")
-  tab.click("Start again")
+  start_week_again(tab)
   hang(tab, "patel", "SALAD")
   expect tab.is_visible("A sign for Dr Patel")
 }
@@ -195,10 +191,8 @@ test "a winning round shows its signs' outlook and cost, and the figures wait fo
   expect prospects(tab) == "" and outlook_shown(tab) == "1"
 
   // Looking was free.
-  send_mail(tab)
-  tab.click("On to Tuesday")
-  expect tab.texts(css(".week .stamp")) == ["★1"]
-    and words.starts_with("Outlook {outlook_shown(tab)},")
+  finish_day(tab, "On to Tuesday")
+  expect stamps(tab) == ["★1"] and words.starts_with("Outlook {outlook_shown(tab)},")
 }
 
 test "on a gold day that has a cost, the praise is for today and the saving is for the week" {
