@@ -1,9 +1,7 @@
 import test_tabs { BrowserTab, css, open_tab, role, wait }
 import ./county
 import ./fixtures { bare_largest_village, largest_village, on_day, with_answer }
-import ./helpers {
-  figures, hang, is_in_sight, is_in_window, open_day, open_game, pick, send_mail, signs, speech,
-}
+import ./helpers { figures, hang, is_in_sight, is_in_window, open_day, open_game, pick, send_mail, signs, speech }
 
 with test_tabs
 

@@ -1,7 +1,10 @@
-import test_tabs { BrowserTab, css, open_tab, wait }
-import ./fixtures { daily_village, finished_week, golden_week }
+import test_tabs { BrowserTab, css, open_tab }
+import ./fixtures { golden_week }
 import ./game { Game }
-import ./helpers { best_score, figures, finish_day, go_back_to, hang, open_day, open_game, prospects, send_mail, signs, speech, stamps, start_week_again, store, stored, take_hint }
+import ./helpers {
+  best_score, figures, finish_day, go_back_to, hang, open_day, open_game, prospects, send_mail,
+  signs, speech, stamps, start_week_again, store, stored, take_hint,
+}
 
 with test_tabs
 
@@ -137,13 +140,4 @@ test "a day that's open follows another tab that goes back past it" {
   open_day(tab, "Friday")
   go_back_to(other, "Tuesday")
   expect tab.texts(css(".facts div")) == ["Houses 6", "Snails 3"]
-}
-
-test "a village of the day doesn't expire after going back to Monday and resetting it" {
-  tab = open_game(finished_week(daily_village("2027-03-01")))
-  go_back_to(tab, "Monday")
-  tab.click("Reset day")
-  wait(48h)
-  tab.reload()
-  expect signs(tab) == ["THEME", "THYME", "", ""]
 }

@@ -142,6 +142,9 @@ fn click_if_enabled(tab: BrowserTab, button: Str) -> Bool {
 
 pub fn village_shown(tab: BrowserTab) -> Text { tab.texts(css(".masthead [aria-haspopup]"))[0] }
 
+// What the map says of each village, while it's open.
+pub fn standings(tab: BrowserTab) -> List<Text> { tab.texts(css(".standing small")) }
+
 pub fn stamps(tab: BrowserTab) -> List<Text> { tab.texts(css(".week .stamp")) }
 
 pub fn signs(tab: BrowserTab) -> List<Text> { tab.texts(css(".scene .sign")) }
@@ -166,3 +169,4 @@ pub fn is_in_sight(tab: BrowserTab, selector: Str, height: Int) -> Bool {
   toolbar_top = tab.bounding_box(css(".toolbar")).y.to_int_clamped(0, height)
   is_in_window(tab, selector, toolbar_top)
 }
+
