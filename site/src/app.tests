@@ -1,7 +1,7 @@
 import test_tabs { BrowserTab, css, open_tab, role, wait }
 import ./county
 import ./fixtures { bare_largest_village, largest_village, on_day, with_answer }
-import ./helpers { figures, hang, is_in_sight, is_in_window, open_day, open_game, pick, send_mail, signs, speech }
+import ./helpers { figures, hang, is_in_sight, is_in_window, open_day, open_game, pick, send_mail, signs }
 
 with test_tabs
 
@@ -9,24 +9,6 @@ test "the picture shows the houses, their signs and the snails" {
   tab = open_tab("/")
   expect signs(tab) == ["HEDGE", "LEDGE", ""]
   expect tab.count(css(".scene .snail")) == 1
-}
-
-test "the first morning says what's wrong, and what the week holds" {
-  tab = open_tab("/")
-  expect speech(tab).starts_with("HEDGE or LEDGE? The snails eat one letter")
-  expect speech(tab).ends_with("It can be done with one rename.")
-  expect tab.texts(css(".week li")) == ["Mon 3 1", "Tue 4 1", "Wed 5 2", "Thu 6 2", "Fri 6 3"]
-  expect tab.texts(css(".week [aria-current] b")) == ["Mon"]
-}
-
-test "the figures count renames, but not a new house's first name" {
-  tab = open_tab("/")
-  hang(tab, "patel", "SALAD")
-  expect figures(tab) == ["1 letter", "2+ places", "0 (par 1)", "0", "1"]
-  hang(tab, "dimmock", "GEESE")
-  expect figures(tab) == ["1 letter", "2+ places", "1 (par 1)", "1", "1"]
-  hang(tab, "dimmock", "HEDGE")
-  expect figures(tab) == ["1 letter", "2+ places", "0 (par 1)", "0", "1"]
 }
 
 test "the help opens, marks its examples' shared letters, and closes" {

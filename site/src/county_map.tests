@@ -2,10 +2,7 @@ import clock { FakeClock }
 import test_tabs { BrowserTab, css, open_blank_tab, open_tab, wait }
 import ./fixtures { daily_village, finished_week, on_day, sign_texts }
 import ./game { Game }
-import ./helpers {
-  Move, go_back_to, go_to, hang, make, open_game, open_map, open_progress, pick, signs, standings,
-  start_week_again, store_text, take_hint, village_shown,
-}
+import ./helpers { Move, go_back_to, go_to, hang, make, open_game, open_map, open_progress, pick, signs, standings, start_week_again, store_text, take_hint, village_shown }
 import ./progress { Progress }
 
 // It's 09:00 UTC on 2027-01-09, whose village is Middle Sogworth.

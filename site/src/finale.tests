@@ -1,8 +1,6 @@
 import test_tabs { BrowserTab, css, open_tab }
 import ./fixtures { golden_week, played }
-import ./helpers {
-  figures, finish_day, hang, open_game, open_map, signs, speech, standings, store_text, stored,
-}
+import ./helpers { figures, finish_day, hang, open_game, open_map, signs, speech, standings, store_text, stored }
 
 with test_tabs
 

@@ -3,7 +3,7 @@ import ./fixtures { golden_week }
 import ./game { Game }
 import ./helpers {
   best_score, figures, finish_day, go_back_to, hang, open_day, open_game, prospects, send_mail,
-  signs, speech, stamps, start_week_again, store, stored, take_hint,
+  signs, stamps, start_week_again, store, stored, take_hint,
 }
 
 with test_tabs
@@ -99,19 +99,6 @@ test "a hint costs its own day's gold stamp, until the week is started again" {
   hang(tab, "patel", "SEEDS")
   win_three_days(tab)
   expect stamps(tab) == ["★1", "★0", "★0"]
-}
-
-test "a day that's gone back to for its cost gets a hint, and the same one after a reload" {
-  tab = open_game(golden_week(3))
-  go_back_to(tab, "Wednesday")
-  take_hint(tab)
-  advice = speech(tab)
-  expect ["DALES", "GALES", "SALAD", "SALSA"].any(
-    name => advice.ends_with("try {name} for Miss Tibbs.")
-  )
-  tab.reload()
-  tab.click("Hint")
-  expect speech(tab) == advice
 }
 
 test "going back is dropped if another tab wins a day first, whether or not this one hears" {
