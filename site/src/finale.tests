@@ -1,6 +1,9 @@
 import test_tabs { BrowserTab, css, open_tab }
 import ./fixtures { golden_week, played }
-import ./helpers { figures, finish_day, hang, open_game, open_map, signs, speech, standings, store_text, stored }
+import ./helpers {
+  figures, finish_day, hang, open_game, open_map, signs, speech, standings, store_text, stored,
+  warnings,
+}
 
 with test_tabs
 
@@ -16,7 +19,7 @@ fn play_the_week(tab: BrowserTab) {
   hang(tab, "tibbs", "EAGLE")
   finish_day(tab, "On to Thursday")
   hang(tab, "ned", "SHARD")
-  expect tab.texts(css(".warning-note")) == ["", "", "", "Fails Fri", "", ""]
+  expect warnings(tab) == ["", "", "", "Fails Fri", "", ""]
   finish_day(tab, "On to Friday")
   expect figures(tab) == ["3 letters", "4+ places", "0 (par 1)", "1", "2"]
   hang(tab, "ned", "LASER")

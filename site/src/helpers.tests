@@ -155,6 +155,16 @@ pub fn outlook_shown(tab: BrowserTab) -> Text { figures(tab)[4] }
 
 pub fn speech(tab: BrowserTab) -> Text { tab.texts(css(".speech")).join("") }
 
+pub fn tray(tab: BrowserTab) -> Text { tab.texts(css(".tray .tile:not(.gap)")).join("") }
+
+pub fn offered(tab: BrowserTab) -> List<Text> { tab.texts(css("[role=option] .name")) }
+
+pub fn book(tab: BrowserTab) -> List<Text> {
+  tab.texts(css(".entry .tiles")).map(tiles => tiles.replace(" ", ""))
+}
+
+pub fn warnings(tab: BrowserTab) -> List<Text> { tab.texts(css(".warning-note")) }
+
 pub fn round_stamp(tab: BrowserTab) -> Text? { tab.attribute(css(".outcome .stamp"), "aria-label") }
 
 pub fn prospects(tab: BrowserTab) -> Text { tab.texts(css(".prospects")).join("") }
