@@ -26,3 +26,14 @@ test "the book marks every house that's too alike another, whichever is picked" 
   pick(tab, each("dimmock", "okoro", "patel"))
   expect warnings(tab) == ["Too alike", "Too alike", ""]
 }
+
+test "the book warns of later days against the picked house alone, and an offer against any" {
+  tab = open_tab("/")
+  hang(tab, "okoro", "EAGLE")
+  hang(tab, "patel", "LADLE")
+  expect warnings(tab) == ["Fails Fri", "Fails Wed", ""]
+  expect tab.texts(css(".offer", showing: "LADLE")) == ["LADLE Fails Wed"]
+  pick(tab, "dimmock")
+  expect warnings(tab) == ["", "", "Fails Fri"]
+  expect tab.texts(css(".offer", showing: "HEDGE")) == ["HEDGE Fails Fri"]
+}

@@ -1,6 +1,9 @@
 import test_tabs { BrowserTab, css, open_tab }
 import ./fixtures { dampling_on_tuesday, golden_week, muddled_largest_village }
-import ./helpers { go_back_to, hang, is_in_sight, open_game, prospects, round_stamp, send_mail, signs, speech, store, stored, take_any_hint, take_hint }
+import ./helpers {
+  go_back_to, go_to, hang, is_in_sight, open_game, prospects, round_stamp, send_mail, signs, speech,
+  store, stored, take_any_hint, take_hint,
+}
 
 // How the page gives hints. Which hint she gives is tested in hints.tests.
 
@@ -61,6 +64,23 @@ test "signs that win with a cost get a hint like any other" {
   send_mail(tab)
   expect round_stamp(tab) == "Red stamp, 1 rename"
   expect prospects(tab).starts_with("Outlook 1, cost 0.")
+}
+
+test "following her on Chipping Drizzle's Monday takes three names, in this order" {
+  tab = open_tab("/")
+  go_to(tab, "Chipping Drizzle")
+  take_hint(tab)
+  for words in ["EAGER for Mrs Dimmock", "GREEN for Dr Patel", "TENET for Miss Tibbs"] {
+    expect speech(tab) == "Between you and me, I’d try {words}."
+    tab.click(css(".hinted"))
+    tab.click("Hint")
+  }
+
+  expect speech(tab).ends_with("Send the mail!")
+  expect signs(tab) == ["EAGER", "CRATE", "GREEN", "GRACE", "TENET"]
+  send_mail(tab)
+  expect round_stamp(tab) == "Red stamp, 2 renames"
+  expect prospects(tab).starts_with("Outlook 3, cost 0.")
 }
 
 test "a hint that was asked for yesterday doesn't cost today's stamp" {

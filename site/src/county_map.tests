@@ -1,12 +1,13 @@
-import clock { FakeClock }
 import test_tabs { BrowserTab, css, open_blank_tab, open_tab, wait }
-import ./fixtures { daily_village, finished_week, on_day, sign_texts }
+import ./fixtures { daily_village, finished_week, ninth_of_january, on_day, sign_texts }
 import ./game { Game }
-import ./helpers { Move, go_back_to, go_to, hang, make, open_game, open_map, open_progress, pick, signs, standings, start_week_again, store_text, take_hint, village_shown }
+import ./helpers {
+  Move, finish_day, go_back_to, go_to, hang, make, open_game, open_map, open_progress, pick, signs,
+  standings, start_week_again, store_text, take_hint, village_shown,
+}
 import ./progress { Progress }
 
-// It's 09:00 UTC on 2027-01-09, whose village is Middle Sogworth.
-with test_tabs, Clock = FakeClock { ms: 1_799_485_200_000 }
+with test_tabs, Clock = ninth_of_january()
 
 // Reads the villages of the day off the map.
 fn dailies(tab: BrowserTab) -> List<Text> {
@@ -43,6 +44,46 @@ test "each village keeps its own game, and the last one visited opens next time"
   pick(tab, "tibbs")
   go_to(tab, "Little Dampling")
   expect signs(tab) == ["HEDGE", "LEDGE", "SALAD"]
+}
+
+fn first_standing(tab: BrowserTab) -> Text {
+  open_map(tab)
+  standing = standings(tab)[0]
+  tab.click("Close")
+  standing
+}
+
+test "a week is under way once its signs have changed or Tuesday has come, and not for a hint" {
+  tab = open_tab("/")
+  take_hint(tab)
+  expect first_standing(tab) == "Not started"
+  hang(tab, "patel", "SALAD")
+  expect first_standing(tab) == "On Monday"
+  tab.click("Undo")
+  expect first_standing(tab) == "Not started"
+
+  hang(tab, "okoro", "EAGLE")
+  hang(tab, "patel", "SEEDS")
+  finish_day(tab, "On to Tuesday")
+  go_back_to(tab, "Monday")
+  tab.click("Reset day")
+  expect first_standing(tab) == "On Monday"
+  start_week_again(tab)
+  expect first_standing(tab) == "Not started"
+}
+
+test "a hint keeps a village of the day, and starting an untouched week again doesn't" {
+  tab = open_tab("/")
+  go_to(tab, "Middle Sogworth")
+  take_hint(tab)
+  expect dailies(tab) == ["Middle Sogworth", "Today", "Not started"]
+  come_back_tomorrow(tab)
+  go_to(tab, "Lower Lettuce")
+  start_week_again(tab)
+  come_back_tomorrow(tab)
+  expect village_shown(tab) == "West Puddleby"
+  expect dailies(tab)
+    == ["West Puddleby", "Today", "Not started", "Middle Sogworth", "2027-01-09", "On Monday"]
 }
 
 test "a village of the day that's been played in stays, however its signs are put back" {

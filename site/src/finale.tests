@@ -1,11 +1,13 @@
 import test_tabs { BrowserTab, css, open_tab }
-import ./fixtures { golden_week, played }
+import ./county
+import ./fixtures { finished_week, golden_week, ninth_of_january, played }
 import ./helpers {
-  figures, finish_day, hang, open_game, open_map, signs, speech, standings, store_text, stored,
-  warnings,
+  figures, finish_day, hang, open_game, open_map, open_progress, signs, speech, standings,
+  store_text, stored, village_shown, warnings,
 }
+import ./progress { Progress }
 
-with test_tabs
+with test_tabs, Clock = ninth_of_january()
 
 // Plays Little Dampling. Thursday's SHARD shares two letters with SALAD, so it has to go on Friday.
 fn play_the_week(tab: BrowserTab) {
@@ -84,4 +86,18 @@ test "playing again starts from the old signs, and keeps the best score" {
   expect signs(tab) == ["HEDGE", "LEDGE", ""] and tab.count(css(".stamp")) == 0
   open_map(tab)
   expect standings(tab)[..2] == ["Best: 2 renames", "Not started"]
+}
+
+test "Next village leads to the first that has no best score, if there is one" {
+  others: List<Text> = ["dampling", "slithering", "drizzle", "2027-01-09"]
+  (scored, next) = each((0, "Little Dampling"), (3, "Middle Sogworth"), (4, ""))
+  var progress = Progress { best_scores: Map.of(others[..scored], id => (id, 5)) }
+  progress.save(finished_week(county.villages[3]))
+  tab = open_progress(progress)
+  expect tab.is_visible("Great Munching gets its mail")
+  expect tab.is_visible("Next village") == not next.is_empty()
+  if not next.is_empty() {
+    tab.click("Next village")
+    expect village_shown(tab) == next
+  }
 }

@@ -1,4 +1,5 @@
 // The villages and games that tests start from, and ways to play them without the page.
+import clock { FakeClock }
 import time { Date }
 import ./county
 import ./daily
@@ -17,6 +18,9 @@ pub fn sign_texts(game: Game) -> List<Text> { game.signs.map(sign => sign?.text(
 pub fn date_of(text: Str) -> Date { Date.parse(text) else panic("that's a date") }
 
 pub fn daily_village(date: Str) -> Village { daily.village_for(date_of(date)) }
+
+// It's 09:00 UTC on 2027-01-09, whose village is Middle Sogworth.
+pub fn ninth_of_january() -> FakeClock { FakeClock { ms: 1_799_485_200_000 } }
 
 // A position in county.villages.
 pub type VillageNumber = Int where 0 <= it < 4

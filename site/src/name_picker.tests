@@ -103,6 +103,17 @@ test "Enter hangs the name that's pointed at, though the field was never clicked
   expect signs(tab)[2] == "SEEDS"
 }
 
+test "moving the focus takes the pointer's highlight away, and gives Enter back" {
+  tab = open_tab("/")
+  pick(tab, "patel")
+  tab.hover(offer("SEEDS"))
+  expect highlighted(tab) == "SEEDS"
+  tab.press("shift+tab")
+  expect highlighted(tab) == ""
+  tab.press("enter")
+  expect tab.is_visible("A sign for Mr Okoro") and signs(tab) == ["HEDGE", "LEDGE", ""]
+}
+
 type Gesture =
   | type_s
   | type_gl

@@ -52,6 +52,11 @@ test "a game that was saved before players could go back opens, with its hints" 
   expect game.go_back(0) and game.hints == [false, true]
 }
 
+test "a damaged save from then has no hints for the days that are dropped" {
+  day = SavedDay { signs: ["HEDGE", "LEDGE", "OTTER"], par: 1, had_hint: each(true, false) }
+  expect resumed(SavedGame { days: [day], had_hint: true }).hints == [day.had_hint]
+}
+
 test "a save can't have hints for more days than the week has" {
   expect resumed(SavedGame { hints: [false, true, true] }).hints == [false, true]
 }

@@ -1,7 +1,10 @@
 import test_tabs { BrowserTab, css, open_tab, wait }
 import ./county
 import ./fixtures { dampling_on_tuesday, golden_week, muddled_largest_village, on_day, with_signs }
-import ./helpers { figures, finish_day, hang, open_game, outlook_shown, pick, prospects, round_stamp, send_mail, signs, speech, stamps, start_week_again, store }
+import ./helpers {
+  figures, finish_day, hang, open_game, outlook_shown, pick, prospects, round_stamp, send_mail,
+  signs, speech, stamps, start_week_again, store,
+}
 
 with test_tabs
 
@@ -129,6 +132,18 @@ test "a round plays out by itself, and a good one leads to the next day" {
   expect stamps(tab) == ["★1"]
   expect speech(tab)
     == "It’s Tuesday. Say hello to the Vicar. The sign painter has left us one A, one E, one L and two S’s. It can be done without renaming anyone."
+}
+
+test "with reduced motion, a round's result is there at once" {
+  tab = open_tab("/")
+  tab.set_reduced_motion(true)
+  hang(tab, "okoro", "EAGLE")
+  hang(tab, "patel", "SEEDS")
+  tab.click("Send the mail")
+  expect not tab.is_visible("Skip") and tab.is_visible("On to Tuesday")
+  expect tab.has_text(css(".outcome"), "3 of 3 delivered")
+  expect round_stamp(tab) == "Gold stamp, 1 rename"
+  expect prospects(tab).starts_with("Outlook 1, cost 0.")
 }
 
 test "a day that took too many renames earns a red stamp, and can be tried again" {
