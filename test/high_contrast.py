@@ -10,7 +10,7 @@ from support import chromium, screens
 THEMES = ["light", "dark"]
 
 # The things with these classes say in words all that their colors do.
-TOLD_IN_WORDS = {"clash", "today", "ghost"}
+TOLD_IN_WORDS = {"clash", "too-alike", "ghost"}
 
 faults = []
 

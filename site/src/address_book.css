@@ -20,7 +20,7 @@
 .who small { display: block; color: var(--soft-ink); font-size: 0.68rem; }
 .warning-note { display: grid; line-height: 1.15; color: #8a6100; font-size: 0.7rem; font-weight: 600; white-space: nowrap; }
 .like-picked { --mark: var(--post-red); --mark-ink: #fff; }
-.today { color: var(--post-red); }
+.too-alike { color: var(--post-red); }
 .trial :global(.tile) { border-style: dashed; border-color: var(--ink); background: #fff; box-shadow: none; }
 
 @media (max-width: 35em) {

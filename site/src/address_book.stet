@@ -23,7 +23,7 @@ view Entry(house: Int, sign: Name?) {
   live shared = if @compared is some((a, b)) { a.shared_places(b) } else { [] }
   live confused_on = if @compared is some((a, b)) { play.current.day_confused(a, b) } else { none }
   live is_too_alike = sign is some(name)
-    and clashes.is_muddled(play.shown_signs, house, name, play.current.today().appetite)
+    and clashes.is_muddled(play.shown_signs, house, name, play.current.day_plan().appetite)
 
   // On a phone the names move to this house, which may take it or them off the screen.
   action pick() {
@@ -55,7 +55,7 @@ view Entry(house: Int, sign: Name?) {
       </span>
       <Tiles name={sign} marked={@shared}/>
       <span class="warning-note">
-        if @is_too_alike { <span class="today">"Too alike"</span> }
+        if @is_too_alike { <span class="too-alike">"Too alike"</span> }
         if @confused_on is some(day) and day > play.current.day() {
           <span>"Fails {village.weekday(day)[..3]}"</span>
         }

@@ -116,7 +116,7 @@ fn current_remark() -> (Mood, Text) {
 
   if round.is_playing { return (:calm, "Let’s see what the snails have left me…") }
   if round.envelopes.first_where(envelope => not envelope.is_delivered()) is some(lost) {
-    return (:cross, wording.lament(lost, round.envelopes, play.current.today().appetite))
+    return (:cross, wording.lament(lost, round.envelopes, play.current.day_plan().appetite))
   }
 
   (:delighted, wording.praise(play.report else panic("a round with no lost mail wins the day")))

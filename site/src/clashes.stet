@@ -29,7 +29,7 @@ pub fn of(game: Game, house: Int, name: Name) -> Clash {
   spec is_taken = any other, sign in game.signs { other != house and sign == name }
   claim (result == :taken) == is_taken
   claim (result == :too_alike)
-    == (not is_taken and is_muddled(game.signs, house, name, game.today().appetite))
+    == (not is_taken and is_muddled(game.signs, house, name, game.day_plan().appetite))
   claim if result is :fails(first) {
     game.day() < first < days.size
       and is_muddled(game.signs, house, name, days[first].appetite)

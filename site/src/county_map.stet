@@ -15,7 +15,7 @@ pub view CountyMap(on.close) {
   <dialog.Dialog aria-labelledby="villages-title" on.close={on.close()}>
     <h2 id="villages-title">"Choose a village"</h2>
     <ul class="villages">
-      for plan in play.villages + play.saved.left_over(play.today) key plan.id {
+      for plan in play.villages + play.saved.left_over(play.todays_date) key plan.id {
         <Signpost
           plan={plan}
           on.choose={
@@ -45,7 +45,7 @@ view Signpost(plan: Village, on.choose) {
         <b>{plan.title}</b>
         if plan.date is some(date) {
           <span class="badge">
-            if date == play.today { "Today" } else { "{date}" }
+            if date == play.todays_date { "Today" } else { "{date}" }
           </span>
         }
         <small class="size">"{plan.days.size} days, {@last_day.houses} houses"</small>
@@ -58,7 +58,7 @@ view Signpost(plan: Village, on.choose) {
           {wording.standing(
             play.saved.resume(plan),
             play.saved.best_scores.get(plan.id),
-            play.today,
+            play.todays_date,
           )}
         </small>
       </span>

@@ -117,7 +117,8 @@ pub fn Game.is_under_way(self) -> Bool {
 // Once the week is over, this stays at its last day.
 pub fn Game.day(self) -> Int { min(@reports.size, @village.days.size - 1) }
 
-pub fn Game.today(self) -> read Day {
+// What the village plans for today: its houses, its snails and its new letters.
+pub fn Game.day_plan(self) -> read Day {
   claim if not @is_over() { result == @village.days[@reports.size] }
 
   @village.days[@day()]
@@ -127,8 +128,6 @@ pub fn Game.today(self) -> read Day {
 pub spec fn Game.has_letters_for(self, signs: [Name?]) -> Bool {
   every letter: Letter { hanging(signs, letter) <= @stock.count(letter) }
 }
-
-pub fn Game.spare(self) -> LetterBox { @stock.after(@signs) }
 
 // A new sign can reuse the letters of the one that it replaces.
 pub fn Game.spare_for(self, house: Int) -> LetterBox {
@@ -245,17 +244,17 @@ pub proof fn counts_changes(game: Game, signs: [Name]) {
 // Returns what would be recorded if the day ended now, or none if it hasn't been won.
 pub fn Game.report(self, par: Int) -> Report? {
   claim (result is not none)
-    == (@addresses() is some(signs) and post.is_certain(signs, @today().appetite))
+    == (@addresses() is some(signs) and post.is_certain(signs, @day_plan().appetite))
   claim if result is some(report) {
     report.signs == @addresses()
-      and report.appetite == @today().appetite
+      and report.appetite == @day_plan().appetite
       and report.renames == @renames_today()
       and report.par == par
       and report.had_hint == @had_hint()
   }
 
   signs = try @addresses()
-  appetite = @today().appetite
+  appetite = @day_plan().appetite
   if not post.is_certain(signs, appetite) { return none }
   Report { signs, appetite, renames: @renames_today(), par, had_hint: @had_hint() }
 }
@@ -345,11 +344,11 @@ pub proof fn is_never_stuck(game: Game) {
   spec answer = game.village.answer
   claim game.has_letters_for(village.hung(answer, game.signs.size))
   claim game.signs.size <= answer.size
-    and post.is_certain(answer[..game.signs.size], game.today().appetite)
+    and post.is_certain(answer[..game.signs.size], game.day_plan().appetite)
 }
 
 pub fn Game.are_snails_hungrier(self) -> Bool {
-  @day() > 0 and @today().appetite > @village.days[@day() - 1].appetite
+  @day() > 0 and @day_plan().appetite > @village.days[@day() - 1].appetite
 }
 
 // Returns the first day, from today on, when the snails could confuse two names.

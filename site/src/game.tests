@@ -10,7 +10,7 @@ fn on_tuesday() -> Game {
 test "a game starts with the old signs up and their letters out of the box" {
   game = Game(hamlet())
   expect game.signs == signs_of("HEDGE LEDGE -")
-  expect (game.stock.size(), game.spare().size(), game.spare_for(0).size()) == (21, 11, 16)
+  expect (game.stock.size(), game.spare_for(2).size(), game.spare_for(0).size()) == (21, 11, 16)
   expect game.renames_so_far() == 0
 }
 
@@ -37,7 +37,7 @@ test "a day isn't won with a bare house or a pair of look-alikes" {
 test "the next day brings houses, letters and hungrier snails" {
   game = on_tuesday()
   expect game.signs == signs_of("HEDGE LODGE OTTER -")
-  expect (game.day(), game.stock.size(), Int(game.today().appetite)) == (1, 26, 2)
+  expect (game.day(), game.stock.size(), Int(game.day_plan().appetite)) == (1, 26, 2)
   expect (game.renames_today(), game.renames_so_far()) == (0, 1)
 }
 

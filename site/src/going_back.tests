@@ -1,7 +1,10 @@
 import test_tabs { BrowserTab, css, open_tab }
 import ./fixtures { golden_week }
 import ./game { Game }
-import ./helpers { best_score, figures, finish_day, go_back_to, hang, open_day, open_game, prospects, send_mail, signs, stamps, start_week_again, store, stored, take_hint }
+import ./helpers {
+  best_score, figures, finish_day, go_back_to, hang, open_day, open_game, prospects, send_mail,
+  signs, stamps, start_week_again, store, stored, take_hint,
+}
 
 with test_tabs
 

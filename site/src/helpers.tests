@@ -179,4 +179,3 @@ pub fn is_in_sight(tab: BrowserTab, selector: Str, height: Int) -> Bool {
   toolbar_top = tab.bounding_box(css(".toolbar")).y.to_int_clamped(0, height)
   is_in_window(tab, selector, toolbar_top)
 }
-

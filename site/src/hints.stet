@@ -3,7 +3,7 @@ import ./game { Game, Report }
 import ./letter_box { LetterBox }
 import ./names { Letter, Name }
 import ./outlook { DaysLeft, has_pins, leads_on }
-import ./solver { renamed, wins }
+import ./solver { renamed, wins_day }
 
 part proofs/hints
 
@@ -11,7 +11,7 @@ pub type Hint = hang(house: Int, name: Name) | take_down(house: Int) | send
 
 // Whether these signs win today, with no more renames than par.
 spec fn is_at_par(game: Game, par: Int, signs: [Name]) -> Bool {
-  wins(game.village, game.day(), signs) and renamed(game.morning, signs) <= par
+  wins_day(game.village, game.day(), signs) and renamed(game.morning, signs) <= par
 }
 
 // Whether they do, and no others that do let the rest of the week be won with fewer renames.

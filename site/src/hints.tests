@@ -1,6 +1,9 @@
 import random { Rng }
 import ./county
-import ./fixtures { VillageNumber, daily_village, follow_hints, follow_to_the_end, golden_week, hamlet, muddle, on_day, played, signs_of, with_signs }
+import ./fixtures {
+  VillageNumber, daily_village, follow_hints, follow_to_the_end, golden_week, hamlet, muddle,
+  on_day, played, signs_of, with_signs,
+}
 import ./post
 import ./slow_model { Way, each_small_village, ways_to_win }
 import ./solver { Puzzle }
@@ -86,9 +89,9 @@ test "she doesn't say to send signs that are over par, even if they cost nothing
 
 test "on a morning when every win at par has a cost, she still wins at par" {
   var game = played(county.villages[3], ["SHORE ASTER STEER"])
-  fourth_names = game.spare()
+  fourth_names = game.spare_for(3)
     .choices()
-    .filter(name => post.is_certain(game.reports[0].signs + [name], game.today().appetite))
+    .filter(name => post.is_certain(game.reports[0].signs + [name], game.day_plan().appetite))
   costs = fourth_names.map(name => {
     tried = played(game.village, ["SHORE ASTER STEER", "SHORE ASTER STEER {name.text()}"])
     outlook.cost(tried.village, tried.reports, 1)

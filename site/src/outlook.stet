@@ -5,7 +5,7 @@
 import ./game { Game, Report, changed, counts_changes, signs_after }
 import ./names { Name }
 import ./post
-import ./solver { Options, wins }
+import ./solver { Options, wins_day }
 import ./village { HouseCount, Village }
 
 part proofs/outlook
@@ -18,7 +18,7 @@ pub spec fn wins_the_rest(plan: Village, first_day: Int, rows: [List<Name>]) -> 
   require first_day >= 0
 
   first_day + rows.size == plan.days.size
-    and every at, signs in rows { wins(plan, first_day + at, signs) }
+    and every at, signs in rows { wins_day(plan, first_day + at, signs) }
 }
 
 // Counts the renames that it takes to put up each row of signs in turn.
@@ -70,8 +70,8 @@ pub fn after(plan: Village, reports: [Report]) -> Int {
 // The ways of playing on are the game's own. It accepts the signs that win its day, and counts
 // their renames in the same way.
 pub proof fn can_be_followed(game: Game, signs: [Name]) {
-  require not game.is_over() and wins(game.village, game.reports.size, signs)
-  claim signs.size == game.signs.size and post.is_certain(signs, game.today().appetite)
+  require not game.is_over() and wins_day(game.village, game.reports.size, signs)
+  claim signs.size == game.signs.size and post.is_certain(signs, game.day_plan().appetite)
   claim game.has_letters_for(signs.map(name => some(name)))
   claim if game.addresses() == signs {
     game.renames_today() == changed(signs_after(game.village, game.reports), signs)
@@ -96,7 +96,7 @@ pub fn costs(plan: Village, reports: [Report]) -> List<Int> {
 }
 
 fn fewest_renames(plan: Village, first_day: Int, morning: [Name]) -> Int {
-  proved require 0 <= first_day <= plan.days.size and are_different(morning)
+  proved require 0 <= first_day <= plan.days.size and has_no_repeats(morning)
   proved require first_day == plan.days.size or morning.size <= plan.days[first_day].houses
   claim any rows: [List<Name>] {
     wins_the_rest(plan, first_day, rows) and renames_along(morning, rows) == result
@@ -135,7 +135,7 @@ pub type DaysLeft { pub readonly plan: Village, pub readonly today: Int, days: L
     day.pinned.is_empty() and day.houses == @plan.days[@today + at].houses
   }
   claim every at, day in @days {
-    every signs: [Name] { day.is_won_by(signs) == wins(@plan, @today + at, signs) }
+    every signs: [Name] { day.is_won_by(signs) == wins_day(@plan, @today + at, signs) }
   }
 
 pub fn DaysLeft.of(plan: Village, today: Int) -> DaysLeft {
@@ -150,7 +150,7 @@ pub fn DaysLeft.of(plan: Village, today: Int) -> DaysLeft {
 pub spec fn leads_on(plan: Village, day: Int, signs: [Name], renames: Int) -> Bool {
   require 0 <= day < plan.days.size
 
-  wins(plan, day, signs) and any rows: [List<Name>] {
+  wins_day(plan, day, signs) and any rows: [List<Name>] {
     wins_the_rest(plan, day + 1, rows) and renames_along(signs, rows) <= renames
   }
 }
@@ -175,8 +175,8 @@ pub fn DaysLeft.complete(self, pinned: [Name?], renames: Int) -> List<Name>? {
 
   from = pinned.filter_map(pin => pin)
   prove every signs: [Name] {
-    if has_pins(signs, pinned) and wins(@plan, @today, signs) {
-      are_different(from) and has_all(signs, from)
+    if has_pins(signs, pinned) and wins_day(@plan, @today, signs) {
+      has_no_repeats(from) and has_all(signs, from)
     }
   }
 
@@ -210,14 +210,14 @@ fn fill_gaps(pinned: [Name?], fillers: [Name]) -> List<Name> {
 // The `pinned` names have to be up, and the options are for the other houses. `room` is a guess at
 // how many ways there are to win the day. It only steers the search.
 type DayAhead { houses: HouseCount, pinned: List<Name> = [], options: Options, room: F64 }
-  claim @pinned.size <= @houses and are_different(@pinned)
+  claim @pinned.size <= @houses and has_no_repeats(@pinned)
   claim every name in @pinned { not @options.names.has(name) }
 
 // The guess goes by how many names are left to choose from, as the answer's are hung one by one.
 fn DayAhead.of(plan: Village, day: Int) -> DayAhead {
   require 0 <= day < plan.days.size
   claim result.pinned.is_empty() and result.houses == plan.days[day].houses
-  claim every signs: [Name] { result.is_won_by(signs) == wins(plan, day, signs) }
+  claim every signs: [Name] { result.is_won_by(signs) == wins_day(plan, day, signs) }
 
   houses = plan.days[day].houses
   options = Options.on_day(plan, day)
@@ -237,7 +237,7 @@ const few_ways = 100
 fn DayAhead.with_pins(self, pinned: [Name]) -> DayAhead? {
   require @pinned.is_empty() and pinned.size <= @houses
   claim if result is some(day) { day.pinned == pinned and @is_narrowed_to(day) }
-  claim if result is none and are_different(pinned) {
+  claim if result is none and has_no_repeats(pinned) {
     every signs: [Name] { not (@is_won_by(signs) and has_all(signs, pinned)) }
   }
 
@@ -281,7 +281,7 @@ fn Stretch.price(self, name: Name) -> Int { Int(not @from.has(name)) + Int(is_go
 
 // Settles the day that has the least room first, which splits the stretch in two.
 fn cross(stretch: Stretch) -> Rows? {
-  proved require are_different(stretch.from)
+  proved require has_no_repeats(stretch.from)
   claim if result is some(rows) { stretch.is_crossed_by(rows) }
   claim if result is none {
     every rows: [List<Name>] { not stretch.is_crossed_by(rows) }
@@ -321,7 +321,7 @@ fn cross(stretch: Stretch) -> Rows? {
 // Tries each way of adding to one day's chosen names, for prices that come to no more than the
 // allowance. The options have the cheapest first.
 fn fill(stretch: Stretch, day: Int, chosen: [Name], options: Options, allowance: Int) -> Rows? {
-  proved require are_different(stretch.from) and 0 <= day < stretch.days.size
+  proved require has_no_repeats(stretch.from) and 0 <= day < stretch.days.size
   proved require chosen.size <= stretch.days[day].houses
     and stretch.is_cheapest_first(options.names)
   proved require stretch.days[day].is_completed_by(chosen, options)
@@ -364,7 +364,7 @@ fn fill(stretch: Stretch, day: Int, chosen: [Name], options: Options, allowance:
 // With one day's names settled, the days before it take as few renames as they can, and those after
 // it get the rest.
 fn cross_by(stretch: Stretch, day: Int, signs: [Name]) -> Rows? {
-  proved require are_different(stretch.from) and 0 <= day < stretch.days.size
+  proved require has_no_repeats(stretch.from) and 0 <= day < stretch.days.size
   proved require stretch.days[day].is_won_by(signs)
   claim if result is some(rows) { stretch.is_crossed_by(rows) }
   claim if result is none {

@@ -1,7 +1,9 @@
 import time { Date }
 import ./county
 import ./daily
-import ./fixtures { VillageNumber, daily_village, follow_hints, golden_week, muddle, played, signs_of }
+import ./fixtures {
+  VillageNumber, daily_village, follow_hints, golden_week, muddle, played, signs_of,
+}
 import ./game { Game }
 import ./slow_model { each_small_village, slow_fewest, ways_to_win }
 

@@ -17,8 +17,8 @@ live slot = storage.slot("snails-in-the-mailbox", Progress {}, on.outside_change
 pub live saved = @slot.value
 
 // The date is read once, so the village of the day doesn't change under a player at midnight.
-pub var today = time.date(Clock.now() + 1m * Window.utc_offset_minutes())
-pub live villages = county.villages + [daily.village_for(@today)]
+pub var todays_date = time.date(Clock.now() + 1m * Window.utc_offset_minutes())
+pub live villages = county.villages + [daily.village_for(@todays_date)]
 
 // Each tab stays in its own village, and opens in the one that was last visited or played. If that
 // was an earlier village of the day that's finished or was only looked at, today's takes its place.
@@ -117,7 +117,7 @@ pub fn set_sign(sign: Name?) {
   change_signs(@current.signs_with(@house, sign))
 }
 
-pub fn start_day_again() { change_signs(copy @current.morning) }
+pub fn reset_day() { change_signs(copy @current.morning) }
 
 fn change_signs(signs: [Name?]) {
   var game = copy @current

@@ -46,7 +46,7 @@ view Portrait(mood: Mood) {
 }
 
 pub view Figures(game: Game, par: Int, outlook: Int) {
-  appetite = game.today().appetite
+  appetite = game.day_plan().appetite
 
   <dl class="figures">
     <div><dt>"Snails eat"</dt><dd>{appetite.with_noun("letter", "letters")}</dd></div>

@@ -36,7 +36,7 @@ task dismiss_when_stale {
 fn send_from(game: Game) -> List<Envelope> {
   post.send_round(
     game.addresses() else panic("mail is only sent to named houses"),
-    game.today().appetite,
+    game.day_plan().appetite,
   )
 }
 

@@ -6,7 +6,7 @@ import ./residents { Resident }
 import ./snail { Snail }
 
 pub view Scene(game: Game, selected: Int?, on.pick: Int, children: view()) {
-  appetite = game.today().appetite
+  appetite = game.day_plan().appetite
 
   <svg
     class="scene"

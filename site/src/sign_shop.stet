@@ -75,7 +75,7 @@ view Toolbar() {
     <button
       class="ghost"
       disabled={play.current.signs == play.current.morning}
-      on.click={play.start_day_again()}
+      on.click={play.reset_day()}
     >
       <Icon name={icons.sunrise}/>
       "Reset day"

@@ -18,15 +18,16 @@ pub type Puzzle {
 
 pub fn Puzzle.of(game: Game) -> Puzzle {
   claim result.morning == game.morning and result.stock == game.stock
-  claim result.appetite == game.today().appetite
+  claim result.appetite == game.day_plan().appetite
 
-  Puzzle { morning: game.morning, stock: game.stock, appetite: game.today().appetite }
+  Puzzle { morning: game.morning, stock: game.stock, appetite: game.day_plan().appetite }
 }
 
 // Counts how many of a letter it takes to make these signs.
 pub spec fn needed(signs: [Name], letter: Letter) -> Int { signs.sum(name => name.count(letter)) }
 
-pub spec fn are_all_distinct(signs: [Name], appetite: Appetite) -> Bool {
+// Whether no bite can make any of these names look like another.
+pub spec fn none_are_confusable(signs: [Name], appetite: Appetite) -> Bool {
   every a, first in signs {
     every b, second in signs { a == b or not post.are_confusable(first, second, appetite) }
   }
@@ -37,11 +38,14 @@ pub spec fn are_all_distinct(signs: [Name], appetite: Appetite) -> Bool {
 pub spec fn Puzzle.is_won_by(self, signs: [Name]) -> Bool {
   is_listed = every name in signs { names.all.has(name) }
   has_letters = every letter: Letter { needed(signs, letter) <= @stock.count(letter) }
-  signs.size == @morning.size and is_listed and has_letters and are_all_distinct(signs, @appetite)
+  signs.size == @morning.size
+    and is_listed
+    and has_letters
+    and none_are_confusable(signs, @appetite)
 }
 
 // The same words, for any one day of a village.
-pub spec fn wins(plan: Village, day: Int, signs: [Name]) -> Bool {
+pub spec fn wins_day(plan: Village, day: Int, signs: [Name]) -> Bool {
   require 0 <= day < plan.days.size
 
   is_listed = every name in signs { names.all.has(name) }
@@ -52,7 +56,7 @@ pub spec fn wins(plan: Village, day: Int, signs: [Name]) -> Bool {
   signs.size == plan.days[day].houses
     and is_listed
     and has_letters
-    and are_all_distinct(signs, plan.days[day].appetite)
+    and none_are_confusable(signs, plan.days[day].appetite)
 }
 
 // Counts the houses that had a name in the morning, and have another one on these signs.
@@ -83,7 +87,7 @@ pub proof fn agrees_with_game(game: Game, signs: [Name]) {
   spec day = Puzzle.of(game)
   claim day.is_won_by(signs)
     == (game.has_letters_for(signs.map(name => some(name)))
-      and post.is_certain(signs, game.today().appetite))
+      and post.is_certain(signs, game.day_plan().appetite))
   claim if game.signs == signs.map(name => some(name)) {
     renamed(day.morning, signs) == game.renames_today()
   }
@@ -100,7 +104,7 @@ pub type Options { box: LetterBox, pub readonly names: List<Name>, appetite: App
 pub fn Options.on_day(plan: Village, day: Int) -> Options {
   require 0 <= day < plan.days.size
   claim every signs: [Name] {
-    wins(plan, day, signs) == (signs.size == plan.days[day].houses and result.allows(signs))
+    wins_day(plan, day, signs) == (signs.size == plan.days[day].houses and result.allows(signs))
   }
 
   box = village.stock(plan.days, day)

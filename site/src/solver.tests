@@ -44,7 +44,7 @@ fn slow_par(day: Puzzle) -> Int? {
   for a in choices {
     for b in choices {
       for c in choices {
-        if wins(day, [a, b, c]) { counts.push(count_renames(day, [a, b, c])) }
+        if can_hang_together(day, [a, b, c]) { counts.push(count_renames(day, [a, b, c])) }
       }
     }
   }
@@ -52,7 +52,7 @@ fn slow_par(day: Puzzle) -> Int? {
   counts.min()
 }
 
-fn wins(day: Puzzle, signs: [Name]) -> Bool {
+fn can_hang_together(day: Puzzle, signs: [Name]) -> Bool {
   post.is_certain(signs, day.appetite) and day.stock.covers(signs.map(name => some(name)))
 }
 
@@ -81,13 +81,13 @@ test "the search agrees with trying every set of names" (
 
   expect day.par() == par
   solution = solve(day, par) else panic("par has a solution")
-  expect wins(day, solution) and count_renames(day, solution) == par
+  expect can_hang_together(day, solution) and count_renames(day, solution) == par
 }
 
 // Whether some of the candidates can join the names that are up, until every house has one.
 fn can_be_completed(day: Puzzle, up: [Name], candidates: [Name]) -> Bool {
   if up.size == day.morning.size { return true }
-  fitting = candidates.filter(name => wins(day, up + [name]))
+  fitting = candidates.filter(name => can_hang_together(day, up + [name]))
   for at, name in fitting {
     if can_be_completed(day, up + [name], fitting[at + 1..]) { return true }
   }
@@ -110,7 +110,7 @@ fn slow_can_solve(day: Puzzle, renames: Int, pinned: [Name?]) -> Bool {
     if renamed > renames or tried.has(signs) { continue }
     tried.add(signs)
     up = signs.filter_map(sign => sign)
-    if wins(day, up) and can_be_completed(day, up, day.stock.choices()) { return true }
+    if can_hang_together(day, up) and can_be_completed(day, up, day.stock.choices()) { return true }
   }
 
   false
@@ -123,7 +123,7 @@ fn expect_agreement(game: Game, renames: Int, pinned: [Name?]) {
     return
   }
 
-  expect solution.size == pinned.size and wins(day, solution)
+  expect solution.size == pinned.size and can_hang_together(day, solution)
   expect count_renames(day, solution) <= renames
   for house, pin in pinned { expect pin is none or pin == solution[house] }
 }

@@ -47,7 +47,9 @@ view Front(envelope: Envelope) {
       </span>
     }
     <span class="postage" style.background-color={residents.of(envelope.house).roof}></span>
-    <span class="diner"><SnailIcon number={envelope.house % play.current.today().appetite}/></span>
+    <span class="diner">
+      <SnailIcon number={envelope.house % play.current.day_plan().appetite}/>
+    </span>
   </div>
 }
 

@@ -3,7 +3,10 @@ import test_tabs { css, open_tab }
 import ./county
 import ./fixtures { dampling_on_tuesday, sign_texts, signs_of }
 import ./game { Game }
-import ./helpers { Move, go_to, hang, make, pick, send_mail, signs, speech, start_week_again, store, store_progress, stored, take_hint }
+import ./helpers {
+  Move, go_to, hang, make, pick, send_mail, signs, speech, start_week_again, store, store_progress,
+  stored, take_hint,
+}
 import ./progress { Progress }
 
 with test_tabs

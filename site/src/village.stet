@@ -80,7 +80,7 @@ fn is_playable(old_signs: [Name], days: [Day], answer: [Name]) -> Bool {
   if not stock(days, 0).covers(hung(old_signs, first.houses)) { return false }
   for at, day in days {
     if at > 0 and not follows(days[at - 1], day) { return false }
-    if not wins(answer, day, stock(days, at)) { return false }
+    if not is_won_by_answer(answer, day, stock(days, at)) { return false }
   }
 
   true
@@ -91,7 +91,7 @@ fn follows(yesterday: Day, today: Day) -> Bool {
   today.houses >= yesterday.houses and today.appetite >= yesterday.appetite
 }
 
-fn wins(answer: [Name], day: Day, box: LetterBox) -> Bool {
+fn is_won_by_answer(answer: [Name], day: Day, box: LetterBox) -> Bool {
   day.houses <= answer.size
     and box.covers(hung(answer, day.houses))
     and post.is_certain(answer[..day.houses], day.appetite)

@@ -55,7 +55,7 @@ pub fn morning_news(game: Game, par: Int) -> Text {
 
 fn complaint(game: Game) -> Text {
   old_signs = game.village.old_signs
-  appetite = game.today().appetite
+  appetite = game.day_plan().appetite
   for at, a in old_signs {
     if old_signs[at + 1..].first_where(b => post.are_confusable(a, b, appetite)) is some(b) {
       return "{a.text()} or {b.text()}? The snails eat {counted(appetite, "letter")} from every envelope, and I’m tired of guessing! Give each house a name that I can’t mistake, then send the mail."
@@ -66,7 +66,7 @@ fn complaint(game: Game) -> Text {
 }
 
 fn changes(game: Game) -> Text {
-  today = game.today()
+  today = game.day_plan()
   var sentences: List<Text> = ["It’s {village.weekday(game.day())}."]
   if game.are_snails_hungrier() {
     sentences.push(

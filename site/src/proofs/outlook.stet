@@ -1,13 +1,13 @@
 // Why the outlook's search finds only ways to play on, and misses none.
 part of outlook
 
-spec fn are_different(signs: [Name]) -> Bool { signs.all_distinct(name => name) }
+spec fn has_no_repeats(signs: [Name]) -> Bool { signs.all_distinct(name => name) }
 
 spec fn DayAhead.is_won_by(self, signs: [Name]) -> Bool {
-  claim if result { are_different(signs) }
+  claim if result { has_no_repeats(signs) }
 
   signs.size == @houses
-    and are_different(signs)
+    and has_no_repeats(signs)
     and has_all(signs, @pinned)
     and @options.allows(@unpinned(signs))
 }
@@ -123,7 +123,7 @@ spec fn Stretch.is_split_at(self, rows: [List<Name>], day: Int, signs: [Name]) -
 
 // Names that are all different can't be found in a list more often than it has them.
 proof fn counts_once(some_names: [Name], signs: [Name], is_counted: fn(Name) -> Bool) {
-  require are_different(some_names)
+  require has_no_repeats(some_names)
   claim some_names.count(name => signs.has(name) and is_counted(name)) <= signs.count(is_counted)
 
   pigeonhole(
@@ -135,7 +135,7 @@ proof fn counts_once(some_names: [Name], signs: [Name], is_counted: fn(Name) -> 
 
 // A name that's gone by the end came down somewhere on the way.
 proof fn has_no_shortcut(from: [Name], rows: [List<Name>], to: [Name]?) {
-  require are_different(from) and every signs in rows { are_different(signs) }
+  require has_no_repeats(from) and every signs in rows { has_no_repeats(signs) }
   claim lost(from, to) <= losses(from, rows, to)
 
   if rows.size > 0 {
@@ -154,7 +154,7 @@ proof fn losses_split(from: [Name], rows: [List<Name>], day: Int, signs: [Name],
 
 proof fn passes_through(from: [Name], rows: [List<Name>], day: Int, to: [Name]?) {
   require 0 <= day < rows.size
-  require are_different(from) and every signs in rows { are_different(signs) }
+  require has_no_repeats(from) and every signs in rows { has_no_repeats(signs) }
   claim lost(from, rows[day]) + lost(rows[day], to) <= losses(from, rows, to)
 
   losses_split(from, rows, day, rows[day], to)
@@ -165,7 +165,7 @@ proof fn passes_through(from: [Name], rows: [List<Name>], day: Int, to: [Name]?)
 }
 
 proof fn splits(stretch: Stretch, rows: [List<Name>], day: Int, signs: [Name]) {
-  require are_different(stretch.from) and stretch.is_crossed_with(rows, day, signs)
+  require has_no_repeats(stretch.from) and stretch.is_crossed_with(rows, day, signs)
   claim stretch.is_split_at(rows, day, signs)
 
   losses_split(stretch.from, rows, day, signs, stretch.to)
@@ -189,7 +189,7 @@ proof fn joins(stretch: Stretch, earlier: [List<Name>], signs: List<Name>, later
 
 // A day's prices come to what's lost on either side of it, and one for each new house.
 proof fn prices_add_up(stretch: Stretch, signs: [Name]) {
-  require are_different(stretch.from)
+  require has_no_repeats(stretch.from)
   claim signs.sum(name => stretch.price(name))
     <= lost(stretch.from, signs) + lost(signs, stretch.to) + signs.size - stretch.from.size
 
@@ -199,7 +199,7 @@ proof fn prices_add_up(stretch: Stretch, signs: [Name]) {
 }
 
 proof fn needs_each_day(stretch: Stretch, day: Int) {
-  require are_different(stretch.from) and 0 <= day < stretch.days.size
+  require has_no_repeats(stretch.from) and 0 <= day < stretch.days.size
 
   spec alone = Stretch { ..stretch, days: stretch.days[day..day + 1] }
   claim every rows: [List<Name>] {
@@ -210,7 +210,7 @@ proof fn needs_each_day(stretch: Stretch, day: Int) {
 }
 
 proof fn is_within_allowance(stretch: Stretch, day: Int, options: Options, allowance: Int) {
-  require are_different(stretch.from) and 0 <= day < stretch.days.size
+  require has_no_repeats(stretch.from) and 0 <= day < stretch.days.size
 
   spec ahead = stretch.days[day]
 
@@ -257,7 +257,7 @@ proof fn stays_allowed(
 
 // No names cost less than the same number from the front of the list.
 proof fn front_is_cheapest(stretch: Stretch, offered: [Name], signs: [Name]) {
-  require stretch.is_cheapest_first(offered) and are_different(signs)
+  require stretch.is_cheapest_first(offered) and has_no_repeats(signs)
   require every name in signs { offered.has(name) }
   claim signs.size <= offered.size
     and offered[..signs.size].sum(name => stretch.price(name))
@@ -296,7 +296,7 @@ proof fn rules_out_next(
     }
   } by {
     if rest.find(name) is some(found) {
-      prove are_different(rest)
+      prove has_no_repeats(rest)
       solver.takes_out(options, rest, found, at + 1, remaining)
       prove stretch.is_open_to(rows, day, chosen + [name], rest.without(found), remaining, left)
     }
@@ -356,7 +356,7 @@ spec fn arranged(before: [Name], signs: [Name]) -> [Name] {
 }
 
 proof fn arranging_saves(before: [Name], signs: [Name]) {
-  require before.size <= signs.size and are_different(before)
+  require before.size <= signs.size and has_no_repeats(before)
   claim changed(before, arranged(before, signs)) <= lost(before, signs)
 
   if before.size > 0 {
@@ -371,7 +371,7 @@ proof fn arranging_saves(before: [Name], signs: [Name]) {
 
 // The names that the search finds can be given to houses, so that no others are renamed.
 proof fn can_be_played(plan: Village, first_day: Int, from: [Name], found: [List<Name>]) {
-  require first_day >= 0 and wins_the_rest(plan, first_day, found) and are_different(from)
+  require first_day >= 0 and wins_the_rest(plan, first_day, found) and has_no_repeats(from)
   require found.is_empty() or from.size <= found[0].size
   claim any rows: [List<Name>] {
     wins_the_rest(plan, first_day, rows) and renames_along(from, rows) <= losses(from, found, none)
@@ -394,8 +394,10 @@ proof fn can_be_played(plan: Village, first_day: Int, from: [Name], found: [List
 }
 
 proof fn wins_in_any_order(plan: Village, day: Int, signs: [Name], shuffled: [Name]) {
-  require 0 <= day < plan.days.size and wins(plan, day, signs) and is_permutation(shuffled, signs)
-  claim wins(plan, day, shuffled) and are_different(shuffled)
+  require 0 <= day < plan.days.size
+    and wins_day(plan, day, signs)
+    and is_permutation(shuffled, signs)
+  claim wins_day(plan, day, shuffled) and has_no_repeats(shuffled)
 }
 
 // From any of its mornings, a finished week is one of the ways of playing on.
@@ -410,7 +412,7 @@ proof fn was_played_on(game: Game, days_won: Int) {
 
   if days_won < game.reports.size {
     was_played_on(game, days_won + 1)
-    prove wins(game.village, days_won, game.reports[days_won].signs)
+    prove wins_day(game.village, days_won, game.reports[days_won].signs)
     prove rows[1..] == game.reports[days_won + 1..].map(report => report.signs)
   }
 }
@@ -433,7 +435,7 @@ proof fn pins_one_more(before: DayAhead, name: Name, after: DayAhead) {
   claim before.is_narrowed_to(after)
 
   prove every signs: [Name] {
-    if are_different(signs) and signs.has(name) {
+    if has_no_repeats(signs) and signs.has(name) {
       before.options.allows(before.unpinned(signs)) == after.options.allows(after.unpinned(signs))
     }
   } by {
@@ -492,7 +494,7 @@ proof fn leads_on_if_crossed(left: DaysLeft, week: Stretch, rows: [List<Name>], 
 pub proof fn counts_what_is_left(plan: Village, reports: [Report], outlook: Int) {
   spec day = reports.size - 1
 
-  require 0 <= day < plan.days.size and wins(plan, day, reports[day].signs)
+  require 0 <= day < plan.days.size and wins_day(plan, day, reports[day].signs)
   require after(plan, reports) == outlook
 
   spec left = outlook - reports.sum(report => report.renames)

@@ -5,7 +5,7 @@ part of solver
 pub spec fn Options.allows(self, signs: [Name]) -> Bool {
   is_offered = every name in signs { @names.has(name) }
   has_letters = every letter: Letter { needed(signs, letter) <= @box.count(letter) }
-  is_offered and has_letters and are_all_distinct(signs, @appetite)
+  is_offered and has_letters and none_are_confusable(signs, @appetite)
 }
 
 // Whether `choose` could give this answer.
@@ -78,14 +78,14 @@ proof fn rules_out_next(options: Options, count: Int, at: Int, remaining: Option
     if signs.size == count and options.allows(signs) { not signs.has(options.names[at]) }
   } by {
     if signs.find(options.names[at]) is some(found) {
-      has_no_repeats(signs, options.appetite)
+      unconfusable_names_differ(signs, options.appetite)
       takes_out(options, signs, found, at + 1, remaining)
     }
   }
 }
 
-pub proof fn has_no_repeats(signs: [Name], appetite: Appetite) {
-  require are_all_distinct(signs, appetite)
+pub proof fn unconfusable_names_differ(signs: [Name], appetite: Appetite) {
+  require none_are_confusable(signs, appetite)
   claim signs.all_distinct(name => name)
 }
 
