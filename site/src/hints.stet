@@ -1,8 +1,9 @@
 // Works out the player's next move toward a win at par that's as good as any for the week.
+import ./days_left { DaysLeft, has_pins, leads_on }
 import ./game { Game, Report }
 import ./letter_box { LetterBox }
 import ./names { Letter, Name }
-import ./outlook { DaysLeft, has_pins, leads_on }
+import ./outlook
 import ./solver { renamed, wins_day }
 
 part proofs/hints
@@ -63,7 +64,7 @@ pub proof fn costs_least(game: Game, par: Int, best: [Report], other: [Report]) 
   claim outlook.after(game.village, best) <= outlook.after(game.village, other)
 
   // The other signs lead on with what their outlook leaves, so the best ones do too.
-  outlook.counts_what_is_left(game.village, other, outlook.after(game.village, other))
+  days_left.counts_what_is_left(game.village, other, outlook.after(game.village, other))
 }
 
 // Hints never go round in circles. Following one always brings down a count that can't go below 0.

@@ -1,9 +1,7 @@
 import time { Date }
 import ./county
 import ./daily
-import ./fixtures {
-  VillageNumber, daily_village, follow_hints, golden_week, muddle, played, signs_of,
-}
+import ./fixtures { VillageNumber, daily_village, follow_hints, golden_week, muddle, played }
 import ./game { Game }
 import ./slow_model { each_small_village, slow_fewest, ways_to_win }
 
@@ -33,20 +31,6 @@ test "a day's cost falls on the day of the choice, and not on the day of the ren
   expect costs(game.village, game.reports) == [0, 0, 1, 1, 0]
 }
 
-test "pinned names stay on their houses, and the others are chosen for the rest of the week" {
-  monday = DaysLeft.of(county.villages[0], 0)
-  expect monday.complete(signs_of("ALGAE LEDGE -"), 0) == names.listed("ALGAE LEDGE SEEDS")
-  expect monday.complete(signs_of("- LEDGE ALGAE"), 0) == names.listed("SEEDS LEDGE ALGAE")
-
-  costly = signs_of("HEDGE LADLE LEASE")
-  expect monday.complete(costly, 1) is none and monday.complete(costly, 2) is not none
-}
-
-test "pinned names that are too alike, the same or short of letters can't be completed" {
-  pinned = signs_of(each("HEDGE LEDGE -", "SEEDS SEEDS -", "SEEDS SALSA -", "- ROBIN -"))
-  expect DaysLeft.of(county.villages[0], 0).complete(pinned, 3) is none
-}
-
 test "the search agrees with trying every way to play on, from every morning of a small village" {
   set_time_limit(120s)
   plan = each_small_village()
@@ -64,9 +48,10 @@ test "the search agrees with trying every way to play on, from every morning of 
 fn play_on(edit game: Game) {
   (plan, first_day) = (copy game.village, game.reports.size)
   from = game.morning.filter_map(sign => sign)
-  days = List.filled_by(plan.days.size - first_day, at => DayAhead.of(plan, first_day + at))
+  days = search.days_from(plan, first_day)
   renames = fewest_renames(plan, first_day, from)
-  for row in cross(Stretch { from, days, to: none, renames }) else panic("it found these before") {
+  rows = search.cross(Stretch { from, days, to: none, renames }) else panic("it found these before")
+  for row in rows {
     var fresh = row.filter(name => not game.morning.has(name))
     signs = game.morning.map(sign => if sign is some(name) and row.has(name) {
       sign
