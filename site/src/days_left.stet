@@ -13,7 +13,7 @@ part proofs/days_left
 pub type DaysLeft { pub readonly plan: Village, pub readonly today: Int, days: List<DayAhead> }
   claim 0 <= @today < @plan.days.size and @today + @days.size == @plan.days.size
   claim every at, day in @days {
-    day.pinned.is_empty() and day.houses == @plan.days[@today + at].houses
+    day.required.is_empty() and day.houses == @plan.days[@today + at].houses
   }
   claim every at, day in @days {
     every signs: [Name] { day.is_won_by(signs) == wins_day(@plan, @today + at, signs) }
@@ -40,7 +40,8 @@ pub spec fn has_pins(signs: [Name], pinned: [Name?]) -> Bool {
   every house, pin in pinned { pin is none or signs.get(house) == pin }
 }
 
-// Gives the houses that aren't pinned names that lead on with at most this many renames.
+// `pinned` has an entry for each house. Those that have a name there keep it, and the others are
+// given names that lead on with at most this many renames.
 pub fn DaysLeft.complete(self, pinned: [Name?], renames: Int) -> List<Name>? {
   require pinned.size == @plan.days[@today].houses
   claim if result is some(signs) {
@@ -53,6 +54,7 @@ pub fn DaysLeft.complete(self, pinned: [Name?], renames: Int) -> List<Name>? {
     }
   }
 
+  // The search doesn't know of houses, so it's only told that these names have to be up today.
   from = pinned.filter_map(pin => pin)
   prove every signs: [Name] {
     if has_pins(signs, pinned) and wins_day(@plan, @today, signs) {
@@ -60,7 +62,7 @@ pub fn DaysLeft.complete(self, pinned: [Name?], renames: Int) -> List<Name>? {
     }
   }
 
-  days = [try @days[0].with_pins(from)] + @days[1..]
+  days = [try @days[0].requiring(from)] + @days[1..]
   week = Stretch { from, days, to: none, renames }
   proof is_crossed_if_led_on(self, week)
 
@@ -71,12 +73,13 @@ pub fn DaysLeft.complete(self, pinned: [Name?], renames: Int) -> List<Name>? {
   }
 
   rows = try search.cross(week)
-  proof search.splits_off_pins(days[0], rows[0])
+  proof search.splits_off_required(days[0], rows[0])
   signs = fill_gaps(pinned, rows[0].filter(name => not from.has(name)))
   proof leads_on_if_crossed(self, week, rows, signs)
   signs
 }
 
+// Gives the fillers, in order, to the houses that aren't pinned.
 fn fill_gaps(pinned: [Name?], fillers: [Name]) -> List<Name> {
   require pinned.filter_map(pin => pin).size + fillers.size == pinned.size
   claim has_pins(result, pinned)

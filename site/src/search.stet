@@ -2,6 +2,22 @@
 //
 // A name that stays up may as well stay on its house, so the search only asks which names are up on
 // each day. A rename is then a name that's up on one day and gone on the next.
+//
+// Three functions call each other to cross a Stretch of days:
+//
+// 1. `cross` chooses the day that has the fewest ways to win it, which may be in the middle.
+// 2. `fill` tries each set of names that wins that day, adding one name at a time.
+// 3. `cross_by` takes one such set as settled. That splits the stretch into the days before it and
+//    the days after it, and it has `cross` do each, with the renames shared between them.
+//
+// Most sets would take too many renames, and prices let `fill` pass over them. A name's price is 1
+// if it isn't up before the stretch, plus 1 if it's gone after the stretch. Either means a rename
+// somewhere, since a name that goes up takes another's place, and one that's gone has come down.
+// The exception is a new house's first name, which replaces none. So a day's prices can add up to
+// no more than its allowance: the stretch's renames, plus one for each house that's new by then.
+// With the cheapest names first, `fill` can stop as soon as the next few would go over that.
+//
+// Prices only rule sets out. The other days may need more renames, which `cross_by` finds out.
 import ./names { Name }
 import ./solver { Options, wins_day }
 import ./village { HouseCount, Village }
@@ -11,18 +27,24 @@ part proofs/search
 // The signs that are up at the end of each of a run of days.
 pub type Rows = List<List<Name>>
 
-// The `pinned` names have to be up, and the options are for the other houses. `room` is a guess at
-// how many ways there are to win the day. It only steers the search.
-pub type DayAhead { pub readonly houses: HouseCount, pub readonly pinned: List<Name> = [], options: Options, room: F64 }
-  claim @pinned.size <= @houses and has_no_repeats(@pinned)
-  claim every name in @pinned { not @options.names.has(name) }
+// A day that's still to be won. The `required` names have to be up, on any of its houses, and the
+// options are for the others. The last two fields only say which day to settle first.
+pub type DayAhead {
+  pub readonly houses: HouseCount,
+  pub readonly required: List<Name> = [],
+  options: Options,
+  guessed_ways: F64,  // Roughly how many ways there are to win it, with no names required.
+  is_nearly_settled: Bool = false,  // Whether the required names leave only a few ways.
+}
+  claim @required.size <= @houses and has_no_repeats(@required)
+  claim every name in @required { not @options.names.has(name) }
 
 // Returns the village's days, from this one to the last.
 pub fn days_from(plan: Village, first_day: Int) -> List<DayAhead> {
   require 0 <= first_day <= plan.days.size
   claim first_day + result.size == plan.days.size
   claim every at, day in result {
-    day.pinned.is_empty() and day.houses == plan.days[first_day + at].houses
+    day.required.is_empty() and day.houses == plan.days[first_day + at].houses
   }
 
   claim every at, day in result {
@@ -35,43 +57,42 @@ pub fn days_from(plan: Village, first_day: Int) -> List<DayAhead> {
 // The guess goes by how many names are left to choose from, as the answer's are hung one by one.
 fn DayAhead.of(plan: Village, day: Int) -> DayAhead {
   require 0 <= day < plan.days.size
-  claim result.pinned.is_empty() and result.houses == plan.days[day].houses
+  claim result.required.is_empty() and result.houses == plan.days[day].houses
   claim every signs: [Name] { result.is_won_by(signs) == wins_day(plan, day, signs) }
 
   houses = plan.days[day].houses
   options = Options.on_day(plan, day)
-  var left = copy options, room = 1.0
+  var left = copy options, guessed_ways = 1.0
   for hung, name in plan.answer[..houses] {
-    room *= F64(left.names.size) / F64(hung + 1)
+    guessed_ways *= F64(left.names.size) / F64(hung + 1)
     left = left.after(name)
   }
 
-  DayAhead { houses, options, room }
+  DayAhead { houses, options, guessed_ways }
 }
 
 // Anything from 20 to 500 made the slowest known hints about as quick.
 const few_ways = 100
 
 // Returns none if these names can't all be up together.
-pub fn DayAhead.with_pins(self, pinned: [Name]) -> DayAhead? {
-  require @pinned.is_empty() and pinned.size <= @houses
-  claim if result is some(day) { day.pinned == pinned and @is_narrowed_to(day) }
-  claim if result is none and has_no_repeats(pinned) {
-    every signs: [Name] { not (@is_won_by(signs) and has_all(signs, pinned)) }
+pub fn DayAhead.requiring(self, required: [Name]) -> DayAhead? {
+  require @required.is_empty() and required.size <= @houses
+  claim if result is some(day) { day.required == required and @is_narrowed_to(day) }
+  claim if result is none and has_no_repeats(required) {
+    every signs: [Name] { not (@is_won_by(signs) and has_all(signs, required)) }
   }
 
   var day = copy self
-  for at, name in pinned {
-    invariant day.pinned == pinned[..at] and @is_narrowed_to(day)
+  for at, name in required {
+    invariant day.required == required[..at] and @is_narrowed_to(day)
 
     if not day.options.names.has(name) { return none }
     spec before = day
-    day = DayAhead { ..day, pinned: pinned[..at + 1], options: day.options.after(name) }
-    proof pins_one_more(before, name, day)
+    day = DayAhead { ..day, required: required[..at + 1], options: day.options.after(name) }
+    proof requires_one_more(before, name, day)
   }
 
-  // The pins may leave so few ways to win that it's quickest to settle this day first.
-  if count_ways(day.options, @houses - pinned.size, few_ways) < few_ways { day.room = 0.0 }
+  day.is_nearly_settled = count_ways(day.options, @houses - required.size, few_ways) < few_ways
   day
 }
 
@@ -98,7 +119,21 @@ fn gone(earlier: [Name], later: [Name]?) -> Int { earlier.count(name => is_gone(
 // A name that's up in the middle of the stretch may have to be put up, and may have to come down.
 fn Stretch.price(self, name: Name) -> Int { Int(not @from.has(name)) + Int(is_gone(name, @to)) }
 
-// Settles the day that has the least room first, which splits the stretch in two.
+// Returns the day that seems to have the fewest ways to win it, or the later of two that tie.
+fn tightest_day(days: [DayAhead]) -> Int {
+  require not days.is_empty()
+  claim 0 <= result < days.size
+
+  var tightest = 0
+  for at, day in days {
+    if day.is_nearly_settled { return at }
+    if day.guessed_ways <= days[tightest].guessed_ways { tightest = at }
+  }
+
+  tightest
+}
+
+// Returns names for each day of the stretch, or none if it can't be won with so few renames.
 pub fn cross(stretch: Stretch) -> Rows? {
   proved require has_no_repeats(stretch.from)
   claim if result is some(rows) { stretch.is_crossed_by(rows) }
@@ -111,10 +146,7 @@ pub fn cross(stretch: Stretch) -> Rows? {
     return if gone(stretch.from, stretch.to) <= stretch.renames { Rows() } else { none }
   }
 
-  var tightest = 0
-  for at, day in days {
-    if day.room <= days[tightest].room { tightest = at }
-  }
+  tightest = tightest_day(days)
 
   // If any other day is out of reach by itself, there's no need to try each way of winning this
   // one.
@@ -126,15 +158,15 @@ pub fn cross(stretch: Stretch) -> Rows? {
   }
 
   // A new house's first name is put up for free.
-  pinned = days[tightest].pinned
+  required = days[tightest].required
   allowance = stretch.renames
     + days[tightest].houses
     - stretch.from.size
-    - pinned.sum(name => stretch.price(name))
+    - required.sum(name => stretch.price(name))
   options = days[tightest].options.sorted_by(name => stretch.price(name))
   proof is_within_allowance(stretch, tightest, options, allowance)
-  proof pins_can_be_completed(days[tightest], options)
-  fill(stretch, tightest, pinned, options, allowance)
+  proof required_can_be_completed(days[tightest], options)
+  fill(stretch, tightest, required, options, allowance)
 }
 
 // Tries each way of adding to one day's chosen names, for prices that come to no more than the

@@ -5,7 +5,7 @@ part of days_left
 spec fn DaysLeft.is_pinned_as(self, week: Stretch) -> Bool {
   week.to is none
     and week.days.size == @days.size
-    and week.days[0].pinned == week.from
+    and week.days[0].required == week.from
     and @days[0].is_narrowed_to(week.days[0])
     and every at in 1..@days.size { identical(week.days[at], @days[at]) }
 }

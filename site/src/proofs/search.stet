@@ -8,22 +8,22 @@ pub spec fn DayAhead.is_won_by(self, signs: [Name]) -> Bool {
 
   signs.size == @houses
     and has_no_repeats(signs)
-    and has_all(signs, @pinned)
-    and @options.allows(@unpinned(signs))
+    and has_all(signs, @required)
+    and @options.allows(@freely_chosen(signs))
 }
 
 pub spec fn has_all(signs: [Name], wanted: [Name]) -> Bool {
   every name in wanted { signs.has(name) }
 }
 
-pub spec fn DayAhead.unpinned(self, signs: [Name]) -> [Name] {
-  signs.filter(name => not @pinned.has(name))
+pub spec fn DayAhead.freely_chosen(self, signs: [Name]) -> [Name] {
+  signs.filter(name => not @required.has(name))
 }
 
-// Whether the other day is this one, but for having its own pins up too.
+// Whether the other day is this one, but for having its own required names up too.
 pub spec fn DayAhead.is_narrowed_to(self, other: DayAhead) -> Bool {
   other.houses == @houses and every signs: [Name] {
-    other.is_won_by(signs) == (@is_won_by(signs) and has_all(signs, other.pinned))
+    other.is_won_by(signs) == (@is_won_by(signs) and has_all(signs, other.required))
   }
 }
 
@@ -218,17 +218,17 @@ proof fn is_within_allowance(stretch: Stretch, day: Int, options: Options, allow
     == stretch.renames
       + ahead.houses
       - stretch.from.size
-      - ahead.pinned.sum(name => stretch.price(name))
+      - ahead.required.sum(name => stretch.price(name))
   require every signs: [Name] {
     options.allows(signs) == stretch.days[day].options.allows(signs)
   }
 
   claim every rows: [List<Name>] {
     if stretch.is_crossed_by(rows) {
-      stretch.is_open_to(rows, day, ahead.pinned, ahead.unpinned(rows[day]), options, allowance)
+      stretch.is_open_to(rows, day, ahead.required, ahead.freely_chosen(rows[day]), options, allowance)
     }
   } by {
-    splits_off_pins(ahead, rows[day])
+    splits_off_required(ahead, rows[day])
     passes_through(stretch.from, rows, day, stretch.to)
     prices_add_up(stretch, rows[day])
   }
@@ -330,29 +330,29 @@ proof fn nothing_is_left(
   }
 }
 
-// Any win is the pinned names and some others, and `fill` only has to find the others.
-pub proof fn splits_off_pins(day: DayAhead, signs: [Name]) {
+// Any win is the required names and some others, and `fill` only has to find the others.
+pub proof fn splits_off_required(day: DayAhead, signs: [Name]) {
   require day.is_won_by(signs)
-  claim is_permutation(signs, day.pinned + day.unpinned(signs))
+  claim is_permutation(signs, day.required + day.freely_chosen(signs))
 }
 
-proof fn pins_can_be_completed(day: DayAhead, options: Options) {
+proof fn required_can_be_completed(day: DayAhead, options: Options) {
   require every signs: [Name] { options.allows(signs) == day.options.allows(signs) }
-  claim day.is_completed_by(day.pinned, options)
+  claim day.is_completed_by(day.required, options)
 }
 
-// Pinning a name leaves just the wins that have it.
-proof fn pins_one_more(before: DayAhead, name: Name, after: DayAhead) {
-  require after.houses == before.houses and after.pinned == before.pinned + [name]
+// Requiring a name leaves just the wins that have it.
+proof fn requires_one_more(before: DayAhead, name: Name, after: DayAhead) {
+  require after.houses == before.houses and after.required == before.required + [name]
   require solver.leaves(before.options, name, 0, after.options)
   claim before.is_narrowed_to(after)
 
   prove every signs: [Name] {
     if has_no_repeats(signs) and signs.has(name) {
-      before.options.allows(before.unpinned(signs)) == after.options.allows(after.unpinned(signs))
+      before.options.allows(before.freely_chosen(signs)) == after.options.allows(after.freely_chosen(signs))
     }
   } by {
-    (longer, rest) = (before.unpinned(signs), after.unpinned(signs))
+    (longer, rest) = (before.freely_chosen(signs), after.freely_chosen(signs))
     prove is_permutation(longer, [name] + rest)
     prove before.options.allows(longer) == before.options.allows([name] + rest)
     if after.options.allows(rest) {
