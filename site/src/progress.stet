@@ -3,7 +3,7 @@ import json { Json }
 import time { Date }
 import ./daily
 import ./game { Game }
-import ./names { Name }
+import ./saved_game { SavedGame }
 import ./village { Village }
 
 // Both maps are keyed by a village's id. `best_scores` has the fewest renames of a finished week.
@@ -14,20 +14,6 @@ pub data Progress {
 }
 
 Progress is Json
-
-// A house that has no sign is saved as "". `hints` is empty in a game that was saved before a
-// player could go back, which only has each `had_hint`.
-pub data SavedGame {
-  days: List<SavedDay> = [],
-  signs: List<Text> = [],
-  had_hint: Bool = false,
-  hints: List<Bool> = [],
-}
-
-SavedGame is Json
-
-pub data SavedDay { signs: List<Text>, par: Int, had_hint: Bool }
-SavedDay is Json
 
 // No other village's game or score is touched.
 spec fn keeps_others(before: Progress, after: Progress, id: Text) -> Bool {
@@ -61,19 +47,7 @@ pub fn Progress.save(edit self, game: Game) {
 
   id = game.village.id
   @last_village = id
-  days = game.reports.map(report => SavedDay {
-    signs: report.signs.map(name => name.text()),
-    par: report.par,
-    had_hint: report.had_hint,
-  })
-
-  @games[id] = SavedGame {
-    days,
-    signs: game.signs.map(sign => sign?.text() else ""),
-    had_hint: game.had_hint(),
-    hints: game.hints,
-  }
-
+  @games[id] = SavedGame.of(game)
   if game.is_over() {
     score = game.renames_so_far()
     @best_scores[id] = min(score, @best_scores.get(id) else score)
@@ -100,18 +74,8 @@ pub fn Progress.save_move(edit self, from: Game, to: Game) -> Bool {
   true
 }
 
-// Plays the saved days again under the rules, so a damaged save goes only as far as it's legal.
-pub fn Progress.resume(self, village: Village) -> Game {
-  saved = @games.get(village.id) else return Game(village)
-  var game = Game(village, saved.hints)
-  for day in saved.days {
-    if day.had_hint { game.note_hint() }
-    if not (game.hang(read_signs(day.signs)) and game.finish_day(day.par)) { return game }
-  }
-
-  if saved.had_hint { game.note_hint() }
-  _ = game.hang(read_signs(saved.signs))
-  game
+pub fn Progress.resume(self, plan: Village) -> Game {
+  if @games.get(plan.id) is some(saved) { saved.replay(plan) } else { Game(plan) }
 }
 
 // Returns the village of the day that has this id, if it's been played in and isn't finished. A
@@ -133,5 +97,3 @@ pub fn Progress.left_over(self, today: Date) -> List<Village> {
     .filter_map(id => @unfinished_daily(id))
     .filter(plan => plan.date != today)
 }
-
-fn read_signs(signs: [Text]) -> List<Name?> { signs.map(sign => names.find(sign)) }

@@ -48,7 +48,9 @@ pub fn days_from(plan: Village, first_day: Int) -> List<DayAhead> {
   }
 
   claim every at, day in result {
-    every signs: [Name] { day.is_won_by(signs) == wins_day(plan, first_day + at, signs) }
+    every signs: [Name] {
+      day.is_won_by(signs) == wins_day(plan, first_day + at, signs)
+    }
   }
 
   List.filled_by(plan.days.size - first_day, at => DayAhead.of(plan, first_day + at))

@@ -225,7 +225,14 @@ proof fn is_within_allowance(stretch: Stretch, day: Int, options: Options, allow
 
   claim every rows: [List<Name>] {
     if stretch.is_crossed_by(rows) {
-      stretch.is_open_to(rows, day, ahead.required, ahead.freely_chosen(rows[day]), options, allowance)
+      stretch.is_open_to(
+        rows,
+        day,
+        ahead.required,
+        ahead.freely_chosen(rows[day]),
+        options,
+        allowance,
+      )
     }
   } by {
     splits_off_required(ahead, rows[day])
@@ -349,7 +356,8 @@ proof fn requires_one_more(before: DayAhead, name: Name, after: DayAhead) {
 
   prove every signs: [Name] {
     if has_no_repeats(signs) and signs.has(name) {
-      before.options.allows(before.freely_chosen(signs)) == after.options.allows(after.freely_chosen(signs))
+      before.options.allows(before.freely_chosen(signs))
+        == after.options.allows(after.freely_chosen(signs))
     }
   } by {
     (longer, rest) = (before.freely_chosen(signs), after.freely_chosen(signs))
