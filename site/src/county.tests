@@ -19,3 +19,5 @@ test "each village's perfect score can be reached, and can't be beaten" {
 test "no two villages share a saved game" {
   expect Set.of(villages.map(plan => plan.id)).size == villages.size
 }
+
+expect villages.all(plan => plan.date() is none)

@@ -1,6 +1,7 @@
 // The dialog in which the player chooses a village.
 import widgets/dialog
 import ./play
+import ./progress { Standing }
 import ./snail { SnailIcon }
 import ./village { Village }
 import ./wording
@@ -15,9 +16,10 @@ pub view CountyMap(on.close) {
   <dialog.Dialog aria-labelledby="villages-title" on.close={on.close()}>
     <h2 id="villages-title">"Choose a village"</h2>
     <ul class="villages">
-      for plan in play.villages + play.saved.left_over(play.todays_date) key plan.id {
+      for (plan, standing) in play.saved.standings(play.villages, play.todays_date) key plan.id {
         <Signpost
           plan={plan}
+          standing={standing}
           on.choose={
             play.visit(plan)
             on.close()
@@ -32,7 +34,7 @@ pub view CountyMap(on.close) {
   </dialog.Dialog>
 }
 
-view Signpost(plan: Village, on.choose) {
+view Signpost(plan: Village, standing: Standing, on.choose) {
   live last_day = plan.days[plan.days.size - 1]
 
   <li>
@@ -43,7 +45,7 @@ view Signpost(plan: Village, on.choose) {
     >
       <span>
         <b>{plan.title}</b>
-        if plan.date is some(date) {
+        if plan.date() is some(date) {
           <span class="badge">
             if date == play.todays_date { "Today" } else { "{date}" }
           </span>
@@ -54,13 +56,7 @@ view Signpost(plan: Village, on.choose) {
         <span class="snails" role="img" aria-label="Up to {@last_day.appetite} snails">
           for number in 0..@last_day.appetite { <SnailIcon number={number}/> }
         </span>
-        <small>
-          {wording.standing(
-            play.saved.resume(plan),
-            play.saved.best_scores.get(plan.id),
-            play.todays_date,
-          )}
-        </small>
+        <small>{wording.standing(standing)}</small>
       </span>
     </button>
   </li>

@@ -39,7 +39,7 @@ pub fn village_for(date: Date) -> Village {
     old_signs = [first, look_alike]
     answer = choose_answer(edit rng, old_signs) else continue
     days = plan_days(edit rng, old_signs, answer)
-    return Village { id: "{date}", title, date, old_signs, days, answer }
+    return Village { id: village.id_for(date), title, old_signs, days, answer }
   }
 }
 

@@ -33,6 +33,7 @@ test "every date of the coming years has a village, with a saved game of its own
 
 test "any date's village can be played to its end" (date: Date) {
   plan = village_for(date)
+  expect plan.date() == date
   expect_perfect_score_is_right(plan)
   var game = Game(plan)
   follow_to_the_end(edit game)

@@ -109,10 +109,13 @@ pub fn Game.is_over(self) -> Bool {
   @reports.size == @village.days.size
 }
 
-// Whether the player has begun the week, and has yet to finish it.
+// Whether the week is unfinished, and has got past Monday's old signs. A hint alone doesn't count.
 pub fn Game.is_under_way(self) -> Bool {
-  not @is_over() and (@hints.size > 1 or @signs != @morning)
+  not @is_over() and (@has_reached_tuesday() or @signs != @morning)
 }
+
+// Going back to Monday takes away the reports, but `hints` keeps its entry for each day reached.
+fn Game.has_reached_tuesday(self) -> Bool { @hints.size > 1 }
 
 // Once the week is over, this stays at its last day.
 pub fn Game.day(self) -> Int { min(@reports.size, @village.days.size - 1) }

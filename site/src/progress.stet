@@ -1,4 +1,11 @@
-// What's kept in the browser between visits.
+// What's kept in the browser between visits, and what the map makes of it.
+//
+// There are two ways to have begun a village, and they differ on purpose:
+//
+// - It has been *played* once any move in it has been saved, even a hint or a sign that was then
+//   put back. That keeps a village of the day on the map, so it must never stop being true.
+// - Its week is *under way* while there's something to come back to (`Game.is_under_way`). That
+//   only chooses the map's words, which go back to "Not started" when Monday's signs are put back.
 import json { Json }
 import time { Date }
 import ./daily
@@ -33,7 +40,7 @@ spec fn keeps_best(before: Progress, after: Progress, game: Game) -> Bool {
 }
 
 spec fn is_daily(plan: Village) -> Bool {
-  Date.parse(plan.id) is not none and plan.days.size == daily.day_count
+  plan.date() is not none and plan.days.size == daily.day_count
 }
 
 pub fn Progress.save(edit self, game: Game) {
@@ -70,30 +77,52 @@ pub fn Progress.save_move(edit self, from: Game, to: Game) -> Bool {
   if @resume(from.village) != from { return false }
 
   // Starting an untouched week again is no move, so its village has still only been looked at.
-  if to != from or @games.has(to.village.id) { @save(to) }
+  if to != from or @has_been_played(to.village.id) { @save(to) }
   true
 }
+
+fn Progress.has_been_played(self, id: Str) -> Bool { @games.has(id) }
 
 pub fn Progress.resume(self, plan: Village) -> Game {
   if @games.get(plan.id) is some(saved) { saved.replay(plan) } else { Game(plan) }
 }
 
-// Returns the village of the day that has this id, if it's been played in and isn't finished. A
-// village only has a saved game once a move has been made in it.
+// Returns the village of the day that has this id, if it's been played and isn't finished.
 pub fn Progress.unfinished_daily(self, id: Str) -> Village? {
-  date = try Date.parse(id)
-  if (try @games.get(id)).days.size < daily.day_count { daily.village_for(date) } else { none }
+  date = try village.date_in(id)
+  is_unfinished = @has_been_played(id) and @games[id].days.size < daily.day_count
+  if is_unfinished { daily.village_for(date) } else { none }
 }
 
 // Returns the unfinished villages of every other date, with the latest first.
-pub fn Progress.left_over(self, today: Date) -> List<Village> {
+pub fn Progress.left_over(self, todays_date: Date) -> List<Village> {
   claim every id, _ in @games {
-    if @unfinished_daily(id) is some(plan) and plan.date != today { result.has(plan) }
+    if @unfinished_daily(id) is some(plan) and plan.date() != todays_date { result.has(plan) }
   }
 
   @games.keys()
     .sorted()
     .reversed()
     .filter_map(id => @unfinished_daily(id))
-    .filter(plan => plan.date != today)
+    .filter(plan => plan.date() != todays_date)
+}
+
+// How far the player has got in a village.
+pub type Standing = not_started | on_day(Int) | best(Int)
+
+// Returns these villages and then the left-over ones, each with its standing. A left-over village
+// is only there to be finished, so it always has its day, even if its week isn't under way.
+pub fn Progress.standings(
+  self,
+  villages: [Village],
+  todays_date: Date,
+) -> List<(Village, Standing)> {
+  villages.map(plan => (plan, @standing(plan)))
+    + @left_over(todays_date).map(plan => (plan, Standing.on_day(@resume(plan).day())))
+}
+
+fn Progress.standing(self, plan: Village) -> Standing {
+  game = @resume(plan)
+  if game.is_under_way() { return :on_day(game.day()) }
+  if @best_scores.get(plan.id) is some(score) { :best(score) } else { :not_started }
 }

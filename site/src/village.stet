@@ -16,11 +16,18 @@ pub data Day { houses: HouseCount, appetite: Appetite, letters: List<Letter> }
 pub data Village {
   id: Text,
   title: Text,
-  date: Date? = none,  // Only a village of the day has one.
   old_signs: List<Name>,
   days: List<Day>,
   answer: List<Name>,
 } where is_playable(old_signs, days, answer)
+
+// A village of the day has its date as its id, and no other village's id is a date. A save only
+// has the ids, so that's the one way to tell.
+pub fn id_for(date: Date) -> Text { "{date}" }
+
+pub fn date_in(id: Str) -> Date? { Date.parse(id) }
+
+pub fn Village.date(self) -> Date? { date_in(@id) }
 
 const weekdays: List<Text> = [
   "Monday", "Tuesday", "Wednesday", "Thursday", "Friday", "Saturday", "Sunday",

@@ -1,10 +1,10 @@
 // The sentences that depend on how the game stands.
-import time { Date }
 import ./game { Game, Rename, Report }
 import ./hints { Hint }
 import ./letter_box { LetterBox }
 import ./names { Letter, Name }
 import ./post { Envelope }
+import ./progress { Standing }
 import ./residents { Resident }
 import ./village { Day }
 
@@ -160,15 +160,16 @@ pub fn rename(change: Rename) -> Text {
 pub fn postcard(game: Game) -> Text {
   stamps = game.reports.map(report => if report.is_gold() { "🟨" } else { "🟥" }).join("")
   score = game.renames_so_far().with_noun("rename", "renames")
-  edition = game.village.date.map(date => ", {date}") else ""
+  edition = game.village.date().map(date => ", {date}") else ""
   "🐌 Snails in the Mailbox{edition}\n{game.village.title}: {score}\n{stamps}"
 }
 
-// Says how far the player has got in a village. Another date's is only listed if it's been begun.
-pub fn standing(game: Game, best: Int?, today: Date) -> Text {
-  is_left_over = game.village.date is some(date) and date != today
-  if is_left_over or game.is_under_way() { return "On {village.weekday(game.day())}" }
-  if best is some(score) { "Best: {score.with_noun("rename", "renames")}" } else { "Not started" }
+pub fn standing(how_far: Standing) -> Text {
+  match how_far {
+    :not_started => "Not started"
+    :on_day(day) => "On {village.weekday(day)}"
+    :best(score) => "Best: {score.with_noun("rename", "renames")}"
+  }
 }
 
 pub fn advice(hint: Hint) -> Text {

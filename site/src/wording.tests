@@ -1,4 +1,3 @@
-import time { Date }
 import ./fixtures { finished_hamlet, hamlet }
 import ./letter_box { letters_of }
 import ./village { Village }
@@ -17,7 +16,7 @@ test "the postmistress says why a stamp is red" {
 }
 
 test "a village of the day's postcard has its date, and a square for each stamp" {
-  plan = Village { ..hamlet(), date: Date.of(2027, 1, 9) }
+  plan = Village { ..hamlet(), id: "2027-01-09" }
   expect postcard(finished_hamlet("HEDGE LODGE OTTER", plan: plan))
     == "🐌 Snails in the Mailbox, 2027-01-09\nHamlet: 2 renames\n🟨🟥"
 }
