@@ -2,6 +2,7 @@
 import widgets/dialog
 import ./play
 import ./progress { Standing }
+import ./questions
 import ./snail { SnailIcon }
 import ./village { Village }
 import ./wording
@@ -10,7 +11,7 @@ pub view CountyMap(on.close) {
   action start_over() {
     skip if running
 
-    if await play.start_week_again() { await on.close() }
+    if await questions.ask_to_start_again() { await on.close() }
   }
 
   <dialog.Dialog aria-labelledby="villages-title" on.close={on.close()}>

@@ -4,6 +4,7 @@ import widgets/dialog
 import ./game { Report }
 import ./outlook
 import ./play
+import ./questions
 import ./residents
 import ./snail { SnailIcon }
 import ./tiles { Tiles }
@@ -15,7 +16,7 @@ pub view DayPage(day: Int, on.close) {
   action go_back() {
     skip if running
 
-    if await play.go_back(day) { await on.close() }
+    if await questions.ask_to_go_back(day) { await on.close() }
   }
 
   <dialog.Dialog class="day-page" aria-labelledby="day-title" on.close={on.close()}>

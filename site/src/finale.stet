@@ -2,6 +2,7 @@
 import icons { Icon }
 import widgets/toasts
 import ./play
+import ./questions
 import ./village
 import ./week { Stamp }
 import ./wording
@@ -31,13 +32,13 @@ pub view Finale(on.open: Int) {
       "Your best is {@best}. A perfect week takes {@game.village.perfect_score()}."
     </p>
     if play.first_costly_day is some(day) {
-      <button class="second-try" on.click={await play.go_back(day)}>
+      <button class="second-try" on.click={await questions.ask_to_go_back(day)}>
         <Icon name={icons.history}/>"Go back to {village.weekday(day)}"
       </button>
     }
   </div>
   <footer class="toolbar">
-    <button class="ghost" on.click={await play.start_week_again()}>
+    <button class="ghost" on.click={await questions.ask_to_start_again()}>
       <Icon name={icons.rotate_ccw}/>"Play again"
     </button>
     <button class="ghost" on.click={copy_result()}>

@@ -2,7 +2,6 @@
 import storage
 import time
 import extra/undo
-import widgets/dialog
 import ./county
 import ./daily
 import ./game { Game }
@@ -11,7 +10,7 @@ import ./names { Name }
 import ./outlook
 import ./progress { Progress }
 import ./solver { Puzzle }
-import ./village { Village, weekday }
+import ./village { Village }
 
 live slot = storage.slot("snails-in-the-mailbox", Progress {}, on.outside_change: catch_up())
 pub live saved = @slot.value
@@ -153,33 +152,15 @@ pub fn finish_day() {
   clear_desk()
 }
 
-// This can't be undone, so it asks first, and returns false if the player says no.
-pub fn start_week_again() -> ignorable Bool {
-  is_sure = await dialog.confirm(
-    "Start {@plan.title} again?",
-    detail: "This week’s signs and stamps will go. Your best score stays.",
-    accept: "Start again",
-    is_destructive: true,
-  )
-  if not is_sure { return false }
+pub fn start_week_again() {
   save(Game(@plan))
   clear_desk()
-  true
 }
 
-// This can't be undone either, so it asks first, and returns false if the player stays.
-pub fn go_back(day: Int) -> ignorable Bool {
-  asked_about = copy @current
-  is_sure = await dialog.confirm(
-    "Go back to {weekday(day)}?",
-    detail: "Its stamp and any later days will go, and so will Undo. Earlier days and your best score stay.",
-    accept: "Go back",
-    is_destructive: true,
-  )
-
-  // Another tab may have won or taken back a day while the question was open.
+// Returns false if the day hasn't been won, or another tab has got there first.
+pub fn go_back(day: Int) -> Bool {
   var game = copy @current
-  if not (is_sure and game.is_same_day(asked_about) and game.go_back(day)) { return false }
+  if not game.go_back(day) { return false }
   has_gone_back = save(game)
   clear_desk()
   has_gone_back

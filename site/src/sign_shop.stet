@@ -1,11 +1,11 @@
 // Where the player makes a sign for the house that's picked.
 import icons { Icon }
-import widgets/dialog
 import ./address_book { AddressBook }
 import ./letter_box { LetterBox }
 import ./name_picker { NamePicker }
 import ./names { Name }
 import ./play
+import ./questions
 import ./residents
 import ./round
 
@@ -51,21 +51,6 @@ view Tray(box: LetterBox, sign: Name?) {
   </div>
 }
 
-action ask_for_hint() {
-  skip if running
-
-  asked_about = copy play.current
-  is_sure = play.is_hint_free()
-    or await dialog.confirm(
-      "Ask the postmistress?",
-      detail: "She’ll give as many hints as you like, but today won’t earn a gold stamp.",
-      accept: "Ask her",
-    )
-
-  // Another tab may have moved on to the next day while the question was open.
-  if is_sure and play.current.is_same_day(asked_about) { play.take_hint() }
-}
-
 view Toolbar() {
   <footer class="toolbar">
     <button class="ghost" disabled={not play.can_undo} on.click={play.undo_change()}>
@@ -80,7 +65,7 @@ view Toolbar() {
       <Icon name={icons.sunrise}/>
       "Reset day"
     </button>
-    <button class="ghost" on.click={ask_for_hint()}>
+    <button class="ghost" on.click={questions.ask_for_hint()}>
       <Icon name={icons.lightbulb}/>
       "Hint"
     </button>
