@@ -5,17 +5,18 @@ import ./play
 import ./residents
 import ./tiles { Tiles }
 import ./village
+import ./workbench
 
 pub view AddressBook() {
   <ul class="book" aria-label="Address book">
-    for house, sign in play.shown_signs key house { <Entry house={house} sign={sign}/> }
+    for house, sign in workbench.shown_signs key house { <Entry house={house} sign={sign}/> }
   </ul>
 }
 
 view Entry(house: Int, sign: Name?) {
   live resident = residents.of(house)
-  live is_picked = house == play.house
-  live compared: (Name, Name)? = match (sign, play.shown_signs[play.house]) {
+  live is_picked = house == workbench.house
+  live compared: (Name, Name)? = match (sign, workbench.shown_signs[workbench.house]) {
     (some(own), some(picked)) if not @is_picked => (own, picked)
     else => none
   }
@@ -23,20 +24,20 @@ view Entry(house: Int, sign: Name?) {
   live shared = if @compared is some((a, b)) { a.shared_places(b) } else { [] }
   live confused_on = if @compared is some((a, b)) { play.current.day_confused(a, b) } else { none }
   live is_too_alike = sign is some(name)
-    and clashes.is_muddled(play.shown_signs, house, name, play.current.day_plan().appetite)
+    and clashes.is_muddled(workbench.shown_signs, house, name, play.current.day_plan().appetite)
 
   // On a phone the names move to this house, which may take it or them off the screen.
   action pick() {
     restart if running
 
-    play.pick(house)
+    workbench.pick(house)
     if not Window.matches_media("(max-width: 35em)") { return }
     await next_draw()
     Window.scroll_into_view("picker")
     Window.scroll_into_view("picked")
   }
 
-  <li style.order={if house <= play.house { -1 } else { 1 }}>
+  <li style.order={if house <= workbench.house { -1 } else { 1 }}>
     <button
       id={if @is_picked { "picked" } else { none }}
       class="plain entry"

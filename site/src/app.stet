@@ -2,6 +2,7 @@ import icons { Icon }
 import widgets/dialog
 import widgets/toasts
 import widgets/tooltips
+import ./advice
 import ./county_map { CountyMap }
 import ./day_page { DayPage }
 import ./delivery_marks { DeliveryMarks }
@@ -17,6 +18,7 @@ import ./snail { SnailIcon }
 import ./sorting_table { SortingTable }
 import ./week { Week }
 import ./wording
+import ./workbench
 
 // The day of the calendar that the player is looking at.
 var opened: Int? = none
@@ -35,13 +37,6 @@ view Page() {
     run while round.is_open
 
     Window.scroll_into_view("desk")
-  }
-
-  task show_hint {
-    run while play.hint is not none
-    restart on play.hints_given
-
-    Window.scroll_into_view("speech")
   }
 
   <div class="page light" on.keydown={name_picker.catch_letter(event)}>
@@ -92,7 +87,7 @@ view Outdoors() {
     <div class="frame">
       <Scene
         game={play.current}
-        selected={if round.is_open or play.current.is_over() { none } else { play.house }}
+        selected={if round.is_open or play.current.is_over() { none } else { workbench.house }}
         on.pick={round.return_to(value)}
       >
         <DeliveryMarks/>
@@ -110,7 +105,7 @@ fn current_remark() -> (Mood, Text) {
   if not round.is_open {
     return (
       :calm,
-      play.hint.map(hint => wording.advice(hint)) else wording.morning_news(play.current, play.par),
+      advice.hint.map(hint => wording.advice(hint)) else wording.morning_news(play.current, play.par),
     )
   }
 

@@ -1,12 +1,14 @@
 // The names that the box can spell, to click or to type.
 import browser
 import widgets/combobox
+import ./advice
 import ./clashes { Clash }
 import ./letter_box { LetterBox }
 import ./names { Name }
 import ./play
 import ./village
 import ./wording
+import ./workbench
 
 // Lets a name be typed from anywhere. The focus has to move at once, so that the field gets this
 // key.
@@ -38,7 +40,7 @@ pub view NamePicker(box: LetterBox) {
   task show_trial {
     restart on @trial
 
-    play.try_out(@trial)
+    workbench.highlight(@trial)
   }
 
   // The list scrolls by itself for the arrows, but not when typing changes its names.
@@ -56,7 +58,7 @@ pub view NamePicker(box: LetterBox) {
   }
 
   fn hang(name: Name) {
-    play.set_sign(name)
+    workbench.set_sign(name)
     clear()
   }
 
@@ -120,14 +122,14 @@ pub view NamePicker(box: LetterBox) {
             role="presentation"
             class="offer"
             class.tried={name == @trial}
-            class.hinted={play.hint == :hang(play.house, name)}
-            class.hung={name == play.current.signs[play.house]}
+            class.hinted={advice.hint == :hang(workbench.house, name)}
+            class.hung={name == play.current.signs[workbench.house]}
             on.pointermove={@hovered = name}
             // A device may be set to allow a slower double click than Stet does.
             on.click={if event.click_count > 1 { event.stop_propagation() }}
           >
             <span class="name">{name.text()}</span>
-            <ClashNote clash={clashes.of(play.current, play.house, name)}/>
+            <ClashNote clash={clashes.of(play.current, workbench.house, name)}/>
           </span>
         }
       </combobox.Listbox>

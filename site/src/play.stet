@@ -1,16 +1,15 @@
 // The game that's on the screen, and the moves that the player can make in it.
 import storage
 import time
-import extra/undo
+import ./advice
 import ./county
 import ./daily
 import ./game { Game }
-import ./hints { Hint }
-import ./names { Name }
 import ./outlook
 import ./progress { Progress }
 import ./solver { Puzzle }
 import ./village { Village }
+import ./workbench
 
 live slot = storage.slot("snails-in-the-mailbox", Progress {}, on.outside_change: catch_up())
 pub live saved = @slot.value
@@ -42,47 +41,11 @@ pub live first_costly_day = @costs.find_where(cost => cost > 0)
 // How the day would be recorded, or none if it hasn't been won yet.
 pub live report = @current.report(@par)
 
-// Until the player picks a house, the sign shop works on the first that has no sign.
-var picked: Int? = none
-
-pub live house = if @picked is some(number) and number < @current.signs.size {
-  number
-} else {
-  @current.signs.find(none) else 0
-}
-
-// A name that the player is looking at, but hasn't hung.
-var trial: Name? = none
-
-pub live shown_signs = if @trial is none {
-  @current.signs
-} else {
-  @current.signs_with(@house, @trial)
-}
-
-var history = undo.History<List<Name?>>.new()
-pub live can_undo = @history.can_undo()
-
-// This is only worked out when it's asked for, and then once, since the search can be slow.
-live next_hint = hints.next(@current, @par)
-
-// A hint is only good for the game that it was asked about.
-var hinted: (Game, Hint)? = none
-
-pub live hint: Hint? = if @hinted is some((game, given)) and game == @current {
-  given
-} else {
-  none
-}
-
-// She may give the same hint twice, so the page can't tell from the hint that she has spoken.
-pub var hints_given = 0
-
 // The game as this tab last left it.
 var desk_game = copy @current
 
 // Returns false if another tab has got there first, whose game then takes this one's place.
-fn save(game: Game) -> ignorable Bool {
+pub fn save(game: Game) -> ignorable Bool {
   seen = copy @current
   is_saved = @slot.change(it => it.save_move(seen, game))
   if is_saved { @desk_game = game }
@@ -97,52 +60,8 @@ fn catch_up() {
 
 fn clear_desk() {
   @desk_game = @current
-  @picked = none
-  @trial = none
-  @hinted = none
-  @history.clear()
-}
-
-pub fn pick(number: Int) {
-  if number != @house { @trial = none }
-  @picked = number
-}
-
-pub fn try_out(name: Name?) { @trial = name }
-
-// Hangs a sign on the house that's picked, or takes its sign down.
-pub fn set_sign(sign: Name?) {
-  pick(@house)
-  change_signs(@current.signs_with(@house, sign))
-}
-
-pub fn reset_day() { change_signs(copy @current.morning) }
-
-fn change_signs(signs: [Name?]) {
-  var game = copy @current
-  former = copy game.signs
-  if signs != former and game.hang(signs) and save(game) { @history.record(former) }
-}
-
-pub fn undo_change() {
-  var game = copy @current, signs = copy @current.signs
-  if @history.undo(edit signs) and game.hang(signs) { save(game) }
-}
-
-// Hearing that there's nothing left to do doesn't cost the gold stamp.
-pub fn is_hint_free() -> Bool { @current.had_hint() or @next_hint == :send }
-
-pub fn take_hint() {
-  var game = copy @current
-  given = copy @next_hint
-  if given is :hang(number, _) | :take_down(number) {
-    pick(number)
-    game.note_hint()
-    save(game)
-  }
-
-  @hinted = (game, given)
-  @hints_given += 1
+  workbench.clear()
+  advice.forget()
 }
 
 pub fn finish_day() {

@@ -1,5 +1,6 @@
 // The three moves that can't be undone, each of which asks first.
 import widgets/dialog
+import ./advice
 import ./play
 import ./village { weekday }
 
@@ -29,13 +30,13 @@ pub fn ask_to_go_back(day: Int) -> ignorable Bool {
 pub action ask_for_hint() {
   skip if running
 
-  is_sure = play.is_hint_free()
+  is_sure = advice.is_free()
     or await confirm_on_this_day(
       "Ask the postmistress?",
       detail: "She’ll give as many hints as you like, but today won’t earn a gold stamp.",
       accept: "Ask her",
     )
-  if is_sure { play.take_hint() }
+  if is_sure { advice.give() }
 }
 
 // Another tab may win or take back a day while a question is open. The answer was about a day that

@@ -4,6 +4,7 @@ import ./game { Game }
 import ./play
 import ./post { Envelope }
 import ./residents
+import ./workbench
 
 // The envelopes set off this far apart, and each takes this long. The styles keep the same time.
 pub const gap_ms = 320
@@ -44,12 +45,12 @@ fn is_unchanged(house: Int) -> Bool { play.current.signs[house] == @envelopes[ho
 
 pub fn send() {
   if play.current.signs.find(none) is some(bare) {
-    play.pick(bare)
+    workbench.pick(bare)
     toasts.show("There’s no sign yet for {residents.of(bare).title}. Every house needs a name.")
     return
   }
 
-  play.try_out(none)
+  workbench.highlight(none)
   @sent = play.current
   @is_dismissed = false
   if not Window.matches_media("(prefers-reduced-motion: reduce)") { play_out() }
@@ -66,5 +67,5 @@ pub fn skip() { play_out.stop() }
 // Goes back to the sign shop, at this house.
 pub fn return_to(house: Int) {
   @is_dismissed = true
-  play.pick(house)
+  workbench.pick(house)
 }

@@ -8,22 +8,23 @@ import ./play
 import ./questions
 import ./residents
 import ./round
+import ./workbench
 
 pub view SignShop() {
-  live box = play.current.spare_for(play.house)
+  live box = play.current.spare_for(workbench.house)
 
   <header class="desk-heading">
-    <h2>"A sign for {residents.of(play.house).title}"</h2>
+    <h2>"A sign for {residents.of(workbench.house).title}"</h2>
     <button
       class="ghost small"
-      disabled={play.current.signs[play.house] is none}
-      on.click={play.set_sign(none)}
+      disabled={play.current.signs[workbench.house] is none}
+      on.click={workbench.set_sign(none)}
     >
       <Icon name={icons.arrow_down_to_line}/>
       "Take it down"
     </button>
   </header>
-  <Tray box={@box} sign={play.shown_signs[play.house]}/>
+  <Tray box={@box} sign={workbench.shown_signs[workbench.house]}/>
   <div class="bench">
     <div class="houses">
       <AddressBook/>
@@ -31,7 +32,7 @@ pub view SignShop() {
         "Pick any house to work on its sign. Colored letters are those that it shares with another, in the same place."
       </p>
     </div>
-    <NamePicker key={play.house} box={@box}/>
+    <NamePicker key={workbench.house} box={@box}/>
   </div>
   <Toolbar/>
 }
@@ -53,14 +54,14 @@ view Tray(box: LetterBox, sign: Name?) {
 
 view Toolbar() {
   <footer class="toolbar">
-    <button class="ghost" disabled={not play.can_undo} on.click={play.undo_change()}>
+    <button class="ghost" disabled={not workbench.can_undo} on.click={workbench.undo_change()}>
       <Icon name={icons.undo_2}/>
       "Undo"
     </button>
     <button
       class="ghost"
       disabled={play.current.signs == play.current.morning}
-      on.click={play.reset_day()}
+      on.click={workbench.reset_day()}
     >
       <Icon name={icons.sunrise}/>
       "Reset day"

@@ -12,6 +12,7 @@ import ./snails
 import ./village
 import ./week { Stamp }
 import ./wording
+import ./workbench
 
 pub view SortingTable() {
   live delivered = round.envelopes.count(envelope => envelope.is_delivered())
@@ -85,7 +86,7 @@ view Choices() {
       </button>
     } else if play.report is some(report) {
       <Prospects report={report}/>
-      <button class="ghost" on.click={round.return_to(play.house)}>"Keep working"</button>
+      <button class="ghost" on.click={round.return_to(workbench.house)}>"Keep working"</button>
       <button class="primary" aria-describedby="prospects" autofocus on.click={play.finish_day()}>
         if @tomorrow < play.current.village.days.size {
           "On to {village.weekday(@tomorrow)}"
