@@ -1,9 +1,10 @@
 // The dialog in which the player chooses a village.
 import widgets/dialog
-import ./play
 import ./progress { Standing }
 import ./questions
+import ./saves
 import ./snail { SnailIcon }
+import ./travel
 import ./village { Village }
 import ./wording
 
@@ -17,12 +18,13 @@ pub view CountyMap(on.close) {
   <dialog.Dialog aria-labelledby="villages-title" on.close={on.close()}>
     <h2 id="villages-title">"Choose a village"</h2>
     <ul class="villages">
-      for (plan, standing) in play.saved.standings(play.villages, play.todays_date) key plan.id {
+      for (plan, standing) in saves.latest.standings(travel.villages, travel.todays_date)
+          key plan.id {
         <Signpost
           plan={plan}
           standing={standing}
           on.choose={
-            play.visit(plan)
+            travel.visit(plan)
             on.close()
           }
         />
@@ -39,16 +41,12 @@ view Signpost(plan: Village, standing: Standing, on.choose) {
   live last_day = plan.days[plan.days.size - 1]
 
   <li>
-    <button
-      class="plain signpost"
-      aria-current={plan.id == play.current.village.id}
-      on.click={on.choose()}
-    >
+    <button class="plain signpost" aria-current={plan.id == travel.plan.id} on.click={on.choose()}>
       <span>
         <b>{plan.title}</b>
         if plan.date() is some(date) {
           <span class="badge">
-            if date == play.todays_date { "Today" } else { "{date}" }
+            if date == travel.todays_date { "Today" } else { "{date}" }
           </span>
         }
         <small class="size">"{plan.days.size} days, {@last_day.houses} houses"</small>

@@ -8,6 +8,7 @@ import ./questions
 import ./residents
 import ./snail { SnailIcon }
 import ./tiles { Tiles }
+import ./travel
 import ./village { Day }
 import ./week { Stamp }
 import ./wording
@@ -24,7 +25,7 @@ pub view DayPage(day: Int, on.close) {
     if play.days_won.get(day) is some(report) {
       <WonDay day={day} report={report}/>
     } else {
-      <ComingDay day={play.plan.days[day]}/>
+      <ComingDay day={travel.plan.days[day]}/>
     }
     <footer>
       if day < play.days_won.size {
@@ -38,7 +39,7 @@ pub view DayPage(day: Int, on.close) {
 }
 
 view WonDay(day: Int, report: Report) {
-  live cost = outlook.cost(play.plan, play.days_won, day)
+  live cost = outlook.cost(travel.plan, play.days_won, day)
   live renames = play.current.renames_on(day)
 
   <dl class="facts">

@@ -3,6 +3,8 @@ import icons { Icon }
 import widgets/toasts
 import ./play
 import ./questions
+import ./saves
+import ./travel
 import ./village
 import ./week { Stamp }
 import ./wording
@@ -10,8 +12,8 @@ import ./wording
 pub view Finale(on.open: Int) {
   live game = play.current
   live score = @game.renames_so_far()
-  live best = play.saved.best_scores.get(@game.village.id) else @score
-  live next = play.villages.first_where(it => not play.saved.best_scores.has(it.id))
+  live best = saves.latest.best_scores.get(@game.village.id) else @score
+  live next = travel.villages.first_where(it => not saves.latest.best_scores.has(it.id))
 
   <div class="certificate">
     <p class="issuer">"From the Post Office, with thanks"</p>
@@ -45,7 +47,7 @@ pub view Finale(on.open: Int) {
       <Icon name={icons.share_2}/>"Copy result"
     </button>
     if @next is some(plan) {
-      <button class="primary" on.click={play.visit(plan)}>
+      <button class="primary" on.click={travel.visit(plan)}>
         "Next village"<Icon name={icons.arrow_right}/>
       </button>
     }

@@ -1,30 +1,13 @@
-// The game that's on the screen, and the moves that the player can make in it.
-import storage
-import time
+// The game that's on the screen, what follows from it, and the moves from one day to another.
 import ./advice
-import ./county
-import ./daily
 import ./game { Game }
 import ./outlook
-import ./progress { Progress }
+import ./saves
 import ./solver { Puzzle }
-import ./village { Village }
+import ./travel
 import ./workbench
 
-live slot = storage.slot("snails-in-the-mailbox", Progress {}, on.outside_change: catch_up())
-pub live saved = @slot.value
-
-// The date is read once, so the village of the day doesn't change under a player at midnight.
-pub var todays_date = time.date(Clock.now() + 1m * Window.utc_offset_minutes())
-pub live villages = county.villages + [daily.village_for(@todays_date)]
-
-// Each tab stays in its own village, and opens in the one that was last visited or played. If that
-// was an earlier village of the day that's finished or was only looked at, today's takes its place.
-pub var plan: Village = @villages.first_where(it => it.id == @saved.last_village)
-  else @saved.unfinished_daily(@saved.last_village)
-  else @villages[@villages.size - 1]
-
-pub live current = @saved.resume(@plan)
+pub live current = saves.latest.resume(travel.plan)
 
 // The puzzle only changes overnight, so the search isn't run again for each move.
 live puzzle = Puzzle.of(@current)
@@ -32,10 +15,10 @@ pub live par = @puzzle.par()
 
 // The same goes for the outlook, which doesn't look at today's signs.
 pub live days_won = @current.reports
-pub live week_outlook = outlook.after(@plan, @days_won)
+pub live week_outlook = outlook.after(travel.plan, @days_won)
 
 // What each day of a finished week cost.
-pub live costs = if @current.is_over() { outlook.costs(@plan, @days_won) } else { [] }
+pub live costs = if @current.is_over() { outlook.costs(travel.plan, @days_won) } else { [] }
 pub live first_costly_day = @costs.find_where(cost => cost > 0)
 
 // How the day would be recorded, or none if it hasn't been won yet.
@@ -44,17 +27,17 @@ pub live report = @current.report(@par)
 // The game as this tab last left it.
 var desk_game = copy @current
 
-// Returns false if another tab has got there first, whose game then takes this one's place.
+// Every move goes through here. Returns false if another tab has got there first.
 pub fn save(game: Game) -> ignorable Bool {
   seen = copy @current
-  is_saved = @slot.change(it => it.save_move(seen, game))
+  is_saved = saves.record_move(seen, game)
   if is_saved { @desk_game = game }
   is_saved
 }
 
-// Another tab's moves would be lost if this one could undo past them. Those in other villages are
-// in no danger.
-fn catch_up() {
+// Clears the desk if another tab has changed this game, or this tab has gone to another village.
+// The other tab's moves would be lost if this one could undo past them.
+pub fn catch_up() {
   if @current != @desk_game { clear_desk() }
 }
 
@@ -72,7 +55,7 @@ pub fn finish_day() {
 }
 
 pub fn start_week_again() {
-  save(Game(@plan))
+  save(Game(travel.plan))
   clear_desk()
 }
 
@@ -83,10 +66,4 @@ pub fn go_back(day: Int) -> Bool {
   has_gone_back = save(game)
   clear_desk()
   has_gone_back
-}
-
-pub fn visit(village: Village) {
-  @plan = village
-  @slot.change(it => it.last_village = copy village.id)
-  catch_up()
 }

@@ -2,12 +2,13 @@
 import widgets/dialog
 import ./advice
 import ./play
+import ./travel
 import ./village { weekday }
 
 // Returns false if the player says no.
 pub fn ask_to_start_again() -> ignorable Bool {
   is_sure = await dialog.confirm(
-    "Start {play.plan.title} again?",
+    "Start {travel.plan.title} again?",
     detail: "This week’s signs and stamps will go. Your best score stays.",
     accept: "Start again",
     is_destructive: true,

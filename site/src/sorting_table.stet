@@ -9,6 +9,7 @@ import ./residents
 import ./round
 import ./snail { SnailIcon }
 import ./snails
+import ./travel
 import ./village
 import ./week { Stamp }
 import ./wording
@@ -101,7 +102,7 @@ view Choices() {
 
 // What moving on with these signs would do to the week.
 view Prospects(report: Report) {
-  live new_outlook = outlook.after(play.plan, play.days_won + [report])
+  live new_outlook = outlook.after(travel.plan, play.days_won + [report])
   live cost = @new_outlook - play.week_outlook
 
   <p id="prospects" class="prospects" class.costly={@cost > 0}>
