@@ -21,7 +21,7 @@
 .warning-note { display: grid; line-height: 1.15; color: #8a6100; font-size: 0.7rem; font-weight: 600; white-space: nowrap; }
 .like-picked { --mark: var(--post-red); --mark-ink: #fff; }
 .too-alike { color: var(--post-red); }
-.trial :global(.tile) { border-style: dashed; border-color: var(--ink); background: #fff; box-shadow: none; }
+.shows-highlighted :global(.tile) { border-style: dashed; border-color: var(--ink); background: #fff; box-shadow: none; }
 
 @media (max-width: 35em) {
   .book { display: contents; }

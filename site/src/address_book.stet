@@ -42,7 +42,7 @@ view Entry(house: Int, sign: Name?) {
       id={if @is_picked { "picked" } else { none }}
       class="plain entry"
       class.like-picked={@confused_on == play.current.day()}
-      class.trial={@is_picked and sign != play.current.signs[house]}
+      class.shows-highlighted={@is_picked and sign != play.current.signs[house]}
       aria-pressed={@is_picked}
       data-resident={@resident.name}
       on.click={pick()}

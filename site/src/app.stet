@@ -8,7 +8,6 @@ import ./day_page { DayPage }
 import ./delivery_marks { DeliveryMarks }
 import ./finale { Finale }
 import ./help { Help }
-import ./name_picker
 import ./play
 import ./postmistress { Figures, Mood, Postmistress }
 import ./round
@@ -39,7 +38,7 @@ view Page() {
     Window.scroll_into_view("desk")
   }
 
-  <div class="page light" on.keydown={name_picker.catch_letter(event)}>
+  <div class="page light">
     <Masthead/>
     <main>
       <Outdoors/>

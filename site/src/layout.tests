@@ -102,8 +102,8 @@ test "the toolbar doesn't cover the house that Tab has reached, on a laptop's sc
 }
 
 fn expect_name_in_sight(tab: BrowserTab, height: Int) {
-  expect is_in_sight(tab, ".tried", height)
-  (name, list) = (tab.bounding_box(css(".tried")), tab.bounding_box(css(".names")))
+  expect is_in_sight(tab, ".highlighted", height)
+  (name, list) = (tab.bounding_box(css(".highlighted")), tab.bounding_box(css(".names")))
   expect name.y >= list.y - 1.0 and name.y + name.height <= list.y + list.height + 1.0
 }
 

@@ -27,7 +27,7 @@
 .clash.bad { color: var(--post-red); }
 .clash.later { color: #8a6100; }
 
-.offer.tried { border-color: var(--ink); background: #fbe9b4; color: var(--ink); }
+.offer.highlighted { border-color: var(--ink); background: #fbe9b4; color: var(--ink); }
 .offer.hinted { border-color: var(--ink); background: var(--gold); }
 .offer.hung { border-color: var(--wood); background: var(--wood); color: #fff; }
 .offer:is(.hinted, .hung) .clash { color: inherit; }
@@ -43,6 +43,6 @@
   .names :global([role="option"]) { forced-color-adjust: auto; border: 0; color: ButtonText; }
   .offer.hinted { outline: 3px dashed CanvasText; outline-offset: -1px; text-decoration: underline; }
   .offer.hung { outline: 3px solid CanvasText; outline-offset: -1px; }
-  .offer.tried { forced-color-adjust: none; border-color: Highlight; background: Highlight; color: HighlightText; }
-  .offer.tried .clash { color: inherit; }
+  .offer.highlighted { forced-color-adjust: none; border-color: Highlight; background: Highlight; color: HighlightText; }
+  .offer.highlighted .clash { color: inherit; }
 }

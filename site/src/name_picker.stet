@@ -10,12 +10,11 @@ import ./village
 import ./wording
 import ./workbench
 
-// Lets a name be typed from anywhere. The focus has to move at once, so that the field gets this
-// key.
-pub fn catch_letter(event: KeyEvent) {
+// Whether this is a letter of a name that was typed outside the field.
+fn is_stray_letter(event: KeyboardEvent) -> Bool {
+  if event.target?.as<HTMLInputElement>() is not none { return false }
   is_letter = event.key.size == 1 and event.key[0] is 'a'..='z' | 'A'..='Z'
-  if not is_letter or event.in_text_field or event.ctrl or event.meta or event.alt { return }
-  document.get_element_by_id("name")?.as<HTMLInputElement>()?.focus()
+  is_letter and not (event.ctrl_key or event.meta_key or event.alt_key)
 }
 
 pub view NamePicker(box: LetterBox) {
@@ -30,17 +29,17 @@ pub view NamePicker(box: LetterBox) {
   live offered = @spellable.filter(name => name.text().starts_with(@start))
   live list = combobox.choices(@offered, mode: :always_open, on.pick: hang(value))
 
-  // The name that's highlighted and shown in the address book, and the one that Enter hangs.
-  live trial: Name? = if @hovered is none and @is_using_keys and @list.active is some(at) {
+  // This name is also shown in the address book, and it's the one that Enter hangs.
+  live highlighted: Name? = if @hovered is none and @is_using_keys and @list.active is some(at) {
     @offered.get(at)
   } else {
     @hovered
   }
 
-  task show_trial {
-    restart on @trial
+  task show_highlighted {
+    restart on @highlighted
 
-    workbench.highlight(@trial)
+    workbench.highlight(@highlighted)
   }
 
   // The list scrolls by itself for the arrows, but not when typing changes its names.
@@ -62,10 +61,21 @@ pub view NamePicker(box: LetterBox) {
     clear()
   }
 
-  fn press(event: KeyEvent) {
-    if event.key == "Escape" { return clear() }
+  // The shop's keys are all in these two functions. A letter and Enter work wherever the focus is,
+  // since a name can be typed, or pointed at, without clicking the field first.
+  fn press_anywhere(event: KeyboardEvent) {
+    if event.key == "Enter" and @highlighted is some(name) {
+      event.prevent_default()
+      hang(name)
+    } else if is_stray_letter(event) {
+      // The focus has to move at once, so that the field gets this key.
+      document.get_element_by_id("name")?.as<HTMLInputElement>()?.focus()
+    }
+  }
 
-    // Enter is heard for the whole page, below, and the list mustn't act on it too.
+  // Escape and the arrows only work in the field. The list would take Enter too, if it were asked.
+  fn press_in_field(event: KeyEvent) {
+    if event.key == "Escape" { return clear() }
     if event.key == "Enter" { return }
     has_moved = @is_using_keys and @list.press(event)
     if has_moved or event.key == "ArrowDown" or event.key == "ArrowUp" {
@@ -75,17 +85,11 @@ pub view NamePicker(box: LetterBox) {
     }
   }
 
-  fn hang_on_enter(event: KeyboardEvent) {
-    if event.key == "Enter" and @trial is some(name) {
-      event.prevent_default()
-      hang(name)
-    }
-  }
-
-  // The pointer can highlight a name wherever the focus is. Moving the focus after that gives Enter
-  // back to the control that gets it.
   fn listen_to_page() {
-    document.on_keydown(event => hang_on_enter(event))
+    document.on_keydown(event => press_anywhere(event))
+
+    // Moving the focus takes the pointer's highlight away, so Enter goes to the control that has
+    // it.
     document.on_focusin(_ => @hovered = none)
   }
 
@@ -109,7 +113,7 @@ pub view NamePicker(box: LetterBox) {
         @hovered = none
         @is_using_keys = not value.is_blank()
       }
-      on.keydown={press(event)}
+      on.keydown={press_in_field(event)}
       on.focus={@is_using_keys = not @start.is_empty()}
       on.blur={@is_using_keys = false}
     />
@@ -121,7 +125,7 @@ pub view NamePicker(box: LetterBox) {
           <span
             role="presentation"
             class="offer"
-            class.tried={name == @trial}
+            class.highlighted={name == @highlighted}
             class.hinted={advice.hint == :hang(workbench.house, name)}
             class.hung={name == play.current.signs[workbench.house]}
             on.pointermove={@hovered = name}

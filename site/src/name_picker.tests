@@ -7,7 +7,7 @@ with test_tabs
 
 fn offer(text: Str) -> Text { css(".name", text: text) }
 
-fn highlighted(tab: BrowserTab) -> Text { tab.texts(css(".tried .name")).join(" ") }
+fn highlighted(tab: BrowserTab) -> Text { tab.texts(css(".highlighted .name")).join(" ") }
 
 fn marked(tab: BrowserTab, note: Str) -> Text {
   notes = tab.texts(css("[role=option] .clash"))
