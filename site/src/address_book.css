@@ -13,31 +13,15 @@
   cursor: pointer;
 }
 
-.entry:hover { background: #f6eedb; }
-.entry[aria-pressed="true"] { background: #f6eedb; box-shadow: inset 0 0 0 2px var(--wood); }
+.entry:hover { background: var(--paper); }
+.entry[aria-pressed="true"] { background: var(--paper); box-shadow: inset 0 0 0 2px var(--wood); }
 .roof { height: 0.875rem; clip-path: polygon(50% 0, 100% 50%, 85% 50%, 85% 100%, 15% 100%, 15% 50%, 0 50%); }
 .who { font-size: 0.82rem; line-height: 1.1; }
 .who small { display: block; color: var(--soft-ink); font-size: 0.68rem; }
-.warning-note { display: grid; line-height: 1.15; color: #8a6100; font-size: 0.7rem; font-weight: 600; white-space: nowrap; }
+.warning-note { display: grid; line-height: 1.15; color: var(--dark-gold); font-size: 0.7rem; font-weight: 600; white-space: nowrap; }
 .like-picked { --mark: var(--post-red); --mark-ink: #fff; }
 .too-alike { color: var(--post-red); }
 .shows-highlighted :global(.tile) { border-style: dashed; border-color: var(--ink); background: #fff; box-shadow: none; }
-
-@media (max-width: 35em) {
-  .book { display: contents; }
-}
-
-/* With large text on a phone, the sign goes under its resident. */
-@media (width < 20em), (360px <= width < 22.5em) {
-  .entry { grid-template-columns: 0.875rem auto 1fr; padding-block: 6px; }
-  .who { grid-column: span 2; }
-  .who small { display: inline; margin-inline-start: 0.5em; white-space: nowrap; }
-  .entry :global(.tiles) { grid-column: span 2; }
-}
-
-@media (max-width: 359px) {
-  .entry { --tile-size: 1.1875rem; gap: 4px; }
-}
 
 @media (forced-colors: active) {
   .entry, .entry[aria-pressed="true"] { forced-color-adjust: auto; border: 2px solid Canvas; color: ButtonText; }

@@ -1,4 +1,5 @@
 // Every house's name, lined up so that shared letters show.
+import browser
 import ./clashes
 import ./names { Name }
 import ./play
@@ -11,6 +12,12 @@ pub view AddressBook() {
   <ul class="book" aria-label="Address book">
     for house, sign in workbench.shown_signs key house { <Entry house={house} sign={sign}/> }
   </ul>
+}
+
+// In a phone's layout, style.css takes away the book's own box, to put the names among its houses.
+fn are_names_among_houses() -> Bool {
+  book = document.query_selector(".book") else return false
+  window.get_computed_style(book).get_property_value("display") == "contents"
 }
 
 view Entry(house: Int, sign: Name?) {
@@ -31,7 +38,7 @@ view Entry(house: Int, sign: Name?) {
     restart if running
 
     workbench.pick(house)
-    if not Window.matches_media("(max-width: 35em)") { return }
+    if not are_names_among_houses() { return }
     await next_draw()
     Window.scroll_into_view("picker")
     Window.scroll_into_view("picked")

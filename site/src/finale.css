@@ -18,7 +18,7 @@ h2 { font-size: 1.5rem; text-wrap: balance; }
 .album button { display: grid; gap: 2px; justify-items: center; color: var(--soft-ink); font-size: 0.8rem; cursor: pointer; }
 .mount { margin-bottom: 4px; font-size: 1.1rem; }
 .cost { padding: 0 5px; border-radius: 4px; }
-.costly { background: #fbe9b4; color: var(--ink); font-weight: 700; }
+.costly { background: var(--pale-gold); color: var(--ink); font-weight: 700; }
 .second-try { justify-self: center; }
 .score { font: 1.1rem var(--font-heading); }
 .score b { display: block; color: var(--post-red); font-size: 4rem; line-height: 1.1; }

@@ -25,18 +25,12 @@
 .name { font: 700 0.875rem/1.3 var(--font-heading); letter-spacing: 0.04em; }
 .clash { color: var(--moss); font-size: 0.68rem; font-weight: 600; line-height: 1.25; white-space: nowrap; }
 .clash.bad { color: var(--post-red); }
-.clash.later { color: #8a6100; }
+.clash.later { color: var(--dark-gold); }
 
-.offer.highlighted { border-color: var(--ink); background: #fbe9b4; color: var(--ink); }
+.offer.highlighted { border-color: var(--ink); background: var(--pale-gold); color: var(--ink); }
 .offer.hinted { border-color: var(--ink); background: var(--gold); }
 .offer.hung { border-color: var(--wood); background: var(--wood); color: #fff; }
 .offer:is(.hinted, .hung) .clash { color: inherit; }
-
-@media (max-width: 35em) {
-  .picker { min-height: 0; margin: 4px 0 8px; }
-  .names { flex: none; max-height: 176px; }
-  .offer { padding: 5px 0; }
-}
 
 /* Only the name that Enter hangs is filled. The list's own active option may be another. */
 @media (forced-colors: active) {

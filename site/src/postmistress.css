@@ -63,15 +63,6 @@ dd small { color: var(--soft-ink); font-size: 0.85rem; font-weight: 400; white-s
   svg { width: 56px; }
 }
 
-@media (max-width: 560px) {
-  .postmistress { gap: 12px; }
-  svg { width: 56px; }
-  .speech { padding: 8px 12px; font-size: 0.875rem; }
-  dt { font-size: 0.7rem; }
-  dd { font-size: 0.9rem; }
-  dd small { font-size: 0.78rem; }
-}
-
 @media (forced-colors: active) {
   .over { text-decoration: underline double; }
 }

@@ -33,17 +33,6 @@
 
 .bench { display: grid; flex: 1; grid-template-columns: 19.375rem 1fr; gap: 12px; }
 
-@media (max-width: 560px) {
-  .tray { --tile-size: 1.375rem; gap: 3px; min-height: 3.5rem; }
-}
-
-/* The houses and the names share one column, in which the names follow the house that's picked. */
-@media (max-width: 35em) {
-  .bench { grid-template-columns: 1fr; gap: 2px; align-content: start; }
-  .houses { display: contents; }
-  .key { order: 2; }
-}
-
 @media (forced-colors: active) {
   .tray .tile.gap { border-color: GrayText; color: GrayText; }
 }

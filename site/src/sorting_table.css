@@ -55,7 +55,7 @@ li:nth-child(even) .envelope { rotate: 1.2deg; }
 .doubts { display: grid; }
 
 .prospects { width: 100%; margin: 0 0 6px; padding: 6px 10px; border-radius: 8px; background: #e6f4df; font-size: 0.875rem; line-height: 1.35; }
-.costly { background: #fbe9b4; }
+.costly { background: var(--pale-gold); }
 
 /* A snail crosses each envelope, and the holes open as it passes. */
 .playing .place { --bitten: calc(var(--delay) + 350ms + var(--place) * 190ms); }
@@ -81,11 +81,6 @@ li:nth-child(even) .envelope { rotate: 1.2deg; }
 
 @keyframes linger {
   from, to { visibility: visible; }
-}
-
-@media (min-width: 561px) {
-  .envelopes:not(:has(li:nth-child(7))) { --width: 13.125rem; gap: 16px 28px; }
-  .envelopes:not(:has(li:nth-child(7))) .verdict { font-size: 0.9rem; }
 }
 
 @media (forced-colors: active) {

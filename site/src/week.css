@@ -30,11 +30,6 @@ li[aria-current] .day { border-color: var(--ink); background: var(--sheet); box-
 .forecast { display: flex; flex-wrap: wrap; gap: 0 8px; justify-content: center; }
 .forecast span { display: inline-flex; gap: 3px; align-items: center; }
 
-@media (max-width: 560px) {
-  .week { font-size: 0.72rem; }
-  .forecast { gap: 0 4px; }
-}
-
 /* The dotted outline, in the color of what's behind, makes the perforations. */
 .stamp {
   display: inline-block;
