@@ -39,8 +39,9 @@ spec fn keeps_best(before: Progress, after: Progress, game: Game) -> Bool {
     == if is_record { some(game.renames_so_far()) } else { former }
 }
 
+// This reads the id for itself, so that a slip in `village.date_in` would fail the proof.
 spec fn is_daily(plan: Village) -> Bool {
-  plan.date() is not none and plan.days.size == daily.day_count
+  Date.parse(plan.id) is not none and plan.days.size == daily.day_count
 }
 
 pub fn Progress.save(edit self, game: Game) {
