@@ -1,156 +1,143 @@
 # Snails in the Mailbox
 
-A word puzzle for the browser. Name a village's houses so differently that the mail still arrives after snails have eaten holes in every address.
+This is a word puzzle for the browser. Snails eat holes in every address in a village, and the postmistress is tired of guessing. You give the houses names so different that the mail still arrives. Each day brings more houses or hungrier snails, and you try to finish the week with as few renames as you can.
 
-Pick a house, then click or type a name that the letter box can spell. When every house has a sign, send the mail and watch the snails do their worst. Each new day brings more houses or hungrier snails, and your score is the number of houses that you had to rename. The outlook says how low that can still be, and you can go back to a day that raised it. There are four villages, and a new one for each date. Games are saved in the browser.
+## Run it, and win a first day
 
-    stet run --watch    # serves it at http://127.0.0.1:8080
-    stet test --scripts # needs Chromium, and Python 3 for the scripts in test/
-    stet prove
-    stet release        # writes the site to site/dist
+The page is written in Stet, and drawn with HTML and SVG. Run this in the project's folder, and open http://127.0.0.1:8080.
 
-It's written in Stet, and drawn with HTML and SVG. Stet's pages are experimental, and this one has only been tried in Chromium.
+    stet run
+
+A new game starts on Monday in Little Dampling. Mrs Dimmock's house is HEDGE and Mr Okoro's is LEDGE, so a snail that eats the first letter makes them look the same. Dr Patel's house has no name yet.
+
+1. Click Mr Okoro in the list of houses, and then click EAGLE.
+2. Click Dr Patel, and then click SEEDS.
+3. Click **Send the mail**. When the snails have finished, the page says "3 of 3 delivered", and shows a gold stamp with a 1 on it, for your one rename.
+4. Click **On to Tuesday**.
 
 ## The rules
 
-From the brief, SPEC.md:
+### Names and signs
 
-- Every name has five letters and comes from the built-in list, and all the signs are made from one limited box of letters.
-- The snails eat the holes that make two addresses hardest to tell apart. If any permitted bite can confuse two houses, they find it.
-- An envelope is delivered only when exactly one house matches its surviving letters and their positions.
-- Every failed delivery shows the names that collided.
+Every name has five letters and comes from the built-in list. All the signs are made from one limited box of letters. Letters are only ever added to the box, and a sign that's taken down gives its letters back.
 
-From the owner, since:
+You pick a house, and then click or type a name. Each name on offer is marked as taken, too alike today, failing on a later day or clashing with none, and you may hang any of them. The list of houses, called the address book, marks every house that's too alike another today.
 
-- The outlook is the fewest renames that the week can still end with: those of the days won, plus the fewest that can win all the rest. Before Monday is won, it's the perfect score. A day's cost is how much winning it raised the outlook.
-- The outlook is exact, so a finished week's costs add up to its score less the perfect score.
-- A round that delivers everything shows the outlook and cost of its signs, within a second. That's free, isn't a hint and gives away no names.
-- The finale shows each day's cost, and offers to go back to the first that cost something.
-- Any day of the calendar can be opened, and looking changes nothing. A won day shows its signs, renames, par, stamp and cost. Any other shows its houses, snails and new letters.
-- A won day can be gone back to, after a question. It becomes today, with its own morning, box and par, and with the signs that won it hanging. Its stamp, the later days and Undo go, and the best score stays.
-- Going back never changes an earlier day, hides a rename, lends a later day's letters or wipes out a hint. A day that had a hint can't earn gold until the week is started again, which forgets its hints.
-- Each offered name is marked as taken, too alike today, failing on a later day or clashing with none, and any of them can be hung. The address book marks every house that's too alike another today. On a phone, the names sit under the picked house.
-- The name that's hung is the one that the player chose. A double click or double tap on a name does just what one click does, and the only name that's highlighted is the one that Enter hangs.
-- A failed envelope says whose it was, and whose each name is that it could mean.
-- Hints look ahead. Of the signs that win the day at par, the postmistress steers toward some that cost least, and never toward any that cost more.
-- Hints never go over par, even where that would cost less. So a hint can make the week worse:
-  - If a player renames a house sooner than they need to, she has them go back to par, even where the early rename costs nothing and every win at par has a cost.
-  - On a morning when every win at par has a cost, she steers toward the least. She may then say to send the mail, while the round says that other signs could save something. Great Munching's Tuesday is one, after SHORE ASTER STEER. In random play, about one morning in thirty was.
-- Taking the houses in order, she keeps each name that the player has hung today, unless that would cost more or go over par. The same game always gets the same hint, within a second.
-- She says to send the mail only when the signs that are up are ones that she'd steer toward, and hearing that is free. Any other hint asks first, and makes the day's stamp red.
-- Every tap of Hint that she answers brings her words into sight, even if they haven't changed.
-- Following her hints always wins the day, whatever muddle the signs are in. They never go round in circles.
-- Once a move has been made in a village of the day, it stays on the map whenever its week is unfinished, however its signs are put back, and even if the week is started again. On later dates it's listed with its date and the day that it's on. One that was only looked at goes, and so does a finished one.
-- In light and dark contrast themes (forced colors), every screen can be read, and whatever color tells a player elsewhere is still told.
-- With the browser's font size from 16 to 24, and from 360 pixels wide, no screen scrolls sideways or has words that are covered, cut off or touching the lines around them. Text grows with the setting. At size 16, screens fit from 320.
-- A save's pars, hints and best scores are trusted.
-- Undo ends at a reload or a change of village.
+The name that's hung is always the one that you chose. A double click or double tap does just what one click does, and the only highlighted name is the one that Enter hangs. Pointing at a name highlights it wherever the focus is. Moving the focus takes that highlight away, and gives Enter back to the control that has the focus.
 
-Where the owner is silent, this page decides:
+Undo lasts until you reload or change village.
 
-- Each snail eats one letter, and they choose afresh for each envelope. Of two equally bad bites, they take the one that muddles more houses.
-- A day is won when every house has a sign and every envelope arrives. A failed round costs nothing.
-- A rename is a house that ends the day with a different name than it had that morning. A village starts with a few old signs that collide.
-- Par is the fewest renames that can win the day, from that morning's signs. Matching it without a hint earns a gold stamp. Par doesn't look ahead, so a week of gold stamps may still be short of a perfect week.
-- Letters are only ever added to the box, and a sign that's taken down gives its letters back.
-- The village of the day follows the device's date when the page is opened. Taking a hint there counts as a move, and starting an untouched week again doesn't.
-- The page opens in the village that was last visited or played. Starting a week again always asks first.
-- Pointing at a name highlights it wherever the focus is. Moving the focus takes that highlight away, and Enter goes back to the control that has the focus.
-- A round's outlook is shown with its result, once the snails have finished or been skipped.
-- In high contrast, only the name that Enter hangs is filled in. The hinted name has a dashed box and is underlined, and the one that's up has a thick box, as today and the picked house do. Shared letters are yellow, or reversed where the names are too alike. The picture, the roofs and the stamps keep their colors.
-- Letter tiles and envelopes grow with the font size too. The picture and its signs only follow the room that they have.
-- Going back is dropped if another tab changes which days are won while the question is open.
-- Tabs share their games. A move in a tab that's behind is dropped, and the tab catches up. Another tab only clears Undo by changing the same village's game.
+### The mail
+
+Sending the mail starts a round, with one envelope for each house. Each snail eats one letter from every envelope, and they choose afresh for each. They take the bite that makes two addresses hardest to tell apart, so if any bite can confuse two houses, they find it. Of two equally bad bites, they take the one that muddles more houses.
+
+An envelope is delivered only when exactly one house matches its surviving letters and their positions. A failed one says whose it was, and lists each name that it could mean, with its resident. A failed round costs nothing. The day is won when every house has a sign and every envelope arrives.
+
+### The score
+
+- A **rename** is a house that ends the day with a different name than it had that morning. A village starts with a few old signs that collide. Your score is the week's renames, and the **perfect score** is the lowest that the village allows.
+- **Par** is the fewest renames that can win the day, from that morning's signs. Matching it without a hint earns a gold stamp, and any other win earns a red one. Par doesn't look ahead, so a week of gold stamps may still fall short of the perfect score.
+- The **outlook** is the fewest renames that the week can still end with: those of the days won, plus the fewest that can win all the rest. Before Monday is won, it's the perfect score.
+- A day's **cost** is how much winning it raised the outlook. The outlook is exact, so a finished week's costs add up to its score less the perfect score.
+
+A round that delivers everything shows its signs' outlook and cost with its result, within a second of the snails finishing or being skipped. That's free, isn't a hint and gives away no names. The finale, at the end of the week, shows each day's cost, and offers to go back to the first that cost something.
+
+### The calendar, and going back
+
+You can open any day of the calendar, and looking changes nothing. A won day shows its signs, renames, par, stamp and cost. Any other shows its houses, snails and new letters.
+
+You can go back to a won day, after a question. It becomes today, with its own morning, box and par, and with the signs that won it hanging. Its stamp, the later days and Undo go, and your best score stays. Going back never changes an earlier day, hides a rename, lends a later day's letters or wipes out a hint.
+
+You can also start the week again, which always asks first.
+
+### Hints
+
+Hints look ahead, but they never go over par, even where that would cost less. Of the signs that win the day at par, the postmistress steers toward some that cost least, and never toward any that cost more. Taking the houses in order, she keeps each name that you've hung today, unless that would cost more or go over par. Following her always wins the day, whatever muddle the signs are in, and never goes round in circles.
+
+She says to send the mail only when the signs that are up are ones that she'd steer toward, and hearing that is free. Any other hint asks first, and makes the day's stamp red. That day can't earn gold until the week is started again, which forgets its hints.
+
+The same game always gets the same hint, within a second. Every hint brings her words into sight, even if they haven't changed.
+
+### The villages
+
+The map has four villages, and a village of the day, which follows the device's date when the page is opened. The page opens in the village that was last visited or played.
+
+Once you've made a move in a village of the day, it stays on the map whenever its week is unfinished, even if you put its signs back or start the week again. Taking a hint counts as a move, and starting an untouched week again doesn't. On later dates the village is listed with its date and the day that it's on. One that was only looked at goes, and so does a finished one.
+
+### Saves and tabs
+
+Games are saved in the browser, and a save's pars, hints and best scores are trusted. Tabs share their games. A move in a tab that's behind is dropped, and the tab catches up. Another tab only clears Undo by changing the same village's game. Going back is dropped if another tab changes which days are won while the question is open.
+
+### Phones, large text and high contrast
+
+On a phone, the names sit under the picked house. With the browser's font size from 16 to 24, and from 360 pixels wide, no screen scrolls sideways or has words that are covered, cut off or touching the lines around them. At size 16, screens fit from 320 pixels. Text, letter tiles and envelopes grow with the font size, while the picture and its signs only follow the room that they have.
+
+In light and dark contrast themes (forced colors), every screen can be read, and whatever color tells you elsewhere is still told. Only the name that Enter hangs is filled in. The hinted name has a dashed box and is underlined. The name that's up has a thick box, as today and the picked house do. Shared letters are yellow, or reversed where the names are too alike. The picture, the roofs and the stamps keep their colors.
 
 ## Limits
 
+- A hint can make the week worse, since she never goes over par. If you rename a house sooner than you need to, she has you go back to par, even where the early rename costs nothing and every win at par has a cost.
+- When every win at par has a cost, she may say to send the mail while the round says that other signs could save something. That was about one morning in thirty in random play. Great Munching's Tuesday is one, after SHORE ASTER STEER.
 - A hint can take over a second on a slow device. The slowest took 1.5 s with Chromium's processor slowed four times.
 - An earlier date's village goes for good once it's finished. A reload on its finale loses the result and the offer to go back.
-- A damaged save is dropped without a word, from the first day that isn't legal, or whole if it can't be read. The old text stays under another storage key, which the page never offers.
+- A damaged save is dropped without a word, from the first day that isn't legal, or whole if it can't be read. The next move saves over it. The old text stays under another storage key, which the page never offers.
 - Two tabs that save within a few milliseconds can lose a move, even in different villages.
 - A tab that's left open past midnight still calls yesterday's village "Today", and nothing says to reload for the new one.
+- Stet's pages are experimental, and this one has only been tried in Chromium.
 
 ## What's proved
 
-These hold for any names, in any village of two to ten houses and one to four snails. Four things that they rest on are only tested:
+The proofs hold for any names, in any village of two to ten houses and one to four snails. They cover the rules, and not the page. Par, the outlook and hints are proved right whenever they come, but not that they always come, or how soon.
 
-- **The page.** The proofs cover the rules. They don't cover what the page draws, when it asks first, or what it tells the rules, such as the day's par and that a hint was taken.
-- **Saving.** No proof says that the browser stores a move, or that a game and its hints come back after a reload or in another tab.
-- **Getting an answer.** Par, the outlook and hints are proved right whenever they come, but not that they always come, or how soon.
-- **What a bite hides.** The proofs and the code share its short definition (`eats`, `holes` and `clues` in snails.stet).
+**The mail.** Each envelope has its own house's name. The snails eat exactly their fill, and no other bite of that size leaves fewer letters to tell the house from its nearest neighbor. An envelope is delivered just when no bite, of that size or smaller, could confuse it with another house, and then it goes to the right one. It lists just the houses that fit it, once each, and the words for a failed delivery include each of those names with its resident. The list of mix-ups has just the pairs that some envelope couldn't tell apart, once each.
 
-**The mail:**
+**The signs.** They never use a letter more often than the village owns it. Until the week is over, any signs that the box can spell are accepted. A house's choices are just the listed names that could be hung there. Each is marked as taken just when another house has it, and otherwise with the first day, if any, on which the snails could confuse it with another house's sign. The day given for when two names will fail is also the first.
 
-- Each envelope has its own house's name. The snails eat exactly their fill of it, and no other bite of that size leaves fewer letters to tell the house from its nearest neighbor.
-- An envelope lists just the houses that fit its surviving letters, once each. It's delivered if and only if no bite, of that size or smaller, could confuse it with another house, and then it goes to the right one.
-- The words for a failed delivery, both the verdict and the postmistress's, include every name that it could mean, each with its resident. That they name no others, and say whose envelope it was, is only tested.
-- The list of mix-ups has just the pairs of houses that some envelope couldn't tell apart, once each.
+**The days.** Each has the houses, snails and letters that its village plans. A week starts with the old signs, no sign changes overnight, and new houses are bare. Until the week is over, a day can be finished just when every house has a sign and all its mail is sure to arrive. No player is ever stuck, which rests on a check, whenever a village is made, that some names win each of its days.
 
-**The days:**
+**The score.** Renames, gold stamps and the week's score follow the rules above, and a won day lists as many real renames as it counted. Par and the outlook are exact: some names from the list reach each, none do better, and the game accepts and counts those names as the search does. So only going back can beat the outlook. A finished week's costs are how much each day raised it, and they add up to the score less Monday morning's outlook.
 
-- Until the week is over, a day can be finished if and only if every house has a sign and all of its mail is sure to arrive.
-- Each day has the houses, snails and letters that its village plans. A week starts with the old signs, no sign changes overnight, and new houses are bare.
-- The signs never use a letter more often than the village owns it. Until the week is over, any signs that the box can spell are accepted, and a house's choices are just the listed names that could be hung there.
-- No player is ever stuck: whatever they've done, the box can spell some names that win the day. This rests on the check of each village, below.
-- The day that's given for when two names will fail is the first on which the snails could confuse them.
-- An offered name is marked as taken just when another house has it. Otherwise its mark gives the first day on which the snails could confuse it with another house's sign: today, a later day or none.
+**Going back.** Winning a day changes no earlier one, and no move forgets a hint or puts it on another day. You can go back to any won day and to no other, and the earlier days stay as they were. The signs that won the day are hanging and count as the renames that they did then, and the box has just the letters that had come by that day.
 
-**The score:**
+**Hints.** She steers toward a best win at par, which is one that leaves the lowest outlook of any at par. Taking the houses in order, she keeps each name that you've changed or added today, if a best win has it along with those that she has already kept. She says to send the mail just when a best win is up. A name that she suggests is one that she's steering toward, and the box has its letters. She only has a sign taken down if it has to go, and has a letter that another house is short of. If you keep following her, you run out of changes to make.
 
-- Par is exact. Some names from the list win the day with that many renames, and none win it with fewer. The search and the game agree on what wins and on what's a rename.
-- A day's renames are the houses whose names differ from those that won the day before, or on Monday from the old signs. A won day lists real renames, and as many as it counted.
-- A won day keeps its signs, renames, par and whether it had a hint. Winning a later day changes none of that.
-- No move forgets a hint or puts it on another day. That starting the week again forgets them is only tested.
-- Matching par without a hint earns a gold stamp, and going over par or taking a hint doesn't.
-- A week's score is the sum of its days' renames. A best score is only replaced by a finished week that took fewer, and saving one village's game leaves the others alone.
-- A move in a tab that's behind the saved game is refused and changes nothing, and the save refuses no other move. Two tabs that save within a few milliseconds can still lose a move, even in different villages.
+**The save.** A best score is only replaced by a finished week that took fewer renames, and saving one village leaves the others alone. A move in a tab that's behind is refused and changes nothing, and no other move is refused. Once a move in a village of the day has been saved, the village can be found again just while its week is unfinished, and the map's list has every such village of another date.
 
-**The villages of the day:**
+## What's only tested
 
-- Once a move in one has been saved, it can be found again if and only if its week is unfinished, whatever its signs. The map's list has every such village of another date. That each date's village is saved under that date and comes back the same, and that one that was only looked at goes, are only tested.
+**The page.** All that it draws is only tested, and so is when it asks first, and what it tells the rules, such as the day's par and that a hint was taken. The tests play each of the four villages to its end, and try the keys, double clicks, two tabs and small windows. The animations were checked by hand.
 
-**The outlook:**
+**Saving.** Tests show that the browser stores a move, and that a game and its hints come back after a reload, in another tab, or from a save made before players could go back.
 
-- It's exact. Some names from the list win all the remaining days and end the week with that many renames, and none end it with fewer. The game accepts such names on each day, and counts their renames in the same way. So only going back can beat it.
-- A finished week's costs are how much each day raised the outlook, and they add up to its score less Monday morning's outlook. That this outlook is the perfect score is only tested, and so is the cost that a round shows.
+**The mail.** The proofs and the code share the short definition of what a bite hides (`eats`, `holes` and `clues` in snails.stet), so that's only tested. So is the choice between equally bad bites, against a model that works on plain text, and that a failed delivery says whose it was and names no extra house. Only names.stet can make a name, but that it reads the list correctly is tested.
 
-**Going back:**
+**The villages.** Tests show that each perfect score can't be beaten and is Monday morning's outlook. They show that the village of the day passes its check, on every date for three years from 2027 and on generated ones, that it's saved under its date and comes back the same, and that it goes if it was only looked at. One date's village is pinned, since changing the list or the generator changes them all.
 
-- A player can go back to any day that was won, and to no other. The earlier days and all the hints stay as they were.
-- The signs that won the day are hanging, and count as the same number of renames as they did then. The box has just the letters that had come by that day.
+**The outlook and hints.** The cost that a round shows is only tested, and so is that starting again forgets the hints. The outlook and hints are also compared with trying every way to play on, in five small villages. Playing the outlook's names reaches it, hints win at par from muddled signs, and hints alone give a perfect week in each of the four villages.
 
-**Hints:**
+**Speed** is only measured, in Chromium and on no phone. In a search of the four villages and 2,000 dates, the slowest hint took 0.5 s, or 0.2 s in a village of the day. The slowest outlook took 0.14 s for a round, and 0.33 s for its finale.
 
-- The postmistress steers toward a best win at par: signs that win the day at par, and leave the lowest outlook of any that do. Signs that go over par may leave a lower one, and she steers away from those even if the player has hung them.
-- Taking the houses in order, she keeps each name that the player has changed or added today, if a best win at par has it along with the names that she has already kept.
-- She says to send the mail just when the signs that are up are a best win at par.
-- A name that she suggests is one that she's steering toward, and the box has its letters. She only has a sign taken down if it has to go, and has a letter that another house is short of.
-- Hints never go round in circles. A player who keeps following them runs out of changes to make.
-
-## What's checked or only tested
-
-- Whenever a village is made, it's checked to have a winning set of names for each of its days. That the village of the day passes this check is tested, on every date for three years from 2027 and on generated ones. One date's village is pinned, since changing the list or the generator changes them all.
-- Only names.stet can make a name, which the compiler enforces. That it reads the list correctly is tested.
-- Hints are also tested against trying every way to play on, in random weeks of five small villages, and by following them from muddled signs to a win at par. Following them alone is tested to give a perfect week in each of the four villages. That each village's perfect score can't be beaten is tested too.
-- How long a hint takes is only measured. The slowest that was found, in a search of the four villages and 2,000 dates, took 0.5 s in Chromium, and the slowest in a village of the day took 0.2 s. No phone has been timed.
-- The outlook is also tested against trying every way to play on, from every morning of five small villages, and by playing its names to the end of the week.
-- How long the outlook takes is only measured. The slowest round that was found, in a search of the four villages and 2,000 dates, took 0.14 s in Chromium, and its finale 0.33 s. No phone has been timed.
-- The snails' choice between equally bad bites is tested against a model that works on plain text, in villages of up to ten houses.
-- That a game comes back as it was saved is tested, and so is a save from before players could go back. It's played again under the rules when it's loaded, as far as it's legal, and the next move saves over the rest. Its pars, its hints and the best scores are taken on trust.
-- All that the page shows is only tested, and so is what it passes to the rules. The tests play each of the four villages to its end, and read back a mix-up of six houses. They also check that Enter hangs the name that's shown, that a double click on a name does what one click does, that the keyboard's place in the shop stays in sight, that each hint comes into sight, that each screen fits from 320 pixels up, that a phone has the names under the picked house and room around its figures, that looking at a day changes nothing, and that every village of the day that's been played in is on the map until it's finished. The animations were checked by hand.
-- Large text is tested by a script, which measures the words on each screen at sizes 16, 20 and 24, on each side of every width at which the page's layout changes, with scroll bars, and at a few widths in high contrast. A tooltip closes when the window changes, so it was only looked at. Other systems' fonts may be wider.
-- High contrast is tested by a script, in Chromium's emulation of a light and a dark theme. On each screen, all the text has a contrast of 4.5 in a picture of the page, and two things of one kind look alike just if they do in color. No real Windows theme has been tried.
+**Large text and high contrast** are tested by scripts. One measures each screen's words at sizes 16, 20 and 24, on each side of every change of layout. A tooltip was only looked at, and other systems' fonts may be wider. The other checks, in Chromium's emulated themes, that all text has a contrast of 4.5, and that two things of one kind look alike just if they do in color. No real Windows theme has been tried.
 
 ## The code
 
-It's all in site/src, with each file's tests and styles beside it. The lemmas behind par, the outlook and hints are in site/src/proofs. A page test can't set the browser's font size or forced colors, so the scripts in test/ drive Chromium for those, and a new screen goes in test/support/screens.py.
+    stet test --scripts   # needs Chromium, and Python 3 for the scripts in test/
+    stet prove
+    stet release          # writes the site to site/dist
+
+The code is in site/src, with each file's tests and styles beside it, and the lemmas in site/src/proofs. The styles for narrow windows are together in site/style.css.
 
 | Part | Files |
 |-|-|
 | The rules, with no vars or views | names, letter_box, snails, post, village, game, clashes |
-| Puzzles and their answers | county, daily, solver, hints, outlook |
-| State | play, round, progress |
+| Puzzles and their answers | county, daily, solver, search, outlook, days_left, hints |
+| What's saved | progress, saved_game |
+| The page's state | saves, travel, play, workbench, advice, round, questions |
 | The picture | scene, landscape, cottage, snail, delivery_marks, residents |
 | The rest of the page | app, sign_shop, address_book, name_picker, tiles, sorting_table, postmistress, wording, week, day_page, finale, county_map, help |
+| Tests that span several files | going_back, two_tabs, layout |
+| What tests share | fixtures (games), helpers (steps on the page), slow_model |
 
-The page uses Stet's look, icons, dialogs, toasts, tooltips, combobox and undo history. It leaves out extra/data_table, since the address book and a won day's signs are short lists with nothing to sort or filter, and widgets/shortcuts, since any letter key starts a name and there are no commands to list.
+A page test can't set the font size or forced colors, so the scripts in test/ drive Chromium for those. A new screen goes in test/support/screens.py.
+
+The page uses Stet's look, icons, dialogs, toasts, tooltips, combobox and undo history. It leaves out extra/data_table, since its lists are short and have nothing to sort or filter, and widgets/shortcuts, since any letter starts a name and there are no commands to list.
