@@ -1,11 +1,10 @@
+// How the page gives hints. Which hint she gives is tested in hints.tests.
 import test_tabs { BrowserTab, css, open_tab }
 import ./fixtures { dampling_on_tuesday, golden_week, muddled_largest_village }
 import ./helpers {
   go_back_to, go_to, hang, is_in_sight, open_game, prospects, round_stamp, send_mail, signs, speech,
   store, stored, take_any_hint, take_hint,
 }
-
-// How the page gives hints. Which hint she gives is tested in hints.tests.
 
 with test_tabs
 

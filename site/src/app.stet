@@ -104,7 +104,8 @@ fn current_remark() -> (Mood, Text) {
   if not round.is_open {
     return (
       :calm,
-      advice.hint.map(hint => wording.advice(hint)) else wording.morning_news(play.current, play.par),
+      advice.hint.map(hint => wording.advice(hint))
+        else wording.morning_news(play.current, play.par),
     )
   }
 

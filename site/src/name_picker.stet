@@ -88,8 +88,7 @@ pub view NamePicker(box: LetterBox) {
   fn listen_to_page() {
     document.on_keydown(event => press_anywhere(event))
 
-    // Moving the focus takes the pointer's highlight away, so Enter goes to the control that has
-    // it.
+    // Moving the focus takes the pointer's highlight away, and so gives Enter back to the page.
     document.on_focusin(_ => @hovered = none)
   }
 

@@ -3,11 +3,11 @@ import ./fixtures { finished_hamlet, hamlet, signs_of }
 type House = Int where 0 <= it < 4
 type Word = Int where 0 <= it < 7
 type Par = Int where 0 <= it <= 10
-type Move = hang(House, Word) | hint | finish(Par) | win_with_answer(Par) | go_back(Bool)
+type GameMove = hang(House, Word) | hint | finish(Par) | win_with_answer(Par) | go_back(Bool)
 
 const words = signs_of("HEDGE LEDGE LODGE OTTER ROBIN APPLE -")
 
-test "any game comes back just as it was saved" (moves: List<Move>) {
+test "any game comes back just as it was saved" (moves: List<GameMove>) {
   var game = Game(hamlet())
   for move in moves {
     match move {

@@ -1,8 +1,7 @@
+// The questions about going back and hints are tested in going_back.tests and advice.tests.
 import test_tabs { css, open_tab }
 import ./fixtures { golden_week, largest_village, with_answer }
 import ./helpers { hang, open_game, open_map, send_mail, signs, store, stored }
-
-// The questions about going back and hints are tested in going_back.tests and advice.tests.
 
 with test_tabs
 

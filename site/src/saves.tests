@@ -1,10 +1,9 @@
+// What the browser keeps. Saves that two tabs share are tested in two_tabs.tests.
 import test_tabs { open_tab }
 import ./helpers {
   figures, finish_day, go_back_to, hang, round_stamp, send_mail, signs, stamps, store_text,
   stored_text,
 }
-
-// What the browser keeps. Saves that two tabs share are tested in two_tabs.tests.
 
 with test_tabs
 
